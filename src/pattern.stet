@@ -1,0 +1,66 @@
+// Recognizes one pattern in a stream of bytes, without ever looking back.
+
+// A gap stands for any run of bytes within one line, even an empty one.
+pub type Token = byte(u8) | gap
+
+// A pattern ends with a byte, since otherwise nothing would mark where its last gap stops.
+pub type Pattern = List<Token> where it.size > 0 and it[it.size - 1] is :byte(_)
+
+// The definition of a match: the last bytes of `text` fit `tokens`.
+pub spec fn ends_with(text: [u8], tokens: [Token]) -> Bool {
+  token = tokens.last() else return true
+  earlier_tokens = tokens[..tokens.size - 1]
+  match token {
+    :byte(wanted) => text.last() == wanted and ends_with(text[..text.size - 1], earlier_tokens)
+    :gap => ends_with(text, earlier_tokens)
+      or (text.last() is some(byte) and byte != '\n' and ends_with(text[..text.size - 1], tokens))
+  }
+}
+
+// `fits[n]` says whether the bytes so far end with the pattern's first n tokens.
+pub type Recognizer {
+  pub readonly pattern: Pattern,
+  pub readonly seen: ProofOnly<List<u8>>,
+  fits: List<Bool>,
+}
+  claim @fits.size == @pattern.size + 1
+  claim every n, fit in @fits { fit == ends_with(@seen, @pattern[..n]) }
+
+pub fn Recognizer.new(pattern: Pattern) -> Recognizer {
+  claim result.pattern == pattern and result.seen.is_empty()
+
+  var fits: List<Bool> = [true]
+  for at, token in pattern {
+    invariant fits.size == at + 1
+    invariant every n, fit in fits { fit == ends_with([], pattern[..n]) }
+
+    fits.push(token is :gap and fits[at])
+  }
+
+  Recognizer { pattern, seen: proof_only([]), fits }
+}
+
+// Returns whether a match ends with this byte.
+pub fn Recognizer.push(edit self, byte: u8) -> Bool {
+  claim @pattern == old @pattern and @seen == old @seen + [byte]
+  claim result == ends_with(@seen, @pattern)
+
+  var shorter_fitted = true
+  for at, token in @pattern {
+    invariant @fits.size == @pattern.size + 1
+    invariant shorter_fitted == ends_with(@seen, @pattern[..at])
+    invariant every n in 0..=at { @fits[n] == ends_with(@seen + [byte], @pattern[..n]) }
+    invariant every n in at + 1..@fits.size { @fits[n] == ends_with(@seen, @pattern[..n]) }
+
+    fitted = @fits[at + 1]
+    @fits[at + 1] = match token {
+      :byte(wanted) => shorter_fitted and byte == wanted
+      :gap => @fits[at] or (fitted and byte != '\n')
+    }
+
+    shorter_fitted = fitted
+  }
+
+  @seen = proof_only(@seen + [byte])
+  @fits[@pattern.size]
+}
