@@ -1,0 +1,105 @@
+// Decides which of several patterns wins, and how much output that uses up.
+import ./pattern { Pattern, Recognizer, ends_with }
+
+// No pattern has a match that ends before the offset `limit`.
+pub spec fn none_ends_before(patterns: [Pattern], text: [u8], limit: Int) -> Bool {
+  every end in 0..limit {
+    every pattern in patterns { not ends_with(text[..end], pattern) }
+  }
+}
+
+// This pattern has a match that ends with the text, none ends earlier, and it's the first in a tie.
+pub spec fn wins(patterns: [Pattern], index: Int, text: [u8]) -> Bool {
+  0 <= index < patterns.size
+    and ends_with(text, patterns[index])
+    and none_ends_before(patterns, text, text.size)
+    and every earlier in 0..index { not ends_with(text, patterns[earlier]) }
+}
+
+// One wait's pass over the output. `used` is all that it has taken.
+pub type Search {
+  pub readonly patterns: List<Pattern>,
+  pub readonly used: ProofOnly<List<u8>>,
+  pub readonly winner: Size?,
+  recognizers: List<Recognizer>,
+}
+  claim @recognizers.size == @patterns.size
+  claim every index, recognizer in @recognizers {
+    recognizer.pattern == @patterns[index] and recognizer.seen == @used
+  }
+  claim if @winner is some(index) {
+    wins(@patterns, index, @used)
+  } else {
+    none_ends_before(@patterns, @used, @used.size + 1)
+  }
+
+pub fn Search.new(patterns: [Pattern]) -> Search {
+  claim result.patterns == patterns and result.used.is_empty() and result.winner is none
+
+  recognizers = patterns.map(pattern => Recognizer(pattern))
+  Search { patterns, used: proof_only([]), winner: none, recognizers }
+}
+
+// Takes bytes from the front of `unread` until a pattern wins, and leaves the rest for the next
+// search.
+pub fn Search.read(edit self, edit unread: List<u8>) {
+  // Each byte is either used or left, and never both.
+  claim @used + unread == old @used + old unread
+  claim @winner is not none or unread.is_empty()
+  claim @patterns == old @patterns
+
+  var count = 0
+  while count < unread.size and @winner is none {
+    invariant 0 <= count <= unread.size and @used == old @used + unread[..count]
+    invariant @patterns == old @patterns
+
+    @push(unread[count])
+    count += 1
+  }
+
+  unread.remove_range(0, count)
+}
+
+fn Search.push(edit self, byte: u8) {
+  require @winner is none
+  claim @used == old @used + [byte] and @patterns == old @patterns
+
+  @winner = push_to_all(edit @recognizers, byte)
+  @used = proof_only(@used + [byte])
+}
+
+// Returns the first recognizer whose match ends with this byte.
+fn push_to_all(edit recognizers: List<Recognizer>, byte: u8) -> Size? {
+  claim recognizers.size == old recognizers.size
+  claim every index, recognizer in recognizers {
+    recognizer.pattern == (old recognizers)[index].pattern
+      and recognizer.seen == (old recognizers)[index].seen + [byte]
+  }
+
+  claim if result is some(index) {
+    index < recognizers.size and ends_with(recognizers[index].seen, recognizers[index].pattern)
+  }
+
+  claim every index in 0..(result else recognizers.size) {
+    not ends_with(recognizers[index].seen, recognizers[index].pattern)
+  }
+
+  var first: Size? = none
+  for index in 0..recognizers.size {
+    if recognizers[index].push(byte) and first is none { first = index }
+  }
+
+  first
+}
+
+// Two searches of the same output have the same winner and stop at the same byte, however it was
+// split into reads. If one has found a winner, the other can't read that far without finding it.
+pub proof fn splits_are_ignored(a: Search, b: Search, output: [u8]) {
+  require a.patterns == b.patterns, output.starts_with(a.used), output.starts_with(b.used)
+  require a.winner is not none
+  claim if b.winner is none {
+    b.used.size < a.used.size
+  } else {
+    b.winner == a.winner and b.used == a.used
+  }
+}
