@@ -64,3 +64,47 @@ pub fn Recognizer.push(edit self, byte: u8) -> Bool {
   @seen = proof_only(@seen + [byte])
   @fits[@pattern.size]
 }
+
+// The number of lines that a match touches.
+pub fn line_count(pattern: Pattern) -> Int { pattern.count(token => token == :byte('\n')) + 1 }
+
+// The last `count` lines of the text. The last of them is unfinished, so it may be empty.
+pub fn last_lines(text: [u8], count: Int) -> [u8] {
+  claim text.ends_with(result)
+
+  var end = text.size, start = text.size
+  for _ in 0..count {
+    end = text[..end].find_last('\n') else return text
+    start = end + 1
+  }
+
+  text[start..]
+}
+
+// What each gap stood for, in a text that ends where the pattern first matches. If there's a
+// choice, the match starts as early as it can, and then each gap in turn is as short as it can be.
+pub fn gap_texts(pattern: Pattern, text: [u8]) -> List<List<u8>> {
+  if not pattern.has(:gap) { return [] }
+
+  var rest = last_lines(text, line_count(pattern)), gaps = List<List<u8>>()
+  for index, run in literal_runs(pattern) {
+    at = rest.find_bytes(run) else panic("the text has a match")
+    if index > 0 { gaps.push(rest[..at]) }
+    rest = rest[at + run.size..]
+  }
+
+  gaps
+}
+
+// The bytes before, between and after the gaps.
+fn literal_runs(pattern: Pattern) -> List<List<u8>> {
+  var runs: List<List<u8>> = [[]]
+  for token in pattern {
+    match token {
+      :byte(byte) => runs[runs.size - 1].push(byte)
+      :gap => runs.push([])
+    }
+  }
+
+  runs
+}

@@ -1,5 +1,5 @@
 // Decides which of several patterns wins, and how much output that uses up.
-import ./pattern { Pattern, Recognizer, ends_with }
+import ./pattern { Pattern, Recognizer, ends_with, gap_texts, last_lines, line_count }
 
 // No pattern has a match that ends before the offset `limit`.
 pub spec fn none_ends_before(patterns: [Pattern], text: [u8], limit: Int) -> Bool {
@@ -16,12 +16,15 @@ pub spec fn wins(patterns: [Pattern], index: Int, text: [u8]) -> Bool {
     and every earlier in 0..index { not ends_with(text, patterns[earlier]) }
 }
 
-// One wait's pass over the output. `used` is all that it has taken.
+// One wait's pass over the output. `used` is all that it has taken, and `kept` is the part of that
+// which it still holds.
 pub type Search {
   pub readonly patterns: List<Pattern>,
   pub readonly used: ProofOnly<List<u8>>,
   pub readonly winner: Size?,
+  pub readonly kept: List<u8> = [],
   recognizers: List<Recognizer>,
+  size_after_forgetting: Size = 0,
 }
   claim @recognizers.size == @patterns.size
   claim every index, recognizer in @recognizers {
@@ -35,6 +38,7 @@ pub type Search {
 
 pub fn Search.new(patterns: [Pattern]) -> Search {
   claim result.patterns == patterns and result.used.is_empty() and result.winner is none
+  claim result.kept.is_empty()
 
   recognizers = patterns.map(pattern => Recognizer(pattern))
   Search { patterns, used: proof_only([]), winner: none, recognizers }
@@ -45,24 +49,52 @@ pub fn Search.new(patterns: [Pattern]) -> Search {
 pub fn Search.read(edit self, edit unread: List<u8>) {
   // Each byte is either used or left, and never both.
   claim @used + unread == old @used + old unread
+  claim @kept + unread == old @kept + old unread
   claim @winner is not none or unread.is_empty()
   claim @patterns == old @patterns
 
   var count = 0
   while count < unread.size and @winner is none {
     invariant 0 <= count <= unread.size and @used == old @used + unread[..count]
-    invariant @patterns == old @patterns
+    invariant @patterns == old @patterns and @kept == old @kept
 
     @push(unread[count])
     count += 1
   }
 
+  @kept.extend(unread[..count])
   unread.remove_range(0, count)
+}
+
+// What the winner's gaps stood for.
+pub fn Search.captures(self) -> List<List<u8>> {
+  index = @winner else panic("only a match has captures")
+  gap_texts(@patterns[index], @kept)
+}
+
+// Ends a search that found nothing, and returns what it kept, for the next one to read again.
+pub fn Search.give_back(take self, edit unread: List<u8>) {
+  require @winner is none
+  claim unread == old @kept + old unread
+
+  unread = @kept + unread
+}
+
+// Drops output that no capture can reach any more. Don't call it if `give_back` may follow.
+pub fn Search.forget_old_lines(edit self) {
+  claim @patterns == old @patterns and @used == old @used and @winner == old @winner
+
+  // Waiting for the size to double keeps one long line from being scanned at every read.
+  if @kept.size < 2 * @size_after_forgetting { return }
+
+  lines_needed = @patterns.filter(pattern => pattern.has(:gap)).map(line_count).max() else 0
+  @kept.remove_range(0, @kept.size - last_lines(@kept, lines_needed).size)
+  @size_after_forgetting = @kept.size
 }
 
 fn Search.push(edit self, byte: u8) {
   require @winner is none
-  claim @used == old @used + [byte] and @patterns == old @patterns
+  claim @used == old @used + [byte] and @patterns == old @patterns and @kept == old @kept
 
   @winner = push_to_all(edit @recognizers, byte)
   @used = proof_only(@used + [byte])

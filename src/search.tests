@@ -1,4 +1,5 @@
-import ./samples { Letter, Sketch, bytes_of, match_start, starred }
+import ./pattern { Token }
+import ./samples { Letter, Sketch, bytes_of, fits_exactly, match_start, starred }
 
 // Returns the winner, and all the output that's left after its match.
 fn outcome(patterns: [Pattern], reads: [List<u8>]) -> (Size?, List<u8>) {
@@ -54,4 +55,76 @@ test "any split agrees with a search of the whole" (
   patterns = sketches.first_items(4).map(sketch => sketch.pattern())
   pieces = reads.first_items(6).map(letters => bytes_of(letters.first_items(5)))
   expect outcome(patterns, pieces) == model(patterns, pieces.flat_map(piece => piece))
+}
+
+fn captured(pattern: Pattern, reads: [List<u8>]) -> List<List<u8>>? {
+  var search = Search([pattern])
+  for bytes in reads {
+    var unread = copy bytes
+    search.read(edit unread)
+    if search.winner is not none { return search.captures() }
+    search.forget_old_lines()
+  }
+
+  none
+}
+
+fn captured_text(phrase: Str, output: Str) -> List<Text>? {
+  values = try captured(starred(phrase), [output.bytes])
+  values.map(value => value.utf8_lossy())
+}
+
+test "a capture is part of one line" {
+  expect captured_text("[*]: ", "[ skipped\nFolder [/opt/app]: ") == ["/opt/app"]
+  expect captured_text("*=*\n", "junk\nkey=a=b\n") == ["key", "a=b"]
+  expect captured_text("Key:\n*\n", "old\nKey:\n1234\n") == ["1234"]
+  expect captured_text("[*]", "[]") == [""]
+}
+
+fn model_gaps(text: [u8], tokens: [Token]) -> List<List<u8>> {
+  token = tokens.first() else return []
+  if token is :byte(_) { return model_gaps(text[1..], tokens[1..]) }
+  var size = 0
+  while not fits_exactly(text[size..], tokens[1..]) { size += 1 }
+  var gaps: List<List<u8>> = [text[..size]]
+  gaps + model_gaps(text[size..], tokens[1..])
+}
+
+test "captures don't depend on splits, or on what's forgotten" (
+  sketch: Sketch,
+  reads: List<List<Letter>>,
+) {
+  pattern = sketch.pattern()
+  pieces = reads.first_items(8).map(letters => bytes_of(letters.first_items(4)))
+  output = pieces.flat_map(piece => piece)
+  (index, rest) = model([pattern], output)
+  if index is none {
+    expect captured(pattern, pieces) is none
+    return
+  }
+
+  used = output[..output.size - rest.size]
+  start = match_start(used, pattern) else panic("the model found a match")
+  expect captured(pattern, pieces) == model_gaps(used[start..], pattern)
+}
+
+test "a long wait holds only a few lines" {
+  var search = Search([starred("Key: *\n")])
+  for _ in 0..1000 {
+    var unread = copy "unpacking a file\n".bytes
+    search.read(edit unread)
+    search.forget_old_lines()
+  }
+
+  expect search.kept.size < 100
+}
+
+test "a prompt that straddles two searches is found by the second" {
+  var first = Search([starred("Name: ")]), unread = copy "Na".bytes
+  first.read(edit unread)
+  first.give_back(edit unread)
+  unread.extend("me: ")
+  var second = Search([starred("Name: ")])
+  second.read(edit unread)
+  expect second.winner == 0
 }
