@@ -1,4 +1,5 @@
 // Finds a script's mistakes before anything is run.
+import ./dead_ends
 import ./flow { Branch }
 import ./parser
 import ./script { Problem, Script, Step }
@@ -14,7 +15,7 @@ pub fn load(text: Str) -> CheckedScript {
   parser.Parsed { script, problems } = parser.parse(text)
   refuse_any(problems)
   refuse_any(label_problems(script))
-  refuse_any(undefined_names(script))
+  refuse_any(undefined_names(script) + dead_ends.find(script))
   CheckedScript { script }
 }
 

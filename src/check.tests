@@ -49,3 +49,48 @@ test "a retry can reach a step that the first pass skips" {
   expect problems_in(`goto b; a:; print "{x}"; wait for "{?x}."; done; b:; retry a 1 time`).size
     == 1
 }
+
+test "every path has to come to an ending" {
+  off_the_end = "dead end: the script can run off its end without `done` or `fail`"
+  expect problems_in("# nothing") == ["1: the script has no steps"]
+  expect problems_in(`send "y"`) == ["1: {off_the_end}"]
+  expect problems_in(`wait; on "a" goto end; on "b"; done; end:`) == ["4: {off_the_end}"]
+  expect problems_in(`wait for "a"; fail "no"`) == ["2: dead end: no path leads to `done`"]
+  expect problems_in(`wait; on "a" done; on "b"; top:; send "y"; retry top 3 times`)
+    == ["5: dead end: from here the script can only use up its retries"]
+  expect problems_in(`top:; send "y"; retry top 3 times else goto end; end:; done`).is_empty()
+  expect problems_in("wait; done")
+    == ["1: this wait has nothing to wait for: add `for`, or `on` lines"]
+}
+
+test "every step has to be reachable" {
+  expect problems_in(`goto end; send "a"; send "b"; end:; done; done`)
+    == ["2: nothing leads to this step", "6: nothing leads to this step"]
+}
+
+test "nothing is typed or awaited once the command may have exited" {
+  step = each(`send "y"`, `type "y"`, `wait for "b"`, "wait for timeout")
+  expect problems_in(`wait; on "a"; on exit; ` + "{step}; done")
+    == ["4: dead end: the script can get here after the command has exited"]
+  expect problems_in(`wait; on "a"; on exit; print "bye"; wait for exit 0; done`).is_empty()
+}
+
+fn losing_lines(first: Str, second: Str) -> List<Text> {
+  problems_in("wait; on {first}; on {second}; done").map(problem => problem.cut(':').0)
+}
+
+test "a case that another always beats is a mistake" {
+  expect problems_in(`wait; on "Password expired"; on "Password"; done`)
+    == ["2: this can never win, because line 3 always matches first"]
+  expect losing_lines(`"word:"`, `"Password:"`) == ["3"]
+  expect losing_lines(`"a"`, `"a"`) == ["3"]
+  expect losing_lines(`"[{?a}]"`, `"[{?b}x]?"`) == ["3"]
+  expect losing_lines("exit", "exit 1") == ["3"]
+  expect losing_lines("timeout", "timeout") == ["3"]
+}
+
+test "a case that can win is accepted" {
+  expect losing_lines(`"Password:"`, `"word:"`).is_empty()
+  expect losing_lines(`"[]"`, `"[{?a}]"`).is_empty()
+  expect losing_lines("exit 1", "exit").is_empty()
+}

@@ -1,0 +1,139 @@
+// Finds the parts of a script that lead nowhere, or that nothing leads to.
+import graph
+import ./flow { Branch }
+import ./script { Case, Event, Problem, Script, Step, Wait }
+import ./search { Search }
+import ./template { Template }
+
+pub fn find(script: Script) -> List<Problem> {
+  if script.steps.is_empty() {
+    return [Problem { line: 1, message: "the script has no steps" }]
+  }
+
+  var problems = List<Problem>()
+  for step in script.steps {
+    if step.kind is :wait(wait) { problems.append(wait_problems(wait, step.line)) }
+  }
+
+  // A wait with no cases would make all that follows it look unreachable.
+  if not problems.is_empty() { return problems }
+
+  reached = flow.reachable(script, [0], _ => true)
+  unreachable_steps(script, reached) + missing_endings(script, reached) + talk_after_exit(script)
+}
+
+fn wait_problems(wait: Wait, line: Int) -> List<Problem> {
+  if wait.cases.is_empty() {
+    return [
+      Problem { line, message: "this wait has nothing to wait for: add `for`, or `on` lines" },
+    ]
+  }
+
+  var problems = List<Problem>()
+  for case in wait.cases {
+    if wait.cases.first_where(rival => always_beats(rival, case)) is some(rival) {
+      message = "this can never win, because line {rival.line} always matches first"
+      problems.push(Problem { line: case.line, message })
+    }
+  }
+
+  problems
+}
+
+fn always_beats(rival: Case, case: Case) -> Bool {
+  wins_ties = rival.line < case.line
+  match (rival.event, case.event) {
+    (:phrase(first), :phrase(second)) => phrase_always_beats(first, second, wins_ties)
+    (:exit(first), :exit(second)) => wins_ties and (first is none or first == second)
+    (:timeout, :timeout) => wins_ties
+    else => false
+  }
+}
+
+// Tries the rival on the phrase's own text, with a byte that no fixed text has in place of each
+// capture. If it wins there, it does whatever the captures hold.
+fn phrase_always_beats(rival: Template, phrase: Template, wins_ties: Bool) -> Bool {
+  if rival.parts == phrase.parts { return wins_ties }
+  if not rival.used_names().is_empty() or not phrase.used_names().is_empty() { return false }
+
+  var sample = phrase.pattern(Map()).map(token => if token is :byte(byte) { byte } else { u8(0) })
+  var search = Search([rival.pattern(Map())])
+  search.read(edit sample)
+  search.winner is not none and (wins_ties or not sample.is_empty())
+}
+
+// Only the first of several in a row is reported.
+fn unreachable_steps(script: Script, reached: Set<Size>) -> List<Problem> {
+  var problems = List<Problem>()
+  for index in 1..script.steps.size {
+    if reached.has(index - 1) and not reached.has(index) {
+      problems.push(Problem {
+        line: script.steps[index].line,
+        message: "nothing leads to this step",
+      })
+    }
+  }
+
+  problems
+}
+
+// Every step has to have a way on to `done` or `fail`, and some step to `done`.
+fn missing_endings(script: Script, reached: Set<Size>) -> List<Problem> {
+  last_line = script.steps[script.steps.size - 1].line
+  if reached.has(script.steps.size) {
+    message = "dead end: the script can run off its end without `done` or `fail`"
+    return [Problem { line: last_line, message }]
+  }
+
+  can_end = leads_to_an_ending(script)
+  if reached.keys().filter(index => not can_end[index]).min() is some(index) {
+    message = "dead end: from here the script can only use up its retries"
+    return [Problem { line: script.steps[index].line, message }]
+  }
+
+  if not reached.any(
+    index => flow.branches(script.steps[index]).any(branch => branch.action is :done)
+  ) {
+    return [Problem { line: last_line, message: "dead end: no path leads to `done`" }]
+  }
+
+  []
+}
+
+fn leads_to_an_ending(script: Script) -> List<Bool> {
+  paths = graph.Graph.filled_by(script.steps.size + 1, (edit paths, from) => {
+    for to in flow.successors(script, from, _ => true) { paths.add(to) }
+  })
+
+  is_ending = script.steps.map(
+    step => flow.branches(step).any(branch => branch.action is :done | :give_up(_))
+  )
+  paths.ancestors(is_ending + [true])
+}
+
+fn talk_after_exit(script: Script) -> List<Problem> {
+  var starts = List<Size>()
+  for from in 0..script.steps.size {
+    starts.append(flow.successors(script, from, branch => branch.event is some(:exit(_))))
+  }
+
+  after_exit = flow.reachable(script, starts, _ => true)
+  var problems = List<Problem>()
+  for index, step in script.steps {
+    if after_exit.has(index) and needs_the_command(step) {
+      message = "dead end: the script can get here after the command has exited"
+      problems.push(Problem { line: step.line, message })
+    }
+  }
+
+  problems
+}
+
+fn needs_the_command(step: Step) -> Bool {
+  match step.kind {
+    :type_keys(_) => true
+    :wait(wait) => wait.cases.any(case => case.event is :phrase(_))
+      or not wait.cases.any(case => case.event is :exit(_))
+    :pause(_) | :print(_) | :compare(_) | :act(_) => false
+  }
+}
