@@ -1,0 +1,133 @@
+// A command that's running on a pseudo-terminal of its own.
+import exec
+import net
+import system
+import tasks
+import ./plain_text { Filter }
+
+pub type Ending = exited(Int) | killed(Int)
+pub type StartError = not_runnable | failed(system.FsError)
+pub type TypingError = not_reading | line_too_long
+
+const read_size = 65_536
+
+// This is more than a terminal can hold, so it only stops a drain that a writer keeps refilling.
+const max_drain_size = 1 << 20
+
+// Unless the terminal is in raw mode, Linux silently drops the rest of a longer line.
+pub const max_line_size = 4095
+
+const reopen_interval = 20ms
+const grace_period = 2s
+
+pub type Session {
+  child: exec.Child,
+  terminal: net.ConnId,
+  filter: Filter,
+
+  // Once this is set, all that the command wrote has been received.
+  pub readonly ending: Ending? = none,
+}
+
+pub fn Session.start(program: Str, arguments: [Text]) -> Session {
+  options = exec.Start {
+    input: :terminal,
+    output: :terminal,
+    error: :terminal,
+    rows: 24,
+    columns: 80,
+
+    // Stopping an installer stops all that it started, but one that finishes may leave a service.
+    group: :tree_until_exit,
+
+    // Nothing here moves a cursor or answers a terminal's queries.
+    settings: [exec.EnvVar { name: "TERM", value: "dumb" }],
+  }
+
+  child = match exec.start(exec.any_program(program, arguments), options) {
+    :started(started) => started
+    :not_runnable => fail StartError.not_runnable
+    :failed(cause) => fail StartError.failed(cause)
+  }
+
+  terminal = Exec.stream(child, :input) else panic("the input is a terminal")
+  Session { child, terminal, filter: Filter() }
+}
+
+// Waits until there's output, the command ends or the time is up, and adds any output to `unread`
+// as plain text. Returns false if the time is up, and by then has added all that came in time.
+pub fn Session.receive(edit self, edit unread: List<u8>, until: MonotonicTime) -> Bool {
+  require @ending is none
+
+  // The exit is watched by itself, since a daemon can keep the terminal open long after it.
+  var raw = List<u8>()
+  (_, end) = tasks.limit_waits(max(until - Clock.monotonic(), 0s), () => {
+    tasks.race(() => read_once(@terminal, edit raw), () => exec.wait_for_end(@child))
+  })
+
+  @ending = match end {
+    :exited(code) => :exited(code)
+    :killed(signal) => :killed(signal)
+    :timed_out => none
+    :gone => panic("nothing else waits for the command")
+  }
+
+  is_in_time = Clock.monotonic() < until
+  if @ending is not none or not is_in_time { drain(@terminal, edit raw) }
+  unread.append(@filter.clean(raw))
+  is_in_time
+}
+
+// A terminal reads as closed while nobody has it open, but the command may open /dev/tty again.
+fn read_once(terminal: net.ConnId, edit raw: List<u8>) {
+  if Net.read(terminal, edit raw, read_size) is :closed | :malformed {
+    _ = tasks.sleep(reopen_interval)
+  }
+}
+
+fn drain(terminal: net.ConnId, edit raw: List<u8>) {
+  while raw.size < max_drain_size {
+    :ok(count) = Net.read_some(terminal, edit raw, read_size) else return
+    if count == 0 { return }
+  }
+}
+
+// Keys for a command that has ended go nowhere, as a person's would, and the next wait reports the
+// exit. Output is received meanwhile, or a command that echoes a long answer would block us both.
+pub fn Session.type_keys(edit self, keys: [u8], edit unread: List<u8>, until: MonotonicTime) {
+  if @ending is not none { return }
+  if @would_truncate(keys) { fail TypingError.line_too_long }
+
+  terminal = @terminal
+  (_, written) = tasks.race(
+    () => while @ending is none and not tasks.is_canceled() and @receive(edit unread, until) {},
+    () => Net.write(terminal, keys),
+  )
+
+  if written is not (:sent | :closed) and @ending is none { fail TypingError.not_reading }
+}
+
+fn Session.would_truncate(self, keys: [u8]) -> Bool {
+  keys.split_where(key => key is '\r' | '\n').any(line => line.size > max_line_size)
+    and Exec.modes(@terminal) is :ok(modes)
+    and modes.has(:icanon)
+}
+
+// Asks the command and all that it started to exit, and kills what's left after the grace period.
+pub fn Session.stop(take self) {
+  if @ending is not none { return }
+
+  // What it prints as it cleans up has to be read, or it would block.
+  terminal = @terminal
+  _ = tasks.uncanceled(2 * grace_period, () => {
+    tasks.cancel_when(() => exec.stop(@child, :term, grace_period), () => discard_output(terminal))
+  })
+}
+
+fn discard_output(terminal: net.ConnId) {
+  var raw = List<u8>()
+  while not tasks.is_canceled() {
+    read_once(terminal, edit raw)
+    raw.clear()
+  }
+}
