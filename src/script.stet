@@ -47,3 +47,7 @@ pub data Problem { line: Int, message: Text }
 pub fn Script.step_at(self, label: Str) -> Size {
   (@labels.get(label) else panic("the check refuses an undefined label")).step
 }
+
+pub fn Case.phrase(self) -> Template? {
+  if @event is :phrase(phrase) { phrase } else { none }
+}

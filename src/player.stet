@@ -1,0 +1,164 @@
+// Plays a script against a command, one step at a time.
+import io
+import tasks
+import ./check { CheckedScript }
+import ./script { Action, Case, Deadline, Retry, Script, StepKind, Wait }
+import ./search { Search }
+import ./session { Ending, Session }
+import ./template { Values }
+
+pub type Reason =
+  | timed_out(Deadline)
+  | still_running(Deadline)
+  | ended(Ending)
+  | not_reading(Deadline)
+  | line_too_long
+  | out_of_retries(Retry)
+  | gave_up(Text)
+  | output_lost(Text)
+
+// `section` is the nearest label above the line.
+pub data Failure { reason: Reason, line: Int, section: Text? }
+
+type Player {
+  values: Values,
+
+  // The line that's being played.
+  line: Int = 0,
+
+  // Output that no phrase has used up.
+  unread: List<u8> = [],
+
+  // How often the `retry` on each line has gone back.
+  retries: Map<Int, Int> = Map(),
+
+  // Whether an `exit` case has accepted the way that the command ended.
+  accepted_exit: Bool = false,
+}
+
+// `inputs` has a value for each of the script's inputs.
+pub fn play(checked: CheckedScript, inputs: Values, edit session: Session) {
+  script = checked.script
+  var player = Player { values: inputs }, index: Size = 0
+  loop {
+    step = script.steps[index]
+    player.line = step.line
+    next = {
+      action = player.perform(step.kind, script.deadline, edit session)
+      player.follow(action, index, script, edit session)
+    } catch reason {
+      fail Failure { reason, line: player.line, section: step.section }
+    }
+
+    index = next else return
+  }
+}
+
+fn Player.perform(edit self, kind: StepKind, deadline: Deadline, edit session: Session) -> Action {
+  match kind {
+    :wait(wait) => {
+      case = @wait(wait, edit session)
+      @line = case.line
+      return case.action
+    }
+    :type_keys(keys) => @type_keys(keys.fill(@values), deadline, edit session)
+    :pause(time) => _ = tasks.sleep(time)
+    :print(text) => print_line(text.fill(@values), deadline)
+    :compare(comparison) => if @values[comparison.name] == comparison.expected.fill(@values) {
+      return comparison.if_equal
+    }
+    :act(action) => return action
+  }
+
+  :next
+}
+
+// Returns the index of the next step, or none if the run has succeeded.
+fn Player.follow(
+  edit self,
+  action: Action,
+  index: Size,
+  script: Script,
+  edit session: Session,
+) -> Size? {
+  match action {
+    :next => index + 1
+    :goto(label) => script.step_at(label)
+    :retry(retry) => script.step_at(@retry_target(retry))
+    :give_up(message) => fail Reason.gave_up(message.fill(@values).utf8_lossy())
+    :done => {
+      if not @accepted_exit { @wait_for_success(script.deadline, edit session) }
+      none
+    }
+  }
+}
+
+fn Player.retry_target(edit self, retry: Retry) -> Text {
+  edit used = @retries.get_or_insert(@line, 0)
+  if used >= retry.count {
+    return retry.otherwise else fail Reason.out_of_retries(retry)
+  }
+
+  used += 1
+  retry.label
+}
+
+fn Player.type_keys(edit self, keys: [u8], deadline: Deadline, edit session: Session) {
+  session.type_keys(keys, edit @unread, Clock.monotonic() + deadline) catch e {
+    match e {
+      :not_reading => fail Reason.not_reading(deadline)
+      :line_too_long => fail Reason.line_too_long
+    }
+  }
+}
+
+fn print_line(text: [u8], deadline: Deadline) {
+  tasks.limit_waits(deadline, () => io.write_stdout(concat([text, "\n"]))) catch e {
+    fail Reason.output_lost("{e.unquoted()}")
+  }
+}
+
+fn Player.wait_for_success(edit self, deadline: Deadline, edit session: Session) {
+  cases: List<Case> = [Case { line: @line, event: :exit(0), action: :done }]
+  _ = @wait(Wait { deadline, cases }, edit session) catch :timed_out(_) {
+    fail Reason.still_running(deadline)
+  }
+}
+
+// Returns the case that happened. A phrase comes before the exit, since it was written before it.
+fn Player.wait(edit self, wait: Wait, edit session: Session) -> Case {
+  phrase_cases = wait.cases.filter(case => case.event is :phrase(_))
+  phrases = wait.cases.filter_map(case => case.phrase())
+  timeout_case = wait.cases.first_where(case => case.event is :timeout)
+  until = Clock.monotonic() + wait.deadline
+  var search = Search(phrases.map(phrase => phrase.pattern(@values))), is_in_time = true
+  loop {
+    search.read(edit @unread)
+    if search.winner is some(index) {
+      for at, value in search.captures() { @values[phrases[index].captured_names()[at]] = value }
+      return phrase_cases[index]
+    }
+
+    if session.ending is some(ending) { return @accept_exit(wait, ending) }
+    if not is_in_time { break }
+
+    // Only after a timeout can a later wait read what this one has passed over.
+    if timeout_case is none { search.forget_old_lines() }
+    is_in_time = session.receive(edit @unread, until)
+  }
+
+  search.give_back(edit @unread)
+  timeout_case else fail Reason.timed_out(wait.deadline)
+}
+
+fn Player.accept_exit(edit self, wait: Wait, ending: Ending) -> Case {
+  case =
+    wait.cases.first_where(each_case => accepts(each_case, ending)) else fail Reason.ended(ending)
+  @accepted_exit = true
+  case
+}
+
+// No case accepts a death by a signal.
+fn accepts(case: Case, ending: Ending) -> Bool {
+  case.event is :exit(wanted) and ending is :exited(code) and (wanted is none or wanted == code)
+}

@@ -1,0 +1,92 @@
+import exec { FakeExec, FakeStreams, ScriptStep, Scripts }
+import sim
+
+with Exec, Scripts = FakeExec.new(), Net = FakeStreams.new()
+
+// Plays a script, whose lines are separated by semicolons, against a command that takes these
+// steps.
+fn run(lines: Str, steps: [ScriptStep], code: Int = 0) {
+  Exec.register_once("setup", exec.Script { steps, code })
+  var session = Session.start("setup", [])
+  play(check.load(lines.replace("; ", "\n")), Map(), edit session)
+}
+
+fn typed() -> Text { Exec.stdin_of(Exec.calls.size - 1) }
+
+test "answers prompts with captured values, at any split" {
+  output = "\u{1b}[1mFolder\u{1b}[0m [/opt]:\r\n> "
+  split = each(0..=output.size)
+  run(`wait for "Folder [{?folder}]:\n> "; type "{folder}"; send "/app"; done`, [
+    :stdout(output[..split]),
+    :sleep(1s),
+    :stdout(output[split..]),
+    :read_until("\r"),
+  ])
+  expect typed() == "/opt/app\r"
+}
+
+const pager = `top:; wait; on "More?"; on exit 0 done; send "y"; retry top 3 times`
+
+test "each prompt is answered once, even if they come together" {
+  run(pager, [:stdout("More? More? More"), :read_until("y\ry\r"), :sleep(1s)])
+  expect typed() == "y\ry\r"
+}
+
+test "a retry goes back as often as it says, and no more" {
+  expect run(pager, [:stdout("More?".repeat(9)), :read_to_end]) fails Failure {
+    reason: :out_of_retries(_),
+    line: 6,
+    section: some("top"),
+  }
+
+  expect typed() == "y\r".repeat(4)
+
+  run(`top:; send "a"; retry top 2 times else goto end; end:; send "b"; done`, [:read_until("b\r")])
+  expect typed() == "a\ra\ra\rb\r"
+}
+
+test "a script can branch on a value" {
+  (version, keys) = each(("1", "old\r"), ("10", "new\r"))
+  run(`wait for "v{?v}\n"; if v is "1" goto old; send "new"; done; old:; send "old"; done`, [
+    :stdout("v{version}\n"),
+    :read_until("\r"),
+  ])
+  expect typed() == keys
+}
+
+test "output that keeps coming doesn't extend a deadline" {
+  sim.set_max_delay(0ms)
+  var steps = List<ScriptStep>()
+  for _ in 0..100 { steps.append([:stdout("working\n"), :sleep(300ms)]) }
+  start = Clock.monotonic()
+  expect run(`wait 2s for "Name:"; done`, steps) fails Failure {
+    reason: :timed_out(_),
+    line: 1,
+    ..,
+  }
+
+  expect Clock.monotonic() - start == 2s
+}
+
+test "a wait that times out leaves the output for the next" {
+  run(
+    `wait 1s; on "never"; on timeout; wait for "id {?id}\n"; wait for "Name:"; send "{id}"; done`,
+    [:stdout("id 7\nother\nNa"), :sleep(5s), :stdout("me:"), :read_until("\r")],
+  )
+  expect typed() == "7\r"
+}
+
+test "a phrase beats the exit that follows it" {
+  expect run(`wait; on exit done; on "error: {?e}\n" fail "{e}"`, [
+    :stdout("error: disk\n"),
+  ]) fails Failure { reason: :gave_up("disk"), line: 3, .. }
+}
+
+test "done needs an exit with 0, unless the script has accepted another" {
+  expect run("done", [], code: 3) fails Failure { reason: :ended(:exited(3)), .. }
+  expect run("done", [:sleep(1h)]) fails Failure { reason: :still_running(_), .. }
+  expect run("wait for exit 2; done", [], code: 3) fails Failure { reason: :ended(:exited(3)), .. }
+  expect run(`wait for "a"; done`, []) fails Failure { reason: :ended(:exited(0)), line: 1, .. }
+  run("wait for exit 3; done", [], code: 3)
+  run("wait for exit; done", [], code: 3)
+}
