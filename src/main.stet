@@ -1,23 +1,37 @@
 // parley checks a dialogue script, and plays it against an interactive command.
 import cli
 import io
+import system
 import ./check { CheckedScript }
+import ./player
+import ./report
+import ./session { Session }
+import ./template { Values }
 
 // Answers a command's prompts from a script.
 type Command =
   | check(script: cli.File)  // look for mistakes in a script, and run nothing
+  | run(script: cli.File, command: CommandLine, RunOptions)  // check a script, and play it
+
+type CommandLine = List<Text> where it.size > 0
+
+data RunOptions {
+  inputs: List<(Text, Text)>,  // give one of the script's inputs its value
+}
 
 Command is cli.Cli
+RunOptions is cli.Cli { inputs as "--set NAME=VALUE" }
 
 // Ends the program with this exit code, after printing the message.
 data Stop { code: u8, message: Text }
 
+// The exit code when the command hasn't been started.
 const refused: u8 = 2
 
+fn refusal(message: Str) -> Stop { Stop { code: refused, message: "parley: {message}" } }
+
 fn load(file: cli.File) -> CheckedScript {
-  text = io.read_text(file.path()) catch e {
-    fail Stop { code: refused, message: "parley: {e.unquoted()}" }
-  }
+  text = io.read_text(file.path()) catch e { fail refusal("{e.unquoted()}") }
 
   check.load(text) catch e {
     lines = e.problems.map(problem => "{file.text()}:{problem.line}: {problem.message}")
@@ -25,9 +39,47 @@ fn load(file: cli.File) -> CheckedScript {
   }
 }
 
+fn input_values(declared: [Text], given: [(Text, Text)]) -> Values {
+  var values = Values()
+  for (name, value) in given {
+    if not declared.has(name) { fail refusal("the script has no input named {name}") }
+    if values.has(name) { fail refusal("{name} is set twice") }
+    values[name] = system.raw_name_bytes(value)
+  }
+
+  for name in declared {
+    if not values.has(name) { fail refusal("the script needs --set {name}=VALUE") }
+  }
+
+  values
+}
+
+fn start(words: CommandLine) -> Session {
+  Session.start(words[0], words[1..]) catch e {
+    match e {
+      :not_runnable => fail refusal("can't run {words[0]}: it isn't a program, and has no #! line")
+      :failed(cause) => fail refusal("can't run {words[0]}: {cause}")
+    }
+  }
+}
+
+fn play(file: cli.File, words: CommandLine, options: RunOptions) {
+  checked = load(file)
+  inputs = input_values(checked.script.inputs, options.inputs)
+  var running = start(words)
+  player.play(checked, inputs, edit running) catch failure {
+    running.stop()
+    fail Stop {
+      code: report.exit_code(failure.reason),
+      message: report.describe(file.text(), failure),
+    }
+  }
+}
+
 fn run(command: Command) {
   match command {
     :check(file) => _ = load(file)
+    :run(file, words, options) => play(file, words, options)
   }
 }
 

@@ -27,3 +27,32 @@ expect_text err "script:1: there's no label named nowhere"
 
 expect_exit 0 "$PROGRAM" --help
 expect_text out usage
+
+# The command gets a controlling terminal, and a password can be typed with the echo off.
+cat > script <<'END'
+input password
+wait for "Folder [{?folder}]: "
+send "{folder}/app"
+wait for "Password: "
+send "{password}"
+wait for "got {?answers}\n"
+print "{answers}"
+done
+END
+expect_exit 0 "$PROGRAM" run script --set 'password=s3 cret' -- sh -c '
+  test -t 0 && test -t 1 && test -t 2 || exit 9
+  printf "\033[1mFolder\033[0m [/opt]: "; read -r folder
+  stty -echo; printf "Password: " > /dev/tty; read -r password < /dev/tty
+  echo "got $folder $password $TERM"'
+expect_text out '/opt/app s3 cret dumb'
+
+printf 'wait 300ms for "Name: "\ndone\n' > script
+expect_exit 3 "$PROGRAM" run script -- sleep 20
+expect_text err 'script:1: stalled'
+expect_exit 3 "$PROGRAM" run script -- yes
+
+printf 'wait for "Name: "\ndone\n' > script
+expect_exit 4 "$PROGRAM" run script -- sh -c 'kill -KILL $$'
+expect_text err 'killed by SIGKILL'
+expect_exit 2 "$PROGRAM" run script -- ./missing
+expect_text err "can't run ./missing"
