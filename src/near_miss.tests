@@ -1,0 +1,65 @@
+import ./pattern { Token }
+import ./samples { Letter, Sketch, bytes_of, starred }
+
+fn tracked(pattern: Pattern, reads: [[u8]]) -> Tracker {
+  var tracker = Tracker(pattern)
+  for bytes in reads { tracker.read(bytes) }
+  tracker
+}
+
+fn expect_miss(phrase: Str, output: Str, edits: Int, excerpt: Str) {
+  for split in 0..=output.size {
+    tracker = tracked(starred(phrase), [output.bytes[..split], output.bytes[split..]])
+    expect (tracker.fewest_edits, tracker.excerpt().utf8_lossy()) == (edits, excerpt)
+  }
+}
+
+test "quotes the line that came closest" {
+  expect_miss("Password: ", "Hello\nYour password: \nBye", 1, "Your password: \n")
+  expect_miss("Continue? ", "Continue\nfoo", 2, "Continue\n")
+  expect_miss("Version *\n", "a\nversion 1.2\nb\n", 1, "version 1.2\n")
+  expect_miss("Key:\n> ", "a\nkey:\n> ", 1, "key:\n> ")
+}
+
+test "of two that are as close, it quotes the later" {
+  expect_miss("Name: ", "1 name: \n2 name: \n3", 1, "2 name: \n")
+}
+
+test "a long line is cut on both sides" {
+  dots = ".".repeat(80)
+  expect_miss("Name:", "{dots}{dots}name:{dots}{dots}", 1, "{dots}name:{dots}")
+}
+
+fn nearest_of(phrases: [Str], output: Str) -> Size? {
+  nearest(phrases.map(phrase => tracked(starred(phrase), [output.bytes])))
+}
+
+test "a long phrase with two slips is nearer than a short one with one" {
+  expect nearest_of(["$ ", "Accept the license?"], "accept the licence?") == 1
+  expect nearest_of(["ab", "ac"], "a") == 0
+  expect nearest_of(["ab"], "xyz") is none and nearest_of([], "xyz") is none
+}
+
+// A slow model: the fewest edits that make the whole text fit.
+fn distance(text: [u8], tokens: [Token]) -> Int {
+  token = tokens.first() else return text.size
+  without_token = distance(text, tokens[1..]) + Int(token is :byte(_))
+  byte = text.first() else return without_token
+  rest = match token {
+    :gap => distance(text[1..], tokens) + Int(byte == '\n')
+    :byte(wanted) =>
+      min(distance(text[1..], tokens) + 1, distance(text[1..], tokens[1..]) + Int(byte != wanted))
+  }
+
+  min(without_token, rest)
+}
+
+test "agrees with measuring every stretch" (sketch: Sketch, letters: List<Letter>) {
+  text = bytes_of(letters.first_items(6))
+  var distances = List<Int>()
+  for start in 0..=text.size {
+    for end in start..=text.size { distances.push(distance(text[start..end], sketch.pattern())) }
+  }
+
+  expect tracked(sketch.pattern(), [text]).fewest_edits == distances.min()
+}
