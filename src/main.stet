@@ -68,11 +68,9 @@ fn play(file: cli.File, words: CommandLine, options: RunOptions) {
   inputs = input_values(checked.script.inputs, options.inputs)
   var running = start(words)
   player.play(checked, inputs, edit running) catch failure {
+    message = report.describe(file.text(), failure, running.tail)
     running.stop()
-    fail Stop {
-      code: report.exit_code(failure.reason),
-      message: report.describe(file.text(), failure),
-    }
+    fail Stop { code: report.exit_code(failure.reason), message }
   }
 }
 

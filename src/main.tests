@@ -2,25 +2,27 @@
 import exec { Script }
 import server/scenarios { CommandResult, run_command }
 
+with scenarios
+
 // Runs a test's commands on a machine where the file "s" holds this script.
 fn with_script(text: Str, scene: fn()) {
   scenarios.run(main, autostart: false, files: [("s", text.bytes)], scene)
 }
 
-test "check accepts a sound script in silence" with scenarios {
+test "check accepts a sound script in silence" {
   with_script("wait for \"Name: \"\nsend \"ann\"\ndone", () => {
     expect run_command("check s") == CommandResult {}
   })
 }
 
-test "check lists the problems by line" with scenarios {
+test "check lists the problems by line" {
   with_script("goto a\ngoto b", () => {
     stderr = "s:1: there's no label named a\ns:2: there's no label named b\n"
     expect run_command("check s") == CommandResult { exit_code: 2, stderr }
   })
 }
 
-test "a missing script is reported" with scenarios {
+test "a missing script is reported" {
   with_script("", () => {
     stderr = "parley: x: no such file or folder\n"
     expect run_command("check x") == CommandResult { exit_code: 2, stderr }
@@ -37,7 +39,7 @@ const greeting: Str = `
     done
   `
 
-test "run plays a script, and prints what it captured" with scenarios {
+test "run plays a script, and prints what it captured" {
   with_script(greeting, () => {
     Exec.register("setup", Script {
       steps: [
@@ -52,7 +54,7 @@ test "run plays a script, and prints what it captured" with scenarios {
   })
 }
 
-test "nothing is started if the script or its inputs are wrong" with scenarios {
+test "nothing is started if the script or its inputs are wrong" {
   (text, options, message) = each(
     (`send "{a}"` + "\ndone", "", "s:1: a isn't an input, and nothing captures it"),
     ("pause 1s", "", "s:1: dead end: the script can run off its end without `done` or `fail`"),
@@ -68,19 +70,72 @@ test "nothing is started if the script or its inputs are wrong" with scenarios {
   })
 }
 
-test "a stall is reported with its position" with scenarios {
-  with_script(greeting, () => {
-    Exec.register("setup", Script { steps: [:sleep(1h)] })
-    stderr = "s:3: in greet: stalled: nothing that was expected came in 5s\n"
-    expect run_command("run s --set user=ann setup") == CommandResult { exit_code: 3, stderr }
+// Runs a script against a command that prints this and hangs, and expects the report.
+fn expect_stall(text: Str, output: Str, exit_code: Int, expected: Str) {
+  with_script(text, () => {
+    Exec.register("setup", Script { steps: [:stdout(output), :sleep(1h)] })
+    expect run_command("run s setup") == CommandResult { exit_code, stderr: "{expected}\n" }
     expect Exec.signals.first() == :term
   })
 }
 
-test "an early exit is reported with its position" with scenarios {
+test "a stall is reported with its position and the nearest miss" {
+  text = "terms:\nwait 5s\non \"Folder: \"\non \"Accept the license?\"\ndone"
+  expected = `
+    s:2: in terms: stalled: nothing that was expected came in 5s
+    expected:
+      "Folder: " (line 3)
+      "Accept the license?" (line 4)
+    nearest miss, 1 edit away:
+      wanted "Accept the license?" (line 4)
+      saw    "Accept the licence? [y/n]"
+    last output:
+      | Setup 2.0
+      | Accept the licence? [y/n]
+    `
+  expect_stall(text, "Setup 2.0\r\nAccept the licence? [y/n]", 3, expected)
+}
+
+test "the nearest miss is shown when a timeout's retries run out" {
+  text = "top:\nwait 1s\non \"Name:\" done\non timeout retry top 2 times"
+  expected = `
+    s:4: in top: gave up after retrying top 2 times
+    expected:
+      "Name:" (line 3)
+    nearest miss, 1 edit away:
+      wanted "Name:" (line 3)
+      saw    "name:\n"
+    last output:
+      | x
+      | x
+      | x
+      | x
+      | x
+    `
+  expect_stall(text, "name:\r\n" + "x\r\n".repeat(500), 1, expected)
+}
+
+test "a prompt that the script never expected shows in the report" {
+  expected = `
+    s:2: stalled: the script is done, but the command didn't exit in 30s
+    last output:
+      | ok
+      | Reboot?
+    `
+  expect_stall("wait for \"ok\"\ndone", "ok\r\nReboot?", 3, expected)
+}
+
+test "an early exit is reported with its position" {
   with_script(greeting, () => {
     Exec.register("setup", Script { code: 9 })
-    stderr = "s:3: in greet: the command exited with 9, which wasn't expected here\n"
-    expect run_command("run s --set user=ann setup") == CommandResult { exit_code: 4, stderr }
+    stderr = `
+      s:3: in greet: the command exited with 9, which wasn't expected here
+      expected:
+        "Your name: " (line 3)
+      nearest miss: none, since no new output had anything in common with a phrase
+      the command printed nothing
+      `
+    expect run_command("run s --set user=ann setup")
+      == CommandResult { exit_code: 4, stderr: "{stderr}\n" }
   })
 }

@@ -2,6 +2,7 @@
 import io
 import tasks
 import ./check { CheckedScript }
+import ./near_miss { Tracker }
 import ./script { Action, Case, Deadline, Retry, Script, StepKind, Wait }
 import ./search { Search }
 import ./session { Ending, Session }
@@ -18,7 +19,10 @@ pub type Reason =
   | output_lost(Text)
 
 // `section` is the nearest label above the line.
-pub data Failure { reason: Reason, line: Int, section: Text? }
+pub data Failure { reason: Reason, line: Int, section: Text?, misses: Misses }
+
+// The phrases of a wait that ended without any of them, and how close each came.
+pub data Misses { cases: List<Case> = [], trackers: List<Tracker> = [] }
 
 type Player {
   values: Values,
@@ -34,6 +38,10 @@ type Player {
 
   // Whether an `exit` case has accepted the way that the command ended.
   accepted_exit: Bool = false,
+
+  // These are from the last wait that had phrases. They outlast it, since a script that branches
+  // on a timeout or an exit only fails at a later step.
+  misses: Misses = Misses {},
 }
 
 // `inputs` has a value for each of the script's inputs.
@@ -47,7 +55,7 @@ pub fn play(checked: CheckedScript, inputs: Values, edit session: Session) {
       action = player.perform(step.kind, script.deadline, edit session)
       player.follow(action, index, script, edit session)
     } catch reason {
-      fail Failure { reason, line: player.line, section: step.section }
+      fail Failure { reason, line: player.line, section: step.section, misses: player.misses }
     }
 
     index = next else return
@@ -125,30 +133,40 @@ fn Player.wait_for_success(edit self, deadline: Deadline, edit session: Session)
   }
 }
 
-// Returns the case that happened. A phrase comes before the exit, since it was written before it.
+// Returns the case that happened. A phrase beats the exit, since the command printed it first.
 fn Player.wait(edit self, wait: Wait, edit session: Session) -> Case {
-  phrase_cases = wait.cases.filter(case => case.event is :phrase(_))
-  phrases = wait.cases.filter_map(case => case.phrase())
-  timeout_case = wait.cases.first_where(case => case.event is :timeout)
+  if @wait_for_phrase(wait, edit session) is some(case) { return case }
+  if session.ending is some(ending) { return @accept_exit(wait, ending) }
+  wait.cases.first_where(case => case.event is :timeout) else fail Reason.timed_out(wait.deadline)
+}
+
+// Returns none if the command ends or the deadline passes first.
+fn Player.wait_for_phrase(edit self, wait: Wait, edit session: Session) -> Case? {
   until = Clock.monotonic() + wait.deadline
-  var search = Search(phrases.map(phrase => phrase.pattern(@values))), is_in_time = true
+  cases = wait.cases.filter(case => case.event is :phrase(_))
+  phrases = cases.filter_map(case => case.phrase())
+  var search = Search(phrases.map(phrase => phrase.pattern(@values)))
+  var trackers = search.patterns.map(pattern => Tracker(pattern)), is_in_time = true
   loop {
+    size_before = search.kept.size
     search.read(edit @unread)
     if search.winner is some(index) {
       for at, value in search.captures() { @values[phrases[index].captured_names()[at]] = value }
-      return phrase_cases[index]
+      @misses = Misses {}
+      return cases[index]
     }
 
-    if session.ending is some(ending) { return @accept_exit(wait, ending) }
-    if not is_in_time { break }
+    for edit tracker in trackers { tracker.read(search.kept[size_before..]) }
+    if session.ending is not none or not is_in_time { break }
 
     // Only after a timeout can a later wait read what this one has passed over.
-    if timeout_case is none { search.forget_old_lines() }
+    if not wait.cases.any(case => case.event is :timeout) { search.forget_old_lines() }
     is_in_time = session.receive(edit @unread, until)
   }
 
   search.give_back(edit @unread)
-  timeout_case else fail Reason.timed_out(wait.deadline)
+  if not cases.is_empty() { @misses = Misses { cases, trackers } }
+  none
 }
 
 fn Player.accept_exit(edit self, wait: Wait, ending: Ending) -> Case {

@@ -37,6 +37,7 @@ test "a retry goes back as often as it says, and no more" {
     reason: :out_of_retries(_),
     line: 6,
     section: some("top"),
+    ..,
   }
 
   expect typed() == "y\r".repeat(4)

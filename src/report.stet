@@ -1,12 +1,80 @@
 // Explains a failed run. It never quotes an answer, since that may be a password.
 import time
 import unix
-import ./player { Failure, Reason }
+import ./near_miss
+import ./player { Failure, Misses, Reason }
+import ./script { Case }
 import ./session { Ending }
 
-pub fn describe(script_name: Str, failure: Failure) -> Text {
+const tail_lines = 5
+
+// `tail` is the end of the command's output.
+pub fn describe(script_name: Str, failure: Failure, tail: [u8]) -> Text {
   section = if failure.section is some(label) { " in {label}:" } else { "" }
-  "{script_name}:{failure.line}:{section} {reason_text(failure.reason)}"
+  var lines: List<Text> = ["{script_name}:{failure.line}:{section} {reason_text(failure.reason)}"]
+  lines.append(miss_lines(failure.misses))
+  lines.append(output_lines(tail))
+  lines.join("\n")
+}
+
+fn miss_lines(misses: Misses) -> List<Text> {
+  if misses.cases.is_empty() { return [] }
+
+  var lines: List<Text> = ["expected:"]
+  for case in misses.cases { lines.push("  {phrase_text(case)}") }
+  index = near_miss.nearest(misses.trackers) else {
+    lines.push("nearest miss: none, since no new output had anything in common with a phrase")
+    return lines
+  }
+
+  tracker = misses.trackers[index]
+  lines.push("nearest miss, {tracker.fewest_edits.with_noun("edit", "edits")} away:")
+  lines.push("  wanted {phrase_text(misses.cases[index])}")
+  lines.push("  saw    {quoted(tracker.excerpt())}")
+  lines
+}
+
+fn phrase_text(case: Case) -> Text {
+  phrase = case.phrase() else panic("only a phrase can be missed")
+  "{phrase.source} (line {case.line})"
+}
+
+fn output_lines(tail: [u8]) -> List<Text> {
+  if tail.is_empty() { return ["the command printed nothing"] }
+
+  var lines: List<Text> = ["last output:"]
+  for line in tail.utf8_lossy().lines().last_items(tail_lines) { lines.push("  | {line}") }
+  lines
+}
+
+// Writes output as it would be written in a phrase, so that it can be pasted into the script.
+fn quoted(bytes: [u8]) -> Text {
+  var text = "\"", at = 0
+  while at < bytes.size {
+    if bytes.decode_char(at) is some((char, size)) and is_visible(char) {
+      text.add(escaped(char))
+      at += size
+    } else {
+      text.add("\\x{Int(bytes[at]).hex(2)}")
+      at += 1
+    }
+  }
+
+  text + "\""
+}
+
+// A space that isn't ASCII, such as a no-break space, would look like the one in the phrase.
+fn is_visible(char: Char) -> Bool {
+  char is '\n' | '\t' | ' ' or not (char.is_unsafe_to_print() or char.is_space())
+}
+
+fn escaped(char: Char) -> Text {
+  match char {
+    '\n' => `\n`
+    '\t' => `\t`
+    '\\' | '"' | '{' => "\\{char}"
+    else => "{char}"
+  }
 }
 
 fn reason_text(reason: Reason) -> Text {

@@ -17,6 +17,7 @@ const max_drain_size = 1 << 20
 // Unless the terminal is in raw mode, Linux silently drops the rest of a longer line.
 pub const max_line_size = 4095
 
+const tail_size = 400
 const reopen_interval = 20ms
 const grace_period = 2s
 
@@ -24,6 +25,9 @@ pub type Session {
   child: exec.Child,
   terminal: net.ConnId,
   filter: Filter,
+
+  // The last of the plain text, for a report.
+  pub readonly tail: List<u8> = [],
 
   // Once this is set, all that the command wrote has been received.
   pub readonly ending: Ending? = none,
@@ -74,7 +78,9 @@ pub fn Session.receive(edit self, edit unread: List<u8>, until: MonotonicTime) -
 
   is_in_time = Clock.monotonic() < until
   if @ending is not none or not is_in_time { drain(@terminal, edit raw) }
-  unread.append(@filter.clean(raw))
+  text = @filter.clean(raw)
+  @tail = (@tail + text.last_items(tail_size)).last_items(tail_size)
+  unread.append(text)
   is_in_time
 }
 
