@@ -1,6 +1,7 @@
 // parley checks a dialogue script, and plays it against an interactive command.
 import cli
 import io
+import sockets
 import system
 import ./check { CheckedScript }
 import ./player
@@ -74,19 +75,21 @@ fn play(file: cli.File, words: CommandLine, options: RunOptions) {
   }
 }
 
-fn run(command: Command) {
+fn run(command: Command) -> u8 {
   match command {
     :check(file) => _ = load(file)
     :run(file, words, options) => play(file, words, options)
-  }
-}
-
-fn main() -> u8 {
-  command = cli.read<Command>("parley") catch e { return cli.report(e) }
-  run(command) catch stop {
+  } catch stop {
     io.print_error(stop.message)
     return stop.code
   }
 
   0
+}
+
+fn main() -> u8 {
+  command = cli.read<Command>("parley") catch e { return cli.report(e) }
+  (code, received) = sockets.until_signal([:int, :term, :hup], 10s, () => run(command))
+  if received is some(signal) { Signals.exit_with_signal(signal) }
+  code
 }

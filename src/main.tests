@@ -1,6 +1,7 @@
 // These tests run the real main on a simulated machine.
 import exec { Script }
-import server/scenarios { CommandResult, run_command }
+import tasks
+import server/scenarios { CommandResult, run_command, start_command }
 
 with scenarios
 
@@ -137,5 +138,18 @@ test "an early exit is reported with its position" {
       `
     expect run_command("run s --set user=ann setup")
       == CommandResult { exit_code: 4, stderr: "{stderr}\n" }
+  })
+}
+
+test "a signal stops the command, and isn't taken for a timeout" {
+  step = each("pause 1m", "wait for timeout", `wait for exit`)
+  with_script("{step}\nprint \"went on\"\ndone", () => {
+    Exec.register("setup", Script { steps: [:sleep(1h)] })
+    process = start_command("run s setup")
+    _ = tasks.sleep(5s)
+    process.signal(:term)
+    expect process.wait_for_exit(5s) == 143
+    expect process.stdout() == "" and process.stderr().starts_with("s:1: interrupted\n")
+    expect Exec.signals.first() == :term
   })
 }

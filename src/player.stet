@@ -17,6 +17,7 @@ pub type Reason =
   | out_of_retries(Retry)
   | gave_up(Text)
   | output_lost(Text)
+  | interrupted
 
 // `section` is the nearest label above the line.
 pub data Failure { reason: Reason, line: Int, section: Text?, misses: Misses }
@@ -53,6 +54,7 @@ pub fn play(checked: CheckedScript, inputs: Values, edit session: Session) {
     player.line = step.line
     next = {
       action = player.perform(step.kind, script.deadline, edit session)
+      fail_if_interrupted()
       player.follow(action, index, script, edit session)
     } catch reason {
       fail Failure { reason, line: player.line, section: step.section, misses: player.misses }
@@ -60,6 +62,11 @@ pub fn play(checked: CheckedScript, inputs: Values, edit session: Session) {
 
     index = next else return
   }
+}
+
+// A signal ends a wait just as its deadline does, and the script mustn't go on as if it had.
+fn fail_if_interrupted() {
+  if tasks.is_canceled() { fail Reason.interrupted }
 }
 
 fn Player.perform(edit self, kind: StepKind, deadline: Deadline, edit session: Session) -> Action {
@@ -113,6 +120,7 @@ fn Player.retry_target(edit self, retry: Retry) -> Text {
 
 fn Player.type_keys(edit self, keys: [u8], deadline: Deadline, edit session: Session) {
   session.type_keys(keys, edit @unread, Clock.monotonic() + deadline) catch e {
+    fail_if_interrupted()
     match e {
       :not_reading => fail Reason.not_reading(deadline)
       :line_too_long => fail Reason.line_too_long
@@ -122,6 +130,7 @@ fn Player.type_keys(edit self, keys: [u8], deadline: Deadline, edit session: Ses
 
 fn print_line(text: [u8], deadline: Deadline) {
   tasks.limit_waits(deadline, () => io.write_stdout(concat([text, "\n"]))) catch e {
+    fail_if_interrupted()
     fail Reason.output_lost("{e.unquoted()}")
   }
 }
@@ -136,6 +145,7 @@ fn Player.wait_for_success(edit self, deadline: Deadline, edit session: Session)
 // Returns the case that happened. A phrase beats the exit, since the command printed it first.
 fn Player.wait(edit self, wait: Wait, edit session: Session) -> Case {
   if @wait_for_phrase(wait, edit session) is some(case) { return case }
+  fail_if_interrupted()
   if session.ending is some(ending) { return @accept_exit(wait, ending) }
   wait.cases.first_where(case => case.event is :timeout) else fail Reason.timed_out(wait.deadline)
 }
@@ -157,7 +167,7 @@ fn Player.wait_for_phrase(edit self, wait: Wait, edit session: Session) -> Case?
     }
 
     for edit tracker in trackers { tracker.read(search.kept[size_before..]) }
-    if session.ending is not none or not is_in_time { break }
+    if session.ending is not none or not is_in_time or tasks.is_canceled() { break }
 
     // Only after a timeout can a later wait read what this one has passed over.
     if not wait.cases.any(case => case.event is :timeout) { search.forget_old_lines() }

@@ -91,6 +91,7 @@ fn reason_text(reason: Reason) -> Text {
       "gave up after retrying {retry.label} {retry.count.with_noun("time", "times")}"
     :gave_up(message) => "failed: {message}"
     :output_lost(cause) => "couldn't print: {cause}"
+    :interrupted => "interrupted"
   }
 }
 
@@ -105,7 +106,7 @@ fn ending_text(ending: Ending) -> Text {
 
 pub fn exit_code(reason: Reason) -> u8 {
   match reason {
-    :gave_up(_) | :out_of_retries(_) | :line_too_long | :output_lost(_) => 1
+    :gave_up(_) | :out_of_retries(_) | :line_too_long | :output_lost(_) | :interrupted => 1
     :timed_out(_) | :still_running(_) | :not_reading(_) => 3
     :ended(_) => 4
   }
