@@ -18,6 +18,7 @@ type CommandLine = List<Text> where it.size > 0
 
 data RunOptions {
   inputs: List<(Text, Text)>,  // give one of the script's inputs its value
+  show: Bool,                  // copy the command's output to standard error
 }
 
 Command is cli.Cli
@@ -55,8 +56,8 @@ fn input_values(declared: [Text], given: [(Text, Text)]) -> Values {
   values
 }
 
-fn start(words: CommandLine) -> Session {
-  Session.start(words[0], words[1..]) catch e {
+fn start(words: CommandLine, shows_output: Bool) -> Session {
+  Session.start(words[0], words[1..], shows_output) catch e {
     match e {
       :not_runnable => fail refusal("can't run {words[0]}: it isn't a program, and has no #! line")
       :failed(cause) => fail refusal("can't run {words[0]}: {cause}")
@@ -67,9 +68,10 @@ fn start(words: CommandLine) -> Session {
 fn play(file: cli.File, words: CommandLine, options: RunOptions) {
   checked = load(file)
   inputs = input_values(checked.script.inputs, options.inputs)
-  var running = start(words)
+  var running = start(words, options.show)
   player.play(checked, inputs, edit running) catch failure {
     message = report.describe(file.text(), failure, running.tail)
+    if options.show { io.print_error("") }  // The output may have stopped in the middle of a line.
     running.stop()
     fail Stop { code: report.exit_code(failure.reason), message }
   }

@@ -153,3 +153,10 @@ test "a signal stops the command, and isn't taken for a timeout" {
     expect Exec.signals.first() == :term
   })
 }
+
+test "--show copies the output as phrases see it" {
+  with_script("wait for \"a\"\ndone", () => {
+    Exec.register("setup", Script { steps: [:stdout("\u{1b}[1ma\r\n"), :sleep(1s), :stdout("b")] })
+    expect run_command("run s --show setup") == CommandResult { stderr: "a\nb" }
+  })
+}

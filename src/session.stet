@@ -3,6 +3,7 @@ import exec
 import net
 import system
 import tasks
+import unix
 import ./plain_text { Filter }
 
 pub type Ending = exited(Int) | killed(Int)
@@ -25,6 +26,7 @@ pub type Session {
   child: exec.Child,
   terminal: net.ConnId,
   filter: Filter,
+  shows_output: Bool,
 
   // The last of the plain text, for a report.
   pub readonly tail: List<u8> = [],
@@ -33,7 +35,8 @@ pub type Session {
   pub readonly ending: Ending? = none,
 }
 
-pub fn Session.start(program: Str, arguments: [Text]) -> Session {
+// With `shows_output`, the plain text is copied to standard error as it's received.
+pub fn Session.start(program: Str, arguments: [Text], shows_output: Bool = false) -> Session {
   options = exec.Start {
     input: :terminal,
     output: :terminal,
@@ -55,7 +58,7 @@ pub fn Session.start(program: Str, arguments: [Text]) -> Session {
   }
 
   terminal = Exec.stream(child, :input) else panic("the input is a terminal")
-  Session { child, terminal, filter: Filter() }
+  Session { child, terminal, filter: Filter(), shows_output }
 }
 
 // Waits until there's output, the command ends or the time is up, and adds any output to `unread`
@@ -80,8 +83,14 @@ pub fn Session.receive(edit self, edit unread: List<u8>, until: MonotonicTime) -
   if @ending is not none or not is_in_time { drain(@terminal, edit raw) }
   text = @filter.clean(raw)
   @tail = (@tail + text.last_items(tail_size)).last_items(tail_size)
+  if @shows_output { show(text) }
   unread.append(text)
   is_in_time
+}
+
+// A failed write is ignored, since it's no reason to stop an installer halfway.
+fn show(text: [u8]) {
+  if not text.is_empty() { _ = Stderr.write(text) }
 }
 
 // A terminal reads as closed while nobody has it open, but the command may open /dev/tty again.
