@@ -1,0 +1,93 @@
+#!/bin/sh
+# Tests what only a real pseudo-terminal and real processes can show.
+set -eu
+
+fail() { echo "$1: $(cat err)"; exit 1; }
+
+# Plays the lines $2 against the shell code $3, and checks that the exit code is $1.
+play() {
+  printf '%s\n' "$2" > script
+  code=0
+  "$PROGRAM" run script -- sh -c "$3" > out 2> err || code=$?
+  [ "$code" = "$1" ] || fail "$3: expected exit code $1, but got $code"
+}
+
+is_running() { [ -e "/proc/$1" ] && ! grep -q '^State:.Z' "/proc/$1/status"; }
+
+# What's printed just before the exit is never lost.
+for _ in $(seq 30); do
+  play 0 'wait for "last {?word}\n"
+    print "{word}"
+    done' 'seq 3000; echo last word'
+  [ "$(cat out)" = word ] || fail "lost the last line"
+done
+
+# A command can close its terminal, and open it again to ask something.
+play 0 'wait for "Name: "
+  send "ann"
+  done' 'exec > /dev/null 2>&1 < /dev/null; sleep 0.3
+  printf "Name: " > /dev/tty; read -r name < /dev/tty; [ "$name" = ann ]'
+
+# A service that an installer starts outlives the run, and doesn't hold it up.
+play 0 'done' 'trap "" HUP; sleep 60 & echo $! > pid'
+is_running "$(cat pid)" || fail "the service was killed"
+kill "$(cat pid)"
+
+# A failed run lets the command clean up, even noisily, and leaves none of its processes.
+give_up='wait
+  on "ready" fail "stop"
+  on exit done'
+play 1 "$give_up" 'trap "seq 50000; touch cleaned; exit" TERM
+  setsid sleep 60 & echo $! > pid; echo ready; wait'
+[ -e cleaned ] || fail "the command couldn't clean up"
+! is_running "$(cat pid)" || fail "a process was left behind"
+
+play 1 "$give_up" 'trap "" TERM HUP; echo $$ > pid; echo ready; sleep 60'
+! is_running "$(cat pid)" || fail "a command that ignores signals was left behind"
+
+# Control keys work as a person's do.
+play 0 'wait for "ready"
+  type "\x03"
+  wait for exit 7
+  done' 'trap "exit 7" INT; echo ready; read -r line'
+play 0 'type "\x04"
+  done' 'cat'
+
+# The longest line arrives whole, and a longer one is refused and not cut short.
+letters() { head -c "$1" /dev/zero | tr '\0' a; }
+play 0 "send \"$(letters 4095)\"
+  done" 'read -r line; [ ${#line} = 4095 ]'
+play 1 "send \"$(letters 4096)\"
+  done" 'read -r line'
+grep -q 'at most 4095 bytes' err || fail "no reason was given"
+
+# In raw mode an answer of any size goes through a command that echoes it, and one that's never
+# read runs into the deadline.
+long_answer="wait 30s for \"ready\"
+  type \"$(letters 300000)!\"
+  wait for \"a!\"
+  done"
+play 0 "$long_answer" 'stty raw -echo; echo ready; head -c 300001'
+play 3 "deadline 500ms
+  $long_answer" 'stty raw -echo; echo ready; sleep 60'
+grep -q "didn't take the answer" err || fail "no reason was given"
+play 4 "$long_answer" 'stty raw -echo; echo ready; sleep 0.2'
+
+# A signal is noticed even in a flood of output.
+printf 'wait 1m for "never"\ndone\n' > script
+rm pid
+"$PROGRAM" run script -- sh -c 'echo $$ > pid; exec yes' 2> err &
+for _ in $(seq 300); do [ -s pid ] || sleep 0.1; done
+kill -TERM $!
+code=0
+wait $! || code=$?
+[ "$code" = 143 ] && grep -q 'script:1: interrupted' err || fail "got $code after a signal"
+! is_running "$(cat pid)" || fail "the command outlived the signal"
+
+# A prompt is found after 30 MB of lines, or in a line of that size.
+for output in 'seq 4000000' 'seq 4000000 | tr "\n" " "'; do
+  play 0 'wait 2m for "Key: {?key}\n"
+    print "{key}"
+    done' "$output; echo Key: 42"
+  [ "$(cat out)" = 42 ] || fail "missed the key"
+done
