@@ -3,6 +3,7 @@ import io
 import tasks
 import ./check { CheckedScript }
 import ./near_miss { Tracker }
+import ./pattern { Pattern }
 import ./script { Action, Case, Deadline, Retry, Script, StepKind, Wait }
 import ./search { Search }
 import ./session { Ending, Session }
@@ -25,14 +26,20 @@ pub data Failure { reason: Reason, line: Int, section: Text?, misses: Misses }
 // The phrases of a wait that ended without any of them, and how close each came.
 pub data Misses { cases: List<Case> = [], trackers: List<Tracker> = [] }
 
+// The search for one wait's phrases, and how close each has come.
+type Watch { search: Search, trackers: List<Tracker> }
+
 type Player {
   values: Values,
 
   // The line that's being played.
   line: Int = 0,
 
-  // Output that no phrase has used up.
+  // Output that no wait has read.
   unread: List<u8> = [],
+
+  // The last wait's watch, if it found nothing. It holds the output that came before `unread`.
+  unfinished: Watch? = none,
 
   // How often the `retry` on each line has gone back.
   retries: Map<Int, Int> = Map(),
@@ -155,28 +162,46 @@ fn Player.wait_for_phrase(edit self, wait: Wait, edit session: Session) -> Case?
   until = Clock.monotonic() + wait.deadline
   cases = wait.cases.filter(case => case.event is :phrase(_))
   phrases = cases.filter_map(case => case.phrase())
-  var search = Search(phrases.map(phrase => phrase.pattern(@values)))
-  var trackers = search.patterns.map(pattern => Tracker(pattern)), is_in_time = true
+  var watch = @start_watch(phrases.map(phrase => phrase.pattern(@values))), is_in_time = true
   loop {
-    size_before = search.kept.size
-    search.read(edit @unread)
-    if search.winner is some(index) {
-      for at, value in search.captures() { @values[phrases[index].captured_names()[at]] = value }
+    if watch.read(edit @unread) is some(index) {
+      names = phrases[index].captured_names()
+      for at, value in watch.search.captures() { @values[names[at]] = value }
       @misses = Misses {}
       return cases[index]
     }
 
-    for edit tracker in trackers { tracker.read(search.kept[size_before..]) }
     if session.ending is not none or not is_in_time or tasks.is_canceled() { break }
 
     // Only after a timeout can a later wait read what this one has passed over.
-    if not wait.cases.any(case => case.event is :timeout) { search.forget_old_lines() }
+    if not wait.cases.any(case => case.event is :timeout) { watch.search.forget_old_lines() }
     is_in_time = session.receive(edit @unread, until)
   }
 
-  search.give_back(edit @unread)
-  if not cases.is_empty() { @misses = Misses { cases, trackers } }
+  if not cases.is_empty() { @misses = Misses { cases, trackers: watch.trackers } }
+  @unfinished = watch
   none
+}
+
+// A wait that's retried carries on where it stopped, or each try would read all the output again.
+fn Player.start_watch(edit self, patterns: [Pattern]) -> Watch {
+  if @unfinished.take() is some(last) {
+    if last.search.patterns == patterns { return last }
+    last.search.give_back(edit @unread)
+  }
+
+  Watch { search: Search(patterns), trackers: patterns.map(pattern => Tracker(pattern)) }
+}
+
+// Returns the winner, if there is one yet.
+fn Watch.read(edit self, edit unread: List<u8>) -> Size? {
+  size_before = @search.kept.size
+  @search.read(edit unread)
+  if @search.winner is none {
+    for edit tracker in @trackers { tracker.read(@search.kept[size_before..]) }
+  }
+
+  @search.winner
 }
 
 fn Player.accept_exit(edit self, wait: Wait, ending: Ending) -> Case {

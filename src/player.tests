@@ -91,3 +91,9 @@ test "done needs an exit with 0, unless the script has accepted another" {
   run("wait for exit 3; done", [], code: 3)
   run("wait for exit; done", [], code: 3)
 }
+
+test "a capture can straddle the tries of one wait" {
+  steps: List<ScriptStep> = [:stdout("id 1"), :sleep(2500ms), :stdout("2\n"), :read_until("\r")]
+  run(`top:; wait 1s; on "id {?id}\n"; on timeout retry top 5 times; send "{id}"; done`, steps)
+  expect typed() == "12\r"
+}
