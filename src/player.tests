@@ -1,5 +1,6 @@
 import exec { FakeExec, FakeStreams, ScriptStep, Scripts }
 import sim
+import ./samples { Letter, bytes_of }
 
 with Exec, Scripts = FakeExec.new(), Net = FakeStreams.new()
 
@@ -96,4 +97,72 @@ test "a capture can straddle the tries of one wait" {
   steps: List<ScriptStep> = [:stdout("id 1"), :sleep(2500ms), :stdout("2\n"), :read_until("\r")]
   run(`top:; wait 1s; on "id {?id}\n"; on timeout retry top 5 times; send "{id}"; done`, steps)
   expect typed() == "12\r"
+}
+
+table DrawnEvent | text: Str {
+  one            | `"a"`
+  two            | `"bb"`
+  line           | `"b\n"`
+  capture        | `"b{?x}a"`
+  whole_line     | `"{?x}\n"`
+  value          | `"{x}b"`
+  exit           | "exit 0"
+  timeout        | "timeout"
+}
+
+table DrawnAction | text: Str {
+  next            | ""
+  skip            | "goto end"
+  again           | "retry top 3 times"
+  again_or_skip   | "retry top 1 time else goto end"
+  give_up         | `fail "{x}"`
+}
+
+data DrawnWait { first: DrawnEvent, others: List<(DrawnEvent, DrawnAction)>, sends_value: Bool }
+
+// Drops the lines that the check objects to, so that most drawn scripts get played.
+fn drawn_script(waits: [DrawnWait]) -> CheckedScript? {
+  var lines: List<Text> = ["top:"]
+  for index, wait in waits.first_items(3) {
+    lines.append(["wait", "on {wait.first.text}"])
+    for (event, action) in wait.others.first_items(3) {
+      lines.push("on {event.text} {action.text}")
+    }
+
+    lines.push(if wait.sends_value { `send "{x}"` } else { "send \"{index}\"" })
+  }
+
+  lines.append(["retry top 2 times else goto end", "end:", "done"])
+  while not lines.is_empty() {
+    return check.load(lines.join("\n")) catch e {
+      _ = lines.remove(e.problems[0].line - 1)
+      continue
+    }
+  }
+
+  none
+}
+
+// Returns how the run ended, and what was typed.
+fn outcome(script: CheckedScript, reads: [List<u8>], exits: Bool) -> (Text, Text) {
+  var steps = List<ScriptStep>()
+  for bytes in reads { steps.append([:stdout(bytes.utf8_lossy()), :sleep(100ms)]) }
+  if not exits { steps.push(:read_to_end) }
+  Exec.register_once("setup", exec.Script { steps })
+  var session = Session.start("setup", []), ending = "done"
+  play(script, Map(), edit session) catch e { ending = "{e.line}: {e.reason}" }
+  _ = tasks.sleep(1m)
+
+  // A command that exits here never reads its input.
+  (ending, if exits { "" } else { typed() })
+}
+
+test "a script that passes the check comes to an end, and the same one at any split" (
+  waits: List<DrawnWait>,
+  reads: List<List<Letter>>,
+  exits: Bool,
+) {
+  script = drawn_script(waits) else return
+  pieces = reads.first_items(10).map(letters => bytes_of(letters.first_items(4)))
+  expect outcome(script, pieces, exits) == outcome(script, [pieces.flat_map(piece => piece)], exits)
 }
