@@ -66,6 +66,9 @@ fn start(words: CommandLine, shows_output: Bool) -> Session {
 }
 
 fn play(file: cli.File, words: CommandLine, options: RunOptions) {
+  // The command is only started once its script has passed the check.
+  claim before Session.start(_, _, _) { check.load returned _ }
+
   checked = load(file)
   inputs = input_values(checked.script.inputs, options.inputs)
   var running = start(words, options.show)
