@@ -54,9 +54,14 @@ type Player {
 
 // `inputs` has a value for each of the script's inputs.
 pub fn play(checked: CheckedScript, inputs: Values, edit session: Session) {
+  // A run never succeeds while the command is running, or if a signal killed it.
+  claim if succeeds { session.ending is some(:exited(_)) }
+
   script = checked.script
   var player = Player { values: inputs }, index: Size = 0
   loop {
+    invariant if player.accepted_exit { session.ending is some(:exited(_)) }
+
     step = script.steps[index]
     player.line = step.line
     next = {
