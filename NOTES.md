@@ -16,3 +16,23 @@
 5. A script with an undefined name or a dead end is refused before my command is started.
 6. A run succeeds only if the script reached `done` and the command exited as the script expected.
 7. When a run fails, I'm told where the script was, and which expected phrase came closest.
+
+## Other rules
+- The terminal has 80 columns and 24 rows, and TERM is `dumb`. For another, run `env TERM=… COMMAND`.
+- The terminal echoes answers as it would a person's, and a phrase can match that echo.
+- A carriage return that ends some text counts as a line break, so a progress bar is many lines.
+- If a capture could start in several places it starts at the first, and it stops as soon as it can.
+  One at the start of a phrase starts at the line's start, or where the last match ended.
+- A phrase needs some fixed text, and a value inside it matches only itself.
+- A phrase that was printed before the command exited wins over the exit.
+- A wait that times out uses up no output.
+- No `exit` case accepts a command that was killed by a signal.
+- An answer for a command that has already exited goes nowhere, and the next wait sees the exit.
+- Typing and `print` have the script's deadline too.
+- An answer with a line of over 4,095 bytes fails the run, unless the terminal is in raw mode, since
+  Linux would cut it short.
+- The nearest miss is the phrase that needs the smallest share of its fixed bytes edited, in the
+  output since the last match. It's from the last wait that had phrases, unless one of them matched.
+- After SIGINT, SIGTERM or SIGHUP, parley stops the command, reports its position and ends by that
+  signal.
+- The check reports mistakes in syntax first, then in labels, and then the rest.

@@ -1,4 +1,4 @@
-// Explains a failed run. It never quotes an answer, since that may be a password.
+// Explains a failed run. It never quotes the script's answers, since one may be a password.
 import time
 import unix
 import ./near_miss

@@ -56,3 +56,10 @@ expect_exit 4 "$PROGRAM" run script -- sh -c 'kill -KILL $$'
 expect_text err 'killed by SIGKILL'
 expect_exit 2 "$PROGRAM" run script -- ./missing
 expect_text err "can't run ./missing"
+
+# The example in README.md.
+examples=$(dirname "$0")/../examples
+expect_exit 0 "$PROGRAM" run "$examples/setup.parley" --set key=1234 -- "$examples/setup.sh"
+[ "$(cat out)" = 2.4 ]
+expect_exit 1 "$PROGRAM" run "$examples/setup.parley" --set key=1 -- "$examples/setup.sh"
+expect_text err 'setup.parley:14: in register: failed: setup said: the key is invalid'
