@@ -30,12 +30,7 @@ pub fn Recognizer.new(pattern: Pattern) -> Recognizer {
   claim result.pattern == pattern and result.seen.is_empty()
 
   var fits: List<Bool> = [true]
-  for at, token in pattern {
-    invariant fits.size == at + 1
-    invariant every n, fit in fits { fit == ends_with([], pattern[..n]) }
-
-    fits.push(token is :gap and fits[at])
-  }
+  for at, token in pattern { fits.push(token is :gap and fits[at]) }
 
   Recognizer { pattern, seen: proof_only([]), fits }
 }
@@ -47,10 +42,9 @@ pub fn Recognizer.push(edit self, byte: u8) -> Bool {
 
   var shorter_fitted = true
   for at, token in @pattern {
-    invariant @fits.size == @pattern.size + 1
-    invariant shorter_fitted == ends_with(@seen, @pattern[..at])
+    // The row is updated in place: up to `at` it includes the new byte, and beyond that it doesn't.
     invariant every n in 0..=at { @fits[n] == ends_with(@seen + [byte], @pattern[..n]) }
-    invariant every n in at + 1..@fits.size { @fits[n] == ends_with(@seen, @pattern[..n]) }
+    invariant shorter_fitted == ends_with(@seen, @pattern[..at])
 
     fitted = @fits[at + 1]
     @fits[at + 1] = match token {

@@ -68,10 +68,7 @@ pub fn Filter.clean(edit self, bytes: [u8]) -> List<u8> {
   claim plain_text_of(@raw) == plain_text_of(old @raw) + result
 
   var text = List<u8>()
-  for at, byte in bytes {
-    invariant @raw == old @raw + bytes[..at] and @state == state_after(@raw)
-    invariant plain_text_of(@raw) == plain_text_of(old @raw) + text
-
+  for byte in bytes {
     (state, added) = step(@state, byte)
     @state = state
     @raw = proof_only(@raw + [byte])

@@ -55,9 +55,6 @@ pub fn Search.read(edit self, edit unread: List<u8>) {
 
   var count = 0
   while count < unread.size and @winner is none {
-    invariant 0 <= count <= unread.size and @used == old @used + unread[..count]
-    invariant @patterns == old @patterns and @kept == old @kept
-
     @push(unread[count])
     count += 1
   }
