@@ -172,3 +172,9 @@ pub fn captured_in(phrase: Str) -> List<u8> {
 pub fn with_stars(phrase: Str) -> Text {
   phrase.replace("X", "*").replace("Y", "*").replace("Z", "*")
 }
+
+// The line that a step is on. A wait's choices are on the lines below it.
+pub fn Draft.line_of(self, at: Int) -> Int {
+  choices_above = @steps[..at].sum(step => if step is :wait(_, choices) { choices.size } else { 0 })
+  @inputs.size + 3 + 2 * at + choices_above
+}

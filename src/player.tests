@@ -152,9 +152,7 @@ fn outcome(script: CheckedScript, reads: [List<u8>], exits: Bool) -> (Text, Text
   var session = Session.start("setup", []), ending = "done"
   play(script, Map(), edit session) catch e { ending = "{e.line}: {e.reason}" }
   _ = tasks.sleep(1m)
-
-  // A command that exits here never reads its input.
-  (ending, if exits { "" } else { typed() })
+  (ending, typed())
 }
 
 test "a script that passes the check comes to an end, and the same one at any split" (

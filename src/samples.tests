@@ -46,3 +46,13 @@ pub fn match_start(text: [u8], tokens: [Token]) -> Size? {
 
   none
 }
+
+// A slow model of what the gaps stand for, in a text that fits exactly.
+pub fn model_gaps(text: [u8], tokens: [Token]) -> List<List<u8>> {
+  token = tokens.first() else return []
+  if token is :byte(_) { return model_gaps(text[1..], tokens[1..]) }
+  var size = 0
+  while not fits_exactly(text[size..], tokens[1..]) { size += 1 }
+  var gaps: List<List<u8>> = [text[..size]]
+  gaps + model_gaps(text[size..], tokens[1..])
+}

@@ -1,5 +1,4 @@
-import ./pattern { Token }
-import ./samples { Letter, Sketch, bytes_of, fits_exactly, match_start, starred }
+import ./samples { Letter, Sketch, bytes_of, match_start, model_gaps, starred }
 
 // Returns the winner, and all the output that's left after its match.
 fn outcome(patterns: [Pattern], reads: [List<u8>]) -> (Size?, List<u8>) {
@@ -79,15 +78,6 @@ test "a capture is part of one line" {
   expect captured_text("*=*\n", "junk\nkey=a=b\n") == ["key", "a=b"]
   expect captured_text("Key:\n*\n", "old\nKey:\n1234\n") == ["1234"]
   expect captured_text("[*]", "[]") == [""]
-}
-
-fn model_gaps(text: [u8], tokens: [Token]) -> List<List<u8>> {
-  token = tokens.first() else return []
-  if token is :byte(_) { return model_gaps(text[1..], tokens[1..]) }
-  var size = 0
-  while not fits_exactly(text[size..], tokens[1..]) { size += 1 }
-  var gaps: List<List<u8>> = [text[..size]]
-  gaps + model_gaps(text[size..], tokens[1..])
 }
 
 test "captures don't depend on splits, or on what's forgotten" (

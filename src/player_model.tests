@@ -1,0 +1,220 @@
+// Compares whole runs with a slow model of README.md, which knows all the output in advance.
+import exec { FakeExec, FakeStreams, ScriptStep, Scripts }
+import random { Rng }
+import sim
+import system { FakeStdout }
+import ./check
+import ./drafts { Choice, Draft, Jump, captured_in, with_stars }
+import ./near_miss { Tracker }
+import ./player { Reason }
+import ./samples { match_start, model_gaps, starred }
+import ./session { Session }
+
+with Exec, Scripts = FakeExec.new(), Net = FakeStreams.new(), Stdout, Console = FakeStdout.new()
+
+// What a command prints and when, in milliseconds, and when and how it exits.
+data Command { output: Text, times: List<Int>, exit_time: Int, code: Int }
+
+fn draw_command(edit rng: Rng) -> Command {
+  var output = "", times = List<Int>(), now = 0
+  for _ in 0..rng.below(30) {
+    if rng.chance(0.3) { now += 1000 * rng.between(1, 3) }
+    output.push("aaabbb\n\nc".bytes[rng.below(9)])
+    times.push(now)
+  }
+
+  exit_time = now + 500 + if rng.chance(0.2) { 3_600_000 } else { 1000 * rng.below(4) }
+  Command { output, times, exit_time, code: Int(rng.chance(0.3)) }
+}
+
+fn Command.script(self) -> exec.Script {
+  var steps = List<ScriptStep>(), now = 0, start = 0
+  for times in @times.chunks_by(time => time) {
+    text = @output[start..start + times.size].replace("\n", "\r\n")
+    steps.append([:sleep(Duration.from_ms(times[0] - now)), :stdout(text)])
+    now = times[0]
+    start += times.size
+  }
+
+  steps.push(:sleep(Duration.from_ms(@exit_time - now)))
+  exec.Script { steps, code: @code }
+}
+
+type End = done | stalled | exited(Int) | out_of_retries | gave_up(Text)
+
+// A failed run has a line, and the line of each phrase that it missed, with how close that came.
+data Outcome {
+  end: End = :done,
+  ms: Int = 0,
+  typed: Text = "",
+  printed: Text = "",
+  line: Int = 0,
+  misses: List<(Int, Int)> = [],
+}
+
+type Model {
+  command: Command,
+  values: Map<u8, Text>,
+  outcome: Outcome = Outcome {},
+  used: Int = 0,
+  retries: List<Int> = [],
+  has_seen_exit: Bool = false,
+}
+
+fn Model.fill(self, text: Str) -> Text {
+  text.bytes.map(byte => @values.get(byte) else "{Char(byte)}").join("")
+}
+
+fn Model.type_keys(edit self, keys: Str) {
+  if @outcome.ms < @command.exit_time { @outcome.typed.add(keys) }
+}
+
+// Returns the choice that's taken.
+fn Model.wait(edit self, ms: Int, choices: [Choice]) -> Int {
+  until = @outcome.ms + ms
+  arrived = @command.times.count(time => time <= until)
+  var misses = List<(Int, Int)>()
+  for end in @used..=arrived {
+    text = @command.output.bytes[@used..end]
+    for index, choice in choices {
+      :phrase(phrase) = choice.trigger else continue
+      pattern = starred(with_stars(@fill(phrase)))
+      if match_start(text, pattern) is some(start) {
+        for at, value in model_gaps(text[start..], pattern) {
+          @values[captured_in(phrase)[at]] = value.utf8_lossy()
+        }
+
+        @used = end
+        @outcome.ms = max(@outcome.ms, @command.times[end - 1])
+        @outcome.misses = []
+        return index
+      }
+
+      if end == arrived {
+        var tracker = Tracker(pattern)
+        tracker.read(text)
+        misses.push((@outcome.line + 1 + index, tracker.fewest_edits))
+      }
+    }
+  }
+
+  if not misses.is_empty() { @outcome.misses = misses }
+  if until < @command.exit_time {
+    @outcome.ms = until
+    return choices.find_where(choice => choice.trigger is :timeout) else fail End.stalled
+  }
+
+  @outcome.ms = max(@outcome.ms, @command.exit_time)
+  @has_seen_exit = true
+  code = @command.code
+  choices.find_where(choice => choice.trigger == :exit(none) or choice.trigger == :exit(code))
+    else fail End.exited(code)
+}
+
+// Fails with how the run ends, even if it succeeds.
+fn Model.follow(edit self, jump: Jump, at: Int) -> Int {
+  match jump {
+    :next => at + 1
+    :goto(label) => label
+    :retry(label, count, otherwise) => {
+      @retries.push(@outcome.line)
+      if @retries.count(line => line == @outcome.line) <= count { return label }
+      otherwise else fail End.out_of_retries
+    }
+    :give_up(text) => fail End.gave_up(@fill(text))
+    :done => {
+      if not @has_seen_exit {
+        _ = @wait(drafts.default_ms, [Choice { trigger: :exit(0), jump: :next }])
+      }
+
+      fail End.done
+    }
+  }
+}
+
+// Returns the next step.
+fn Model.step(edit self, draft: Draft, at: Int) -> Int {
+  @outcome.line = draft.line_of(at)
+  var next = Jump.next
+  match draft.steps[at] {
+    :wait(ms, choices) => {
+      index = @wait(ms, choices)
+      @outcome.line += 1 + index
+      next = choices[index].jump
+    }
+    :send(text) => @type_keys(@fill(text) + "\r")
+    :type_keys(text) => @type_keys(@fill(text))
+    :print(text) => @outcome.printed.add(@fill(text) + "\n")
+    :pause(ms) => @outcome.ms += ms
+    :compare(name, text, jump) => if @values[name] == @fill(text) { next = jump }
+    :jump(jump) => next = jump
+  }
+
+  @follow(next, at)
+}
+
+fn input_value(name: u8) -> Text { "b".repeat(Int(name - 'x')) }
+
+fn expected_outcome(draft: Draft, command: Command) -> Outcome {
+  var model = Model { command, values: Map.of(draft.inputs, name => (name, input_value(name))) }
+  var at = 0
+  loop {
+    at = model.step(draft, at) catch end {
+      if end is :done { return Outcome { ..model.outcome, line: 0, misses: [] } }
+      return Outcome { ..model.outcome, end }
+    }
+  }
+}
+
+fn end_of(reason: Reason) -> End {
+  match reason {
+    :timed_out(_) | :still_running(_) => :stalled
+    :ended(:exited(code)) => :exited(code)
+    :out_of_retries(_) => :out_of_retries
+    :gave_up(message) => :gave_up(message)
+    else => panic("the model never fails with {reason}")
+  }
+}
+
+fn real_outcome(draft: Draft, command: Command) -> Outcome {
+  Exec.register_once("setup", command.script())
+  checked = check.load(draft.source())
+  inputs = Map.of(draft.inputs, name => ("{Char(name)}", input_value(name).into_bytes()))
+  (start, printed_before) = (Clock.monotonic(), Stdout.out.size)
+  var session = Session.start("setup", []), outcome = Outcome {}
+  player.play(checked, inputs, edit session) catch failure {
+    outcome = Outcome { end: end_of(failure.reason), line: failure.line }
+    for at, case in failure.misses.cases {
+      outcome.misses.push((case.line, failure.misses.trackers[at].fewest_edits))
+    }
+  }
+
+  Outcome {
+    ..outcome,
+    ms: (Clock.monotonic() - start).ms(),
+    typed: Exec.stdin_of(Exec.calls.size - 1),
+    printed: Stdout.out[printed_before..].utf8_lossy(),
+  }
+}
+
+fn draw_sound_script(edit rng: Rng) -> Draft {
+  var sound = drafts.dull(edit rng)
+  for _ in 0..80 {
+    draft = sound.changed(edit rng)
+    _ = check.load(draft.source()) catch _ { continue }
+    sound = draft
+  }
+
+  sound
+}
+
+test "a run types, prints, lasts and ends as the model says" (seed: u64) {
+  sim.set_max_delay(0ms)
+  var rng = random.new(seed)
+  draft = draw_sound_script(edit rng)
+  for _ in 0..8 {
+    command = draw_command(edit rng)
+    case = "{draft.source()}\n{command}"
+    expect (real_outcome(draft, command), case) == (expected_outcome(draft, command), case)
+  }
+}
