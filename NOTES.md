@@ -5,6 +5,9 @@
 - SPEC.md doesn't define a dead end. Here it is a path that runs off the end of the script, a step
   that nothing leads to, a script that can't reach `done`, talking to a command that has exited, or
   a phrase that another in the same wait always beats.
+- SPEC.md doesn't say which gives way when a wait has more output than it can search in time. Here
+  the deadline holds: the wait times out, even if its phrase is further on, and the report says how
+  much wasn't searched. `on timeout` leaves all of it for the next wait.
 
 ## Rules that must always hold
 1. When several phrases match, the one that ends earliest wins, and a tie goes to the one that I
@@ -24,7 +27,9 @@
 - If a capture could start in several places it starts at the first, and it stops as soon as it can.
   One at the start of a phrase starts at the line's start, or where the last match ended.
 - A phrase needs some fixed text, and a value inside it matches only itself.
-- A phrase that was printed before the command exited wins over the exit.
+- A phrase that was printed before the command exited wins over the exit, so a wait with phrases
+  only sees the exit once it has searched all the output.
+- A wait may search for 250 ms after its deadline, to finish the output that came in time.
 - A wait that times out uses up no output.
 - No `exit` case accepts a command that was killed by a signal.
 - An answer for a command that has already exited goes nowhere, and the next wait sees the exit.

@@ -56,10 +56,10 @@ fn phrase_always_beats(rival: Template, phrase: Template, wins_ties: Bool) -> Bo
   if rival.parts == phrase.parts { return wins_ties }
   if not rival.used_names().is_empty() or not phrase.used_names().is_empty() { return false }
 
-  var sample = phrase.pattern(Map()).map(token => if token is :byte(byte) { byte } else { u8(0) })
+  sample = phrase.pattern(Map()).map(token => if token is :byte(byte) { byte } else { u8(0) })
   var search = Search([rival.pattern(Map())])
-  search.read(edit sample)
-  search.winner is not none and (wins_ties or not sample.is_empty())
+  used_size = search.read(sample)
+  search.winner is not none and (wins_ties or used_size < sample.size)
 }
 
 // Only the first of several in a row is reported.

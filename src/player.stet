@@ -2,11 +2,8 @@
 import io
 import tasks
 import ./check { CheckedScript }
-import ./near_miss { Tracker }
-import ./pattern { Pattern }
 import ./script { Action, Case, Deadline, Retry, Script, StepKind, Wait }
-import ./search { Search }
-import ./session { Ending, Session }
+import ./session { Ending, Miss, Session }
 import ./template { Values }
 
 pub type Reason =
@@ -24,22 +21,13 @@ pub type Reason =
 pub data Failure { reason: Reason, line: Int, section: Text?, misses: Misses }
 
 // The phrases of a wait that ended without any of them, and how close each came.
-pub data Misses { cases: List<Case> = [], trackers: List<Tracker> = [] }
-
-// The search for one wait's phrases, and how close each has come.
-type Watch { search: Search, trackers: List<Tracker> }
+pub data Misses { cases: List<Case> = [], miss: Miss = Miss {} }
 
 type Player {
   values: Values,
 
   // The line that's being played.
   line: Int = 0,
-
-  // Output that no wait has read.
-  unread: List<u8> = [],
-
-  // The last wait's watch, if it found nothing. It holds the output that came before `unread`.
-  unfinished: Watch? = none,
 
   // How often the `retry` on each line has gone back.
   retries: Map<Int, Int> = Map(),
@@ -88,7 +76,7 @@ fn Player.perform(edit self, kind: StepKind, deadline: Deadline, edit session: S
       @line = case.line
       return case.action
     }
-    :type_keys(keys) => @type_keys(keys.fill(@values), deadline, edit session)
+    :type_keys(keys) => type_keys(keys.fill(@values), deadline, edit session)
     :pause(time) => _ = tasks.sleep(time)
     :print(text) => print_line(text.fill(@values), deadline)
     :compare(comparison) => if @values[comparison.name] == comparison.expected.fill(@values) {
@@ -130,8 +118,8 @@ fn Player.retry_target(edit self, retry: Retry) -> Text {
   retry.label
 }
 
-fn Player.type_keys(edit self, keys: [u8], deadline: Deadline, edit session: Session) {
-  session.type_keys(keys, edit @unread, Clock.monotonic() + deadline) catch e {
+fn type_keys(keys: [u8], deadline: Deadline, edit session: Session) {
+  session.type_keys(keys, Clock.monotonic() + deadline) catch e {
     fail_if_interrupted()
     match e {
       :not_reading => fail Reason.not_reading(deadline)
@@ -154,59 +142,31 @@ fn Player.wait_for_success(edit self, deadline: Deadline, edit session: Session)
   }
 }
 
-// Returns the case that happened. A phrase beats the exit, since the command printed it first.
+// Returns the case that happened.
 fn Player.wait(edit self, wait: Wait, edit session: Session) -> Case {
-  if @wait_for_phrase(wait, edit session) is some(case) { return case }
-  fail_if_interrupted()
-  if session.ending is some(ending) { return @accept_exit(wait, ending) }
-  wait.cases.first_where(case => case.event is :timeout) else fail Reason.timed_out(wait.deadline)
-}
-
-// Returns none if the command ends or the deadline passes first.
-fn Player.wait_for_phrase(edit self, wait: Wait, edit session: Session) -> Case? {
   until = Clock.monotonic() + wait.deadline
   cases = wait.cases.filter(case => case.event is :phrase(_))
   phrases = cases.filter_map(case => case.phrase())
-  var watch = @start_watch(phrases.map(phrase => phrase.pattern(@values))), is_in_time = true
-  loop {
-    if watch.read(edit @unread) is some(index) {
-      names = phrases[index].captured_names()
-      for at, value in watch.search.captures() { @values[names[at]] = value }
+  on_timeout = wait.cases.first_where(case => case.event is :timeout)
+
+  // Only after a timeout can a later wait read what this one has passed over.
+  patterns = phrases.map(phrase => phrase.pattern(@values))
+  miss = match session.wait_for(patterns, until, keeps_output: on_timeout is not none) {
+    :matched(index, captures) => {
+      for at, name in phrases[index].captured_names() { @values[name] = captures[at] }
       @misses = Misses {}
       return cases[index]
     }
-
-    if session.ending is not none or not is_in_time or tasks.is_canceled() { break }
-
-    // Only after a timeout can a later wait read what this one has passed over.
-    if not wait.cases.any(case => case.event is :timeout) { watch.search.forget_old_lines() }
-    is_in_time = session.receive(edit @unread, until)
+    :missed(found) => found
   }
 
-  if not cases.is_empty() { @misses = Misses { cases, trackers: watch.trackers } }
-  @unfinished = watch
-  none
-}
+  has_read_all = miss.unread_size == 0
+  if not cases.is_empty() { @misses = Misses { cases, miss } }
+  fail_if_interrupted()
 
-// A wait that's retried carries on where it stopped, or each try would read all the output again.
-fn Player.start_watch(edit self, patterns: [Pattern]) -> Watch {
-  if @unfinished.take() is some(last) {
-    if last.search.patterns == patterns { return last }
-    last.search.give_back(edit @unread)
-  }
-
-  Watch { search: Search(patterns), trackers: patterns.map(pattern => Tracker(pattern)) }
-}
-
-// Returns the winner, if there is one yet.
-fn Watch.read(edit self, edit unread: List<u8>) -> Size? {
-  size_before = @search.kept.size
-  @search.read(edit unread)
-  if @search.winner is none {
-    for edit tracker in @trackers { tracker.read(@search.kept[size_before..]) }
-  }
-
-  @search.winner
+  // A phrase beats the exit, since the command printed it first, and one may be in what's unread.
+  if has_read_all and session.ending is some(ending) { return @accept_exit(wait, ending) }
+  on_timeout else fail Reason.timed_out(wait.deadline)
 }
 
 fn Player.accept_exit(edit self, wait: Wait, ending: Ending) -> Case {

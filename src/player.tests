@@ -1,3 +1,4 @@
+import clock { FakeClock }
 import exec { FakeExec, FakeStreams, ScriptStep, Scripts }
 import sim
 import ./samples { Letter, bytes_of }
@@ -97,6 +98,47 @@ test "a capture can straddle the tries of one wait" {
   steps: List<ScriptStep> = [:stdout("id 1"), :sleep(2500ms), :stdout("2\n"), :read_until("\r")]
   run(`top:; wait 1s; on "id {?id}\n"; on timeout retry top 5 times; send "{id}"; done`, steps)
   expect typed() == "12\r"
+}
+
+// With this phrase, a wait reads the flood in about 40 batches. These tests' clock moves on each
+// time that it's read, as a real one does while the search works.
+const slow_case: Text = "on \"{"z".repeat(10_000)}\" done"
+
+fn after_a_flood(cases: Str) -> Text {
+  "wait 1m; on \"never\" done; on timeout; wait 1s; {slow_case}; {cases}"
+}
+
+fn flood() -> ScriptStep { :stdout("id 7\n" + "working\n".repeat(500) + "Name:") }
+
+test "a deadline holds while a wait reads what an earlier one left"
+    with Clock = FakeClock { step: 100 } {
+  start = Clock.monotonic()
+  expect run(after_a_flood("on exit done"), [flood(), :sleep(1h)]) fails Failure {
+    reason: :timed_out(_),
+    line: 4,
+    ..,
+  }
+
+  expect Clock.monotonic() - start < 63s
+}
+
+test "what a wait had no time for is left for the next, after what it did read"
+    with Clock = FakeClock { step: 100 } {
+  lines = `on timeout; wait for "id {?id}\n"; wait for "Name:"; send "{id}"; done`
+  run(after_a_flood(lines), [flood(), :read_until("\r")])
+  expect typed() == "7\r"
+}
+
+test "the exit doesn't beat a phrase that there was no time to find"
+    with Clock = FakeClock { step: 100 } {
+  cases = `on "Name:" fail "found"; on exit done; on timeout retry top 99 times`
+  script = check.load("top:; wait 1s; {slow_case}; {cases}".replace("; ", "\n"))
+  Exec.register_once("setup", exec.Script { steps: [flood()] })
+  var session = Session.start("setup", [])
+
+  // This has the exit noticed before any of the output is searched.
+  _ = session.wait_for([], Clock.monotonic() + 1m, keeps_output: true)
+  expect play(script, Map(), edit session) fails Failure { reason: :gave_up("found"), .. }
 }
 
 table DrawnEvent | text: Str {

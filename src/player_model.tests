@@ -185,7 +185,7 @@ fn real_outcome(draft: Draft, command: Command) -> Outcome {
   player.play(checked, inputs, edit session) catch failure {
     outcome = Outcome { end: end_of(failure.reason), line: failure.line }
     for at, case in failure.misses.cases {
-      outcome.misses.push((case.line, failure.misses.trackers[at].fewest_edits))
+      outcome.misses.push((case.line, failure.misses.miss.trackers[at].fewest_edits))
     }
   }
 

@@ -22,12 +22,17 @@ fn miss_lines(misses: Misses) -> List<Text> {
 
   var lines: List<Text> = ["expected:"]
   for case in misses.cases { lines.push("  {phrase_text(case)}") }
-  index = near_miss.nearest(misses.trackers) else {
+  if misses.miss.unread_size > 0 {
+    unread = misses.miss.unread_size.with_noun("byte", "bytes")
+    lines.push("there was no time to search the last {unread} of output")
+  }
+
+  index = near_miss.nearest(misses.miss.trackers) else {
     lines.push("nearest miss: none, since no new output had anything in common with a phrase")
     return lines
   }
 
-  tracker = misses.trackers[index]
+  tracker = misses.miss.trackers[index]
   lines.push("nearest miss, {tracker.fewest_edits.with_noun("edit", "edits")} away:")
   lines.push("  wanted {phrase_text(misses.cases[index])}")
   lines.push("  saw    {quoted(tracker.excerpt())}")

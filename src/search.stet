@@ -44,23 +44,22 @@ pub fn Search.new(patterns: [Pattern]) -> Search {
   Search { patterns, used: proof_only([]), winner: none, recognizers }
 }
 
-// Takes bytes from the front of `unread` until a pattern wins, and leaves the rest for the next
-// search.
-pub fn Search.read(edit self, edit unread: List<u8>) {
-  // Each byte is either used or left, and never both.
-  claim @used + unread == old @used + old unread
-  claim @kept + unread == old @kept + old unread
-  claim @winner is not none or unread.is_empty()
+// Uses bytes until a pattern wins, and returns how many. The rest are for the next search.
+pub fn Search.read(edit self, bytes: [u8]) -> Size {
+  claim result <= bytes.size
+  claim @used == old @used + bytes[..result]
+  claim @kept == old @kept + bytes[..result]
+  claim @winner is not none or result == bytes.size
   claim @patterns == old @patterns
 
   var count = 0
-  while count < unread.size and @winner is none {
-    @push(unread[count])
+  while count < bytes.size and @winner is none {
+    @push(bytes[count])
     count += 1
   }
 
-  @kept.extend(unread[..count])
-  unread.remove_range(0, count)
+  @kept.extend(bytes[..count])
+  count
 }
 
 // What the winner's gaps stood for.
@@ -69,15 +68,7 @@ pub fn Search.captures(self) -> List<List<u8>> {
   gap_texts(@patterns[index], @kept)
 }
 
-// Ends a search that found nothing, and returns what it kept, for the next one to read again.
-pub fn Search.give_back(take self, edit unread: List<u8>) {
-  require @winner is none
-  claim unread == old @kept + old unread
-
-  unread = @kept + unread
-}
-
-// Drops output that no capture can reach any more. Don't call it if `give_back` may follow.
+// Drops output that no capture can reach any more.
 pub fn Search.forget_old_lines(edit self) {
   claim @patterns == old @patterns and @used == old @used and @winner == old @winner
 

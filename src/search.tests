@@ -3,10 +3,7 @@ import ./samples { Letter, Sketch, bytes_of, match_start, model_gaps, starred }
 // Returns the winner, and all the output that's left after its match.
 fn outcome(patterns: [Pattern], reads: [List<u8>]) -> (Size?, List<u8>) {
   var search = Search(patterns), unread = List<u8>()
-  for bytes in reads {
-    unread.extend(bytes)
-    search.read(edit unread)
-  }
+  for bytes in reads { unread.extend(bytes[search.read(bytes)..]) }
 
   (search.winner, unread)
 }
@@ -31,7 +28,7 @@ test "a match uses up its own text, and no more" {
   var unread = copy "ok? ok? ok".bytes, answers = 0
   for _ in 0..5 {
     var search = Search([starred("ok?")])
-    search.read(edit unread)
+    unread.remove_range(0, search.read(unread))
     if search.winner is not none { answers += 1 }
   }
 
@@ -59,8 +56,7 @@ test "any split agrees with a search of the whole" (
 fn captured(pattern: Pattern, reads: [List<u8>]) -> List<List<u8>>? {
   var search = Search([pattern])
   for bytes in reads {
-    var unread = copy bytes
-    search.read(edit unread)
+    _ = search.read(bytes)
     if search.winner is not none { return search.captures() }
     search.forget_old_lines()
   }
@@ -101,20 +97,9 @@ test "captures don't depend on splits, or on what's forgotten" (
 test "a long wait holds only a few lines" {
   var search = Search([starred("Key: *\n")])
   for _ in 0..1000 {
-    var unread = copy "unpacking a file\n".bytes
-    search.read(edit unread)
+    _ = search.read("unpacking a file\n")
     search.forget_old_lines()
   }
 
   expect search.kept.size < 100
-}
-
-test "a prompt that straddles two searches is found by the second" {
-  var first = Search([starred("Name: ")]), unread = copy "Na".bytes
-  first.read(edit unread)
-  first.give_back(edit unread)
-  unread.extend("me: ")
-  var second = Search([starred("Name: ")])
-  second.read(edit unread)
-  expect second.winner == 0
 }

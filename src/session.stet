@@ -4,11 +4,20 @@ import net
 import system
 import tasks
 import unix
+import ./inbox { Inbox }
+import ./near_miss { Tracker }
+import ./pattern { Pattern }
 import ./plain_text { Filter }
 
 pub type Ending = exited(Int) | killed(Int)
 pub type StartError = not_runnable | failed(system.FsError)
 pub type TypingError = not_reading | line_too_long
+
+// `index` is the pattern that won, and `captures` are what its gaps stood for.
+pub type Finding = matched(index: Size, captures: List<List<u8>>) | missed(Miss)
+
+// How close each pattern came, and how many bytes there was no time to search.
+pub data Miss { trackers: List<Tracker> = [], unread_size: Size = 0 }
 
 const read_size = 65_536
 
@@ -17,6 +26,9 @@ const max_drain_size = 1 << 20
 
 // Unless the terminal is in raw mode, Linux silently drops the rest of a longer line.
 pub const max_line_size = 4095
+
+// How long a wait may go on searching after its deadline, for a phrase that came just in time.
+const overtime = 250ms
 
 const tail_size = 400
 const reopen_interval = 20ms
@@ -27,6 +39,7 @@ pub type Session {
   terminal: net.ConnId,
   filter: Filter,
   shows_output: Bool,
+  inbox: Inbox,
 
   // The last of the plain text, for a report.
   pub readonly tail: List<u8> = [],
@@ -58,12 +71,41 @@ pub fn Session.start(program: Str, arguments: [Text], shows_output: Bool = false
   }
 
   terminal = Exec.stream(child, :input) else panic("the input is a terminal")
-  Session { child, terminal, filter: Filter(), shows_output }
+  Session { child, terminal, filter: Filter(), shows_output, inbox: Inbox() }
 }
 
-// Waits until there's output, the command ends or the time is up, and adds any output to `unread`
+// Searches the output until a pattern wins, the command ends or the time is up. With
+// `keeps_output`, a wait that misses leaves all the output for the next one.
+pub fn Session.wait_for(
+  edit self,
+  patterns: [Pattern],
+  until: MonotonicTime,
+  keeps_output: Bool,
+) -> Finding {
+  var watch = @inbox.start_watch(patterns), is_in_time = true
+  loop {
+    @inbox.feed(edit watch)
+    if watch.search.winner is some(index) { return :matched(index, watch.search.captures()) }
+    if not keeps_output { watch.forget_old_lines() }
+    if not tasks.yield_now() { break }
+
+    // An earlier wait may have left more than this one has time for.
+    if @inbox.unread_size() > 0 {
+      if Clock.monotonic() - until >= overtime { break }
+    } else {
+      if @ending is not none or not is_in_time { break }
+      is_in_time = @receive(until)
+    }
+  }
+
+  miss = Miss { trackers: watch.trackers, unread_size: @inbox.unread_size() }
+  if keeps_output { @inbox.put_back(watch) }
+  :missed(miss)
+}
+
+// Waits until there's output, the command ends or the time is up, and adds any output to the inbox
 // as plain text. Returns false if the time is up, and by then has added all that came in time.
-pub fn Session.receive(edit self, edit unread: List<u8>, until: MonotonicTime) -> Bool {
+fn Session.receive(edit self, until: MonotonicTime) -> Bool {
   require @ending is none
 
   // The exit is watched by itself, since a daemon can keep the terminal open long after it.
@@ -84,7 +126,7 @@ pub fn Session.receive(edit self, edit unread: List<u8>, until: MonotonicTime) -
   text = @filter.clean(raw)
   @tail = (@tail + text.last_items(tail_size)).last_items(tail_size)
   if @shows_output { show(text) }
-  unread.append(text)
+  @inbox.add(text)
   is_in_time
 }
 
@@ -109,13 +151,13 @@ fn drain(terminal: net.ConnId, edit raw: List<u8>) {
 
 // Keys for a command that has ended go nowhere, as a person's would, and the next wait reports the
 // exit. Output is received meanwhile, or a command that echoes a long answer would block us both.
-pub fn Session.type_keys(edit self, keys: [u8], edit unread: List<u8>, until: MonotonicTime) {
+pub fn Session.type_keys(edit self, keys: [u8], until: MonotonicTime) {
   if @ending is not none { return }
   if @would_truncate(keys) { fail TypingError.line_too_long }
 
   terminal = @terminal
   (_, written) = tasks.race(
-    () => while @ending is none and not tasks.is_canceled() and @receive(edit unread, until) {},
+    () => while @ending is none and not tasks.is_canceled() and @receive(until) {},
     () => Net.write(terminal, keys),
   )
 

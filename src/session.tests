@@ -2,11 +2,11 @@ import exec { FakeExec, FakeStreams, Script, Scripts }
 
 with Exec, Scripts = FakeExec.new(), Net = FakeStreams.new()
 
+// Returns all the output so far.
 fn receive_for(edit session: Session, time: Duration) -> Text {
-  var unread = List<u8>()
-  until = Clock.monotonic() + time
-  while session.ending is none and session.receive(edit unread, until) {}
-  unread.utf8_lossy()
+  _ = session.wait_for([], Clock.monotonic() + time, keeps_output: true)
+  watch = session.inbox.start_watch([])
+  watch.search.kept.utf8_lossy()
 }
 
 test "output comes as plain text, and all of it before the exit" {
@@ -22,9 +22,9 @@ test "output comes as plain text, and all of it before the exit" {
 
 test "typed keys reach the command" {
   Exec.register("setup", Script { steps: [:read_until("y\r"), :stdout("thanks")] })
-  var session = Session.start("setup", []), unread = List<u8>()
-  session.type_keys("y\r", edit unread, Clock.monotonic() + 1s)
-  expect unread.utf8_lossy() + receive_for(edit session, 1m) == "thanks"
+  var session = Session.start("setup", [])
+  session.type_keys("y\r", Clock.monotonic() + 1s)
+  expect receive_for(edit session, 1m) == "thanks"
 }
 
 test "a silent command is given up on in time, and stopped" {

@@ -84,6 +84,18 @@ wait $! || code=$?
 [ "$code" = 143 ] && grep -q 'script:1: interrupted' err || fail "got $code after a signal"
 ! is_running "$(cat pid)" || fail "the command outlived the signal"
 
+# A deadline holds while a wait reads the flood that an earlier one left.
+many_phrases=$(seq -f 'on "this is phrase %g, which is about fifty bytes long"' 200)
+started=$(date +%s)
+play 3 "wait 2s
+  on \"never\" done
+  on timeout
+  wait 1s
+  $many_phrases
+  done" 'exec yes'
+[ $(($(date +%s) - started)) -le 6 ] || fail "3s of deadlines took over 6s"
+grep -q 'no time to search the last' err || fail "the unread output wasn't reported"
+
 # A prompt is found after 30 MB of lines, or in a line of that size.
 for output in 'seq 4000000' 'seq 4000000 | tr "\n" " "'; do
   play 0 'wait 2m for "Key: {?key}\n"
