@@ -33,7 +33,12 @@
 - A wait that times out uses up no output.
 - No `exit` case accepts a command that was killed by a signal.
 - An answer for a command that has already exited goes nowhere, and the next wait sees the exit.
-- Typing and `print` have the script's deadline too.
+- Typing and `print` have the script's deadline too. A `print` that's partly written by then gets
+  two more seconds.
+- A slow reader of `--show` slows the command, but extends no deadline. One that takes nothing for
+  two seconds is no longer waited for. It's kept 1 MB, and then told how much it has missed.
+- At the end of a run, the rest of `--show` and the report each get two seconds to be read. If they
+  aren't, the exit code is the same.
 - An answer with a line of over 4,095 bytes fails the run, unless the terminal is in raw mode, since
   Linux would cut it short.
 - The nearest miss is the phrase that needs the smallest share of its fixed bytes edited, in the

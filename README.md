@@ -117,4 +117,5 @@ Only tested:
   A report quotes the command's output, which has any answer that the terminal echoed.
 - Output is scanned at a few MB a second. A wait holds only the last lines that it needs, but one
   with `on timeout` holds all that it has read, since a later wait may want it.
-- Writing to standard error has no deadline, so a reader that stops reading `--show` holds the run.
+- A reader of standard error that stalls for two seconds may miss some of `--show`, or the report.
+  If Linux won't let parley open that stream again, writes to it block, and have no deadline.

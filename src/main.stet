@@ -73,11 +73,15 @@ fn play(file: cli.File, words: CommandLine, options: RunOptions) {
   inputs = input_values(checked.script.inputs, options.inputs)
   var running = start(words, options.show)
   player.play(checked, inputs, edit running) catch failure {
-    message = report.describe(file.text(), failure, running.tail)
-    if options.show { io.print_error("") }  // The output may have stopped in the middle of a line.
-    running.stop()
+    description = report.describe(file.text(), failure, running.tail)
+    running.close()
+
+    // The output may have stopped in the middle of a line.
+    message = if options.show { "\n{description}" } else { description }
     fail Stop { code: report.exit_code(failure.reason), message }
   }
+
+  running.close()
 }
 
 fn run(command: Command) -> u8 {
@@ -85,7 +89,7 @@ fn run(command: Command) -> u8 {
     :check(file) => _ = load(file)
     :run(file, words, options) => play(file, words, options)
   } catch stop {
-    io.print_error(stop.message)
+    session.open_error_stream().print_last(stop.message)
     return stop.code
   }
 

@@ -3,7 +3,7 @@ import exec
 import net
 import system
 import tasks
-import unix
+import ./error_stream { ErrorStream }
 import ./inbox { Inbox }
 import ./near_miss { Tracker }
 import ./pattern { Pattern }
@@ -38,14 +38,21 @@ pub type Session {
   child: exec.Child,
   terminal: net.ConnId,
   filter: Filter,
-  shows_output: Bool,
   inbox: Inbox,
+
+  // Where the plain text is copied to, if anywhere.
+  mirror: ErrorStream?,
 
   // The last of the plain text, for a report.
   pub readonly tail: List<u8> = [],
 
   // Once this is set, all that the command wrote has been received.
   pub readonly ending: Ending? = none,
+}
+
+// This is here because only this module may use Exec.
+pub fn open_error_stream() -> ErrorStream {
+  ErrorStream(if Exec.standard_stream(:error) is :ok(opened) { some(opened) } else { none })
 }
 
 // With `shows_output`, the plain text is copied to standard error as it's received.
@@ -71,7 +78,8 @@ pub fn Session.start(program: Str, arguments: [Text], shows_output: Bool = false
   }
 
   terminal = Exec.stream(child, :input) else panic("the input is a terminal")
-  Session { child, terminal, filter: Filter(), shows_output, inbox: Inbox() }
+  mirror = if shows_output { some(open_error_stream()) } else { none }
+  Session { child, terminal, filter: Filter(), inbox: Inbox(), mirror }
 }
 
 // Searches the output until a pattern wins, the command ends or the time is up. With
@@ -108,6 +116,9 @@ pub fn Session.wait_for(
 fn Session.receive(edit self, until: MonotonicTime) -> Bool {
   require @ending is none
 
+  // The last call may have been canceled before it had shown everything.
+  @show([], until)
+
   // The exit is watched by itself, since a daemon can keep the terminal open long after it.
   var raw = List<u8>()
   (_, end) = tasks.limit_waits(max(until - Clock.monotonic(), 0s), () => {
@@ -125,14 +136,15 @@ fn Session.receive(edit self, until: MonotonicTime) -> Bool {
   if @ending is not none or not is_in_time { drain(@terminal, edit raw) }
   text = @filter.clean(raw)
   @tail = (@tail + text.last_items(tail_size)).last_items(tail_size)
-  if @shows_output { show(text) }
+  @show(text, until)
   @inbox.add(text)
   is_in_time
 }
 
-// A failed write is ignored, since it's no reason to stop an installer halfway.
-fn show(text: [u8]) {
-  if not text.is_empty() { _ = Stderr.write(text) }
+fn Session.show(edit self, text: [u8], until: MonotonicTime) {
+  edit mirror = @mirror else return
+  mirror.add(text)
+  mirror.flush(until)
 }
 
 // A terminal reads as closed while nobody has it open, but the command may open /dev/tty again.
@@ -170,10 +182,14 @@ fn Session.would_truncate(self, keys: [u8]) -> Bool {
     and modes.has(:icanon)
 }
 
-// Asks the command and all that it started to exit, and kills what's left after the grace period.
-pub fn Session.stop(take self) {
-  if @ending is not none { return }
+// Stops the command if it's still running, and shows the last of its output.
+pub fn Session.close(take self) {
+  if @ending is none { @stop() }
+  if take @mirror is some(mirror) { mirror.finish() }
+}
 
+// Asks the command and all that it started to exit, and kills what's left after the grace period.
+fn Session.stop(self) {
   // What it prints as it cleans up has to be read, or it would block.
   terminal = @terminal
   _ = tasks.uncanceled(2 * grace_period, () => {
