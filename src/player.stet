@@ -65,8 +65,9 @@ pub fn play(checked: CheckedScript, inputs: Values, edit session: Session) {
 }
 
 // A signal ends a wait just as its deadline does, and the script mustn't go on as if it had.
+// Yielding lets one arrive in a loop that never waits.
 fn fail_if_interrupted() {
-  if tasks.is_canceled() { fail Reason.interrupted }
+  if not tasks.yield_now() { fail Reason.interrupted }
 }
 
 fn Player.perform(edit self, kind: StepKind, deadline: Deadline, edit session: Session) -> Action {

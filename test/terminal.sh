@@ -73,16 +73,18 @@ play 3 "deadline 500ms
 grep -q "didn't take the answer" err || fail "no reason was given"
 play 4 "$long_answer" 'stty raw -echo; echo ready; sleep 0.2'
 
-# A signal is noticed even in a flood of output.
-printf 'wait 1m for "never"\ndone\n' > script
-rm pid
-"$PROGRAM" run script -- sh -c 'echo $$ > pid; exec yes' 2> err &
-for _ in $(seq 300); do [ -s pid ] || sleep 0.1; done
-kill -TERM $!
-code=0
-wait $! || code=$?
-[ "$code" = 143 ] && grep -q 'script:1: interrupted' err || fail "got $code after a signal"
-! is_running "$(cat pid)" || fail "the command outlived the signal"
+# A signal is noticed even in a flood of output, or in a loop that never waits.
+for step in 'wait 1m for "never"' 'retry top 9000000000000 times else goto end'; do
+  printf 'top:\n%s\nend:\ndone\n' "$step" > script
+  rm pid
+  "$PROGRAM" run script -- sh -c 'echo $$ > pid; exec yes' 2> err &
+  for _ in $(seq 300); do [ -s pid ] || sleep 0.1; done
+  kill -TERM $!
+  code=0
+  wait $! || code=$?
+  [ "$code" = 143 ] && grep -q 'script:2: in top: interrupted' err || fail "got $code after a signal"
+  ! is_running "$(cat pid)" || fail "the command outlived the signal"
+done
 
 # A deadline holds while a wait reads the flood that an earlier one left.
 many_phrases=$(seq -f 'on "this is phrase %g, which is about fifty bytes long"' 200)
