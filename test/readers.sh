@@ -52,6 +52,9 @@ printf 'deadline 500ms\nwait 10s for "ready"\nprint "x"\nsend "y"\ndone\n' > scr
 installer='until [ -e closed ]; do sleep 0.1; done; echo ready; read -r answer && touch answered'
 (expect_exit 1 -- sh -c "$installer" 2> err; touch reported) | (exec <&-; touch closed)
 [ -e reported ] && grep -q "script:3: couldn't print" err || fail "a closed reader wasn't reported"
+
+# The pipe's last page may still have room for a short line, so this writes until it's refused.
+dd if=/dev/zero of=stalled bs=1 oflag=nonblock 2> /dev/null || true
 expect_exit 1 -- sh -c "$installer" >&3 2> err
 grep -q "script:3: couldn't print" err || fail "a stalled reader wasn't reported"
 expect_exit 1 -- sh -c "$installer" >&3 2>&3
