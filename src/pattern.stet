@@ -62,12 +62,25 @@ pub fn Recognizer.push(edit self, byte: u8) -> Bool {
 // The number of lines that a match touches.
 pub fn line_count(pattern: Pattern) -> Int { pattern.count(token => token == :byte('\n')) + 1 }
 
+// `end` is all of the text, or else at least `count` whole lines at its end.
+pub spec fn has_last_lines(end: [u8], text: [u8], count: Int) -> Bool {
+  text.ends_with(end)
+    and (end.size == text.size
+      or (text[text.size - end.size - 1] == '\n' and end.count_of('\n') + 1 >= count))
+}
+
 // The last `count` lines of the text. The last of them is unfinished, so it may be empty.
 pub fn last_lines(text: [u8], count: Int) -> [u8] {
   claim text.ends_with(result)
+  claim if count > 0 {
+    has_last_lines(result, text, count) and result.count_of('\n') < count
+  }
 
   var end = text.size, start = text.size
-  for _ in 0..count {
+  for done in 0..count {
+    invariant 0 <= end <= text.size and text[end..].count_of('\n') == done
+    invariant if done > 0 { start == end + 1 and end < text.size and text[end] == '\n' }
+
     end = text[..end].find_last('\n') else return text
     start = end + 1
   }
@@ -75,12 +88,43 @@ pub fn last_lines(text: [u8], count: Int) -> [u8] {
   text[start..]
 }
 
-// What each gap stood for, in a text that ends where the pattern first matches. If there's a
-// choice, the match starts as early as it can, and then each gap in turn is as short as it can be.
-pub fn gap_texts(pattern: Pattern, text: [u8]) -> List<List<u8>> {
-  if not pattern.has(:gap) { return [] }
+// Any two ends of a text that hold its last lines agree on them.
+pub proof fn last_lines_agree(a: [u8], b: [u8], text: [u8], count: Int) {
+  require has_last_lines(a, text, count), a.count_of('\n') < count
+  require has_last_lines(b, text, count), b.count_of('\n') < count
+  claim a == b
 
-  var rest = last_lines(text, line_count(pattern)), gaps = List<List<u8>>()
+  if a.size < b.size { prove b == b[..b.size - a.size - 1] + ['\n'] + a }
+  if b.size < a.size { prove a == a[..a.size - b.size - 1] + ['\n'] + b }
+}
+
+// A match never reaches above the lines that `line_count` counts.
+pub proof fn match_is_in_last_lines(end: [u8], text: [u8], tokens: [Token]) {
+  require ends_with(text, tokens)
+  require has_last_lines(end, text, tokens.count(token => token == :byte('\n')) + 1)
+  claim ends_with(end, tokens)
+  decreases text.size + tokens.size
+
+  token = tokens.last() else return
+  earlier_tokens = tokens[..tokens.size - 1]
+  if end.size == text.size { return }
+  if token is :gap and ends_with(text, earlier_tokens) {
+    match_is_in_last_lines(end, text, earlier_tokens)
+  } else {
+    prove end.size > 0
+    match_is_in_last_lines(
+      end[..end.size - 1],
+      text[..text.size - 1],
+      if token is :gap { tokens } else { earlier_tokens },
+    )
+  }
+}
+
+// What each gap stood for, in the lines that a match touches, as far as the end of the first match.
+// If there's a choice, the match starts as early as it can, and then each gap in turn is as short
+// as it can be.
+pub fn gap_texts(pattern: Pattern, lines: [u8]) -> List<List<u8>> {
+  var rest = lines[..], gaps = List<List<u8>>()
   for index, run in literal_runs(pattern) {
     at = rest.find_bytes(run) else panic("the text has a match")
     if index > 0 { gaps.push(rest[..at]) }

@@ -1,5 +1,8 @@
 // Decides which of several patterns wins, and how much output that uses up.
-import ./pattern { Pattern, Recognizer, ends_with, gap_texts, last_lines, line_count }
+import ./pattern {
+  Pattern, Recognizer, ends_with, gap_texts, has_last_lines, last_lines, last_lines_agree,
+  line_count, match_is_in_last_lines,
+}
 
 // No pattern has a match that ends before the offset `limit`.
 pub spec fn none_ends_before(patterns: [Pattern], text: [u8], limit: Int) -> Bool {
@@ -36,6 +39,12 @@ pub type Search {
     none_ends_before(@patterns, @used, @used.size + 1)
   }
 
+  // What's forgotten is never a line that a capture could be in.
+  claim @used.ends_with(@kept)
+  claim every pattern in @patterns {
+    if pattern.has(:gap) { has_last_lines(@kept, @used, line_count(pattern)) }
+  }
+
 pub fn Search.new(patterns: [Pattern]) -> Search {
   claim result.patterns == patterns and result.used.is_empty() and result.winner is none
   claim result.kept.is_empty()
@@ -54,7 +63,8 @@ pub fn Search.read(edit self, bytes: [u8]) -> Size {
 
   var count = 0
   while count < bytes.size and @winner is none {
-    @push(bytes[count])
+    @winner = push_to_all(edit @recognizers, bytes[count])
+    @used = proof_only(@used + [bytes[count]])
     count += 1
   }
 
@@ -65,7 +75,8 @@ pub fn Search.read(edit self, bytes: [u8]) -> Size {
 // What the winner's gaps stood for.
 pub fn Search.captures(self) -> List<List<u8>> {
   index = @winner else panic("only a match has captures")
-  gap_texts(@patterns[index], @kept)
+  pattern = @patterns[index]
+  if pattern.has(:gap) { gap_texts(pattern, last_lines(@kept, line_count(pattern))) } else { [] }
 }
 
 // Drops output that no capture can reach any more.
@@ -78,14 +89,6 @@ pub fn Search.forget_old_lines(edit self) {
   lines_needed = @patterns.filter(pattern => pattern.has(:gap)).map(line_count).max() else 0
   @kept.remove_range(0, @kept.size - last_lines(@kept, lines_needed).size)
   @size_after_forgetting = @kept.size
-}
-
-fn Search.push(edit self, byte: u8) {
-  require @winner is none
-  claim @used == old @used + [byte] and @patterns == old @patterns and @kept == old @kept
-
-  @winner = push_to_all(edit @recognizers, byte)
-  @used = proof_only(@used + [byte])
 }
 
 // Returns the first recognizer whose match ends with this byte.
@@ -122,4 +125,31 @@ pub proof fn splits_are_ignored(a: Search, b: Search, output: [u8]) {
   } else {
     b.winner == a.winner and b.used == a.used
   }
+}
+
+// All of the winner's match is in the lines that its captures are read from.
+pub proof fn captures_see_the_match(search: Search, index: Size) {
+  require search.winner == index, search.patterns[index].has(:gap)
+  claim ends_with(
+    last_lines(search.kept, line_count(search.patterns[index])),
+    search.patterns[index],
+  )
+
+  pattern = search.patterns[index]
+  match_is_in_last_lines(last_lines(search.kept, line_count(pattern)), search.used, pattern)
+}
+
+// The captures don't depend on the splits, which decide when old lines are forgotten.
+pub proof fn forgetting_is_ignored(a: Search, b: Search) {
+  require a.patterns == b.patterns, a.used == b.used, a.winner == b.winner, a.winner is not none
+  claim a.captures() == b.captures()
+
+  index = a.winner else return
+  if not a.patterns[index].has(:gap) { return }
+  count = line_count(a.patterns[index])
+  lines_a = last_lines(a.kept, count)
+  lines_b = last_lines(b.kept, count)
+  prove has_last_lines(lines_a, a.used, count)
+  prove has_last_lines(lines_b, a.used, count)
+  last_lines_agree(lines_a, lines_b, a.used, count)
 }
