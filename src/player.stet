@@ -2,8 +2,10 @@
 import io
 import tasks
 import ./check { CheckedScript }
+import ./pattern { Pattern }
+import ./search { none_ends_before, wins }
 import ./script { Action, Case, Deadline, Retry, Script, StepKind, Wait }
-import ./session { Ending, Miss, Session }
+import ./session { Ending, Miss, Session, output_after, taken_between }
 import ./template { Values }
 
 pub type Reason =
@@ -71,6 +73,10 @@ fn fail_if_interrupted() {
 }
 
 fn Player.perform(edit self, kind: StepKind, deadline: Deadline, edit session: Session) -> Action {
+  // Only a wait uses up output, and nothing gives back what an earlier step used.
+  claim session.inbox.taken.starts_with(old session.inbox.taken)
+  claim if kind is not :wait(_) { session.inbox.taken == old session.inbox.taken }
+
   match kind {
     :wait(wait) => {
       case = @wait(wait, edit session)
@@ -145,16 +151,38 @@ fn Player.wait_for_success(edit self, deadline: Deadline, edit session: Session)
 
 // Returns the case that happened.
 fn Player.wait(edit self, wait: Wait, edit session: Session) -> Case {
+  claim session.inbox.taken.starts_with(old session.inbox.taken)
+  claim if succeeds { wait.cases.has(result) }
+
+  // A phrase's case is taken if it wins in text that no earlier wait used, which it uses up.
+  claim if succeeds and result.event is :phrase(_) {
+    any index, case in wait.cases.filter(case => case.event is :phrase(_)) {
+      case == result
+        and wins(
+          patterns_of(wait, old @values),
+          index,
+          taken_between(old session.inbox, session.inbox),
+        )
+    }
+  }
+
+  // The exit only wins if no phrase is anywhere in the rest of the output.
+  claim if succeeds and result.event is :exit(_) {
+    output = output_after(old session.inbox, session.inbox)
+    none_ends_before(patterns_of(wait, old @values), output, output.size + 1)
+  }
+
+  claim if succeeds and result.event is :timeout { session.inbox.taken == old session.inbox.taken }
+
   until = Clock.monotonic() + wait.deadline
   cases = wait.cases.filter(case => case.event is :phrase(_))
-  phrases = cases.filter_map(case => case.phrase())
   on_timeout = wait.cases.first_where(case => case.event is :timeout)
 
   // Only after a timeout can a later wait read what this one has passed over.
-  patterns = phrases.map(phrase => phrase.pattern(@values))
+  patterns = patterns_of(wait, @values)
   miss = match session.wait_for(patterns, until, keeps_output: on_timeout is not none) {
     :matched(index, captures) => {
-      for at, name in phrases[index].captured_names() { @values[name] = captures[at] }
+      for at, name in cases[index].captured_names() { @values[name] = captures[at] }
       @misses = Misses {}
       return cases[index]
     }
@@ -168,6 +196,16 @@ fn Player.wait(edit self, wait: Wait, edit session: Session) -> Case {
   // A phrase beats the exit, since the command printed it first, and one may be in what's unread.
   if has_read_all and session.ending is some(ending) { return @accept_exit(wait, ending) }
   on_timeout else fail Reason.timed_out(wait.deadline)
+}
+
+fn patterns_of(wait: Wait, values: Values) -> List<Pattern> {
+  // There's one for each phrase, in the script's order.
+  claim result.size == wait.cases.count(case => case.event is :phrase(_))
+  claim every index, case in wait.cases.filter(case => case.event is :phrase(_)) {
+    case.event is :phrase(phrase) and result[index] == phrase.pattern(values)
+  }
+
+  wait.cases.filter_map(case => case.phrase()).map(phrase => phrase.pattern(values))
 }
 
 fn Player.accept_exit(edit self, wait: Wait, ending: Ending) -> Case {

@@ -51,3 +51,5 @@ pub fn Script.step_at(self, label: Str) -> Size {
 pub fn Case.phrase(self) -> Template? {
   if @event is :phrase(phrase) { phrase } else { none }
 }
+
+pub fn Case.captured_names(self) -> List<Text> { @phrase()?.captured_names() else [] }

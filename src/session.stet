@@ -7,7 +7,8 @@ import ./error_stream { ErrorStream }
 import ./inbox { Inbox }
 import ./near_miss { Tracker }
 import ./pattern { Pattern }
-import ./plain_text { Filter }
+import ./plain_text { Filter, plain_text_of }
+import ./search { none_ends_before, wins }
 
 pub type Ending = exited(Int) | killed(Int)
 pub type StartError = not_runnable | failed(system.FsError)
@@ -38,7 +39,7 @@ pub type Session {
   child: exec.Child,
   terminal: net.ConnId,
   filter: Filter,
-  inbox: Inbox,
+  pub readonly inbox: Inbox,
 
   // Where the plain text is copied to, if anywhere.
   mirror: ErrorStream?,
@@ -48,6 +49,21 @@ pub type Session {
 
   // Once this is set, all that the command wrote has been received.
   pub readonly ending: Ending? = none,
+}
+  // All that has been read from the terminal is in the inbox once, even if it came during typing.
+  claim @inbox.received == plain_text_of(@filter.raw)
+
+  // Text that has been used up is never offered again.
+  claim every method { @inbox.taken.starts_with(old @inbox.taken) }
+
+// The output that was used up between the two.
+pub spec fn taken_between(earlier: Inbox, later: Inbox) -> [u8] {
+  later.taken[min(earlier.taken.size, later.taken.size)..]
+}
+
+// All the output that's been received by `later`, from where `earlier` had got to.
+pub spec fn output_after(earlier: Inbox, later: Inbox) -> [u8] {
+  later.received[min(earlier.taken.size, later.received.size)..]
 }
 
 // This is here because only this module may use Exec.
@@ -90,8 +106,26 @@ pub fn Session.wait_for(
   until: MonotonicTime,
   keeps_output: Bool,
 ) -> Finding {
+  // A match is in output that no earlier one used, and it uses that up as far as its own end.
+  claim @inbox.taken.starts_with(old @inbox.taken)
+  claim if result is :matched(index, _) { wins(patterns, index, taken_between(old @inbox, @inbox)) }
+
+  // A miss has overlooked nothing but what it had no time for.
+  claim if result is :missed(miss) {
+    output = output_after(old @inbox, @inbox)
+    none_ends_before(patterns, output, output.size - miss.unread_size + 1)
+  }
+
+  claim if result is :missed(_) and keeps_output { @inbox.taken == old @inbox.taken }
+  claim if old @ending is not none { @ending == old @ending }
+
   var watch = @inbox.start_watch(patterns), is_in_time = true
   loop {
+    invariant @inbox.taken == old @inbox.taken + watch.search.used and @inbox.unfinished is none
+    invariant watch.search.patterns == patterns
+    invariant if keeps_output { watch.search.kept == watch.search.used }
+    invariant if old @ending is not none { @ending == old @ending }
+
     @inbox.feed(edit watch)
     if watch.search.winner is some(index) { return :matched(index, watch.search.captures()) }
     if not keeps_output { watch.forget_old_lines() }
@@ -115,6 +149,8 @@ pub fn Session.wait_for(
 // as plain text. Returns false if the time is up, and by then has added all that came in time.
 fn Session.receive(edit self, until: MonotonicTime) -> Bool {
   require @ending is none
+  claim @inbox.taken == old @inbox.taken
+  claim if old @inbox.unfinished is none { @inbox.unfinished is none }
 
   // The last call may have been canceled before it had shown everything.
   @show([], until)
@@ -135,9 +171,9 @@ fn Session.receive(edit self, until: MonotonicTime) -> Bool {
   is_in_time = Clock.monotonic() < until
   if @ending is not none or not is_in_time { drain(@terminal, edit raw) }
   text = @filter.clean(raw)
+  @inbox.add(text)
   @tail = (@tail + text.last_items(tail_size)).last_items(tail_size)
   @show(text, until)
-  @inbox.add(text)
   is_in_time
 }
 
@@ -164,6 +200,9 @@ fn drain(terminal: net.ConnId, edit raw: List<u8>) {
 // Keys for a command that has ended go nowhere, as a person's would, and the next wait reports the
 // exit. Output is received meanwhile, or a command that echoes a long answer would block us both.
 pub fn Session.type_keys(edit self, keys: [u8], until: MonotonicTime) {
+  claim @inbox.taken == old @inbox.taken
+  claim if old @ending is not none { @ending == old @ending }
+
   if @ending is not none { return }
   if @would_truncate(keys) { fail TypingError.line_too_long }
 
