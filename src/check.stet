@@ -2,10 +2,13 @@
 import ./dead_ends
 import ./flow { Branch }
 import ./parser
+import ./paths { Move, is_move, all_labels_are_sound, has_sound_labels, never_runs_off_the_end }
 import ./script { Problem, Script, Step }
 
 // Only `load` can make one, so a script that's played has always been checked.
 pub type CheckedScript { pub readonly script: Script }
+  claim all_labels_are_sound(@script)
+  claim never_runs_off_the_end(@script)
 
 // The problems are in the order of their lines.
 pub data Refused { problems: List<Problem> }
@@ -27,18 +30,30 @@ fn refuse_any(problems: [Problem]) {
 
 // A `goto` only goes down and a `retry` only goes up, so every loop has a count.
 fn label_problems(script: Script) -> List<Problem> {
+  claim if result.is_empty() { all_labels_are_sound(script) }
+
   var problems = List<Problem>()
-  for step in script.steps {
-    for branch in flow.branches(step) {
-      for (name, is_retry) in labels_named(branch) {
-        if label_mistake(script, name, branch.line, is_retry) is some(message) {
-          problems.push(Problem { line: branch.line, message })
+  for index, step in script.steps {
+    invariant if problems.is_empty() {
+      every move: Move {
+        if is_move(script, move) and move.from < index {
+          has_sound_labels(script, move.from, move.branch.action)
         }
       }
     }
+
+    problems.append(flow.branches(step).flat_map(branch => branch_problems(script, index, branch)))
   }
 
   problems
+}
+
+fn branch_problems(script: Script, from: Size, branch: Branch) -> List<Problem> {
+  claim if result.is_empty() { has_sound_labels(script, from, branch.action) }
+
+  labels_named(branch)
+    .filter_map(((name, is_retry)) => label_mistake(script, name, from, is_retry))
+    .map(message => Problem { line: branch.line, message })
 }
 
 // Each label comes with whether it's retried.
@@ -51,10 +66,10 @@ fn labels_named(branch: Branch) -> List<(Text, Bool)> {
   }
 }
 
-fn label_mistake(script: Script, name: Str, line: Int, is_retry: Bool) -> Text? {
+fn label_mistake(script: Script, name: Str, from: Size, is_retry: Bool) -> Text? {
   label = script.labels.get(name) else return "there's no label named {name}"
-  if is_retry and label.line > line { return "{name} is below, so use `goto {name}`" }
-  if not is_retry and label.line < line {
+  if is_retry and label.step > from { return "{name} is below, so use `goto {name}`" }
+  if not is_retry and label.step <= from {
     return "{name} is above, and a loop needs a count, as in `retry {name} 3 times`"
   }
 

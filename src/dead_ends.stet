@@ -1,11 +1,14 @@
 // Finds the parts of a script that lead nowhere, or that nothing leads to.
 import graph
 import ./flow { Branch }
+import ./paths { Move, is_closed, is_path, never_runs_off_the_end, stays_inside }
 import ./script { Case, Event, Problem, Script, Step, Wait }
 import ./search { Search }
 import ./template { Template }
 
 pub fn find(script: Script) -> List<Problem> {
+  claim if result.is_empty() { never_runs_off_the_end(script) }
+
   if script.steps.is_empty() {
     return [Problem { line: 1, message: "the script has no steps" }]
   }
@@ -19,6 +22,13 @@ pub fn find(script: Script) -> List<Problem> {
   if not problems.is_empty() { return problems }
 
   reached = flow.reachable(script, [0], _ => true)
+  prove is_closed(script, reached)
+  prove every moves: List<Move>, to: Size {
+    if is_path(script, moves, to) { reached.has(to) }
+  } by {
+    stays_inside(script, reached, moves, to)
+  }
+
   unreachable_steps(script, reached) + missing_endings(script, reached) + talk_after_exit(script)
 }
 
@@ -79,8 +89,12 @@ fn unreachable_steps(script: Script, reached: Set<Size>) -> List<Problem> {
 
 // Every step has to have a way on to `done` or `fail`, and some step to `done`.
 fn missing_endings(script: Script, reached: Set<Size>) -> List<Problem> {
+  claim if result.is_empty() {
+    every index in reached { index < script.steps.size }
+  }
+
   last_line = script.steps[script.steps.size - 1].line
-  if reached.has(script.steps.size) {
+  if reached.any(index => index >= script.steps.size) {
     message = "dead end: the script can run off its end without `done` or `fail`"
     return [Problem { line: last_line, message }]
   }

@@ -1,6 +1,7 @@
 // The paths through a script. Steps are numbered from 0, and the number after the last one stands
 // for running off the end.
 import graph
+import ./paths { Move, is_move, is_way_out, may_lead }
 import ./script { Action, Event, Script, Step }
 import ./template { Template }
 
@@ -8,6 +9,8 @@ import ./template { Template }
 pub data Branch { line: Int, event: Event?, action: Action }
 
 pub fn branches(step: Step) -> List<Branch> {
+  claim every branch: Branch { result.has(branch) == is_way_out(step, branch) }
+
   actions: List<Action> = match step.kind {
     :wait(wait) => return wait.cases.map(case => Branch {
       line: case.line,
@@ -32,6 +35,8 @@ pub fn Branch.captures(self, name: Str) -> Bool {
 
 // The steps that a branch of the step `from` may lead to.
 pub fn targets(script: Script, from: Size, branch: Branch) -> List<Size> {
+  claim every to: Size { result.has(to) == may_lead(script, from, branch.action, to) }
+
   match branch.action {
     :next => [from + 1]
     :goto(label) => [script.step_at(label)]
@@ -46,11 +51,30 @@ pub fn targets(script: Script, from: Size, branch: Branch) -> List<Size> {
 
 // Where one branch of the step leads, of those that `follows` accepts.
 pub fn successors(script: Script, from: Size, follows: fn(Branch) -> Bool) -> List<Size> {
+  claim every branch: Branch, to: Size {
+    if is_move(script, Move { from, branch })
+        and follows(branch)
+        and may_lead(script, from, branch.action, to) {
+      result.has(to)
+    }
+  }
+
   step = script.steps.get(from) else return []
   branches(step).filter(follows).flat_map(branch => targets(script, from, branch))
 }
 
 // The starts, and all that they lead to by branches that `follows` accepts.
 pub fn reachable(script: Script, starts: [Size], follows: fn(Branch) -> Bool) -> Set<Size> {
-  graph.reachable(starts, from => successors(script, from, follows))
+  claim every start in starts { result.has(start) }
+  claim every move: Move, to: Size {
+    if result.has(move.from)
+        and is_move(script, move)
+        and follows(move.branch)
+        and may_lead(script, move.from, move.branch.action, to) {
+      result.has(to)
+    }
+  }
+
+  edges = List.filled_by(script.steps.size, from => successors(script, from, follows))
+  graph.reachable(starts, from => edges.get(from) else [])
 }
