@@ -2,13 +2,19 @@
 import ./dead_ends
 import ./flow { Branch }
 import ./parser
-import ./paths { Move, is_move, all_labels_are_sound, has_sound_labels, never_runs_off_the_end }
+import ./paths {
+  Move, all_labels_are_sound, all_names_are_defined, branch_needs, captures_to_leave,
+  has_sound_labels, is_always_defined, is_left_only_by_capturing, is_move, is_path, needs,
+  never_runs_off_the_end, never_talks_after_exit, step_needs,
+}
 import ./script { Problem, Script, Step }
 
 // Only `load` can make one, so a script that's played has always been checked.
 pub type CheckedScript { pub readonly script: Script }
   claim all_labels_are_sound(@script)
+  claim all_names_are_defined(@script)
   claim never_runs_off_the_end(@script)
+  claim never_talks_after_exit(@script)
 
 // The problems are in the order of their lines.
 pub data Refused { problems: List<Problem> }
@@ -80,51 +86,98 @@ data NameUse { name: Text, line: Int, step: Size }
 
 // A name is defined at a step if it's an input, or every path to that step captures it.
 fn undefined_names(script: Script) -> List<Problem> {
+  claim if result.is_empty() { all_names_are_defined(script) }
+
+  all_uses = name_uses(script)
+  groups = all_uses.group_by(use => use.name)
+  prove every use in all_uses { groups.has(use.name) and groups[use.name].has(use) }
+
   var problems = List<Problem>()
-  for name, uses in name_uses(script).group_by(use => use.name) {
-    if script.inputs.has(name) { continue }
-    is_ever_captured =
-      script.steps.any(step => flow.branches(step).any(branch => branch.captures(name)))
-    without_value = flow.reachable(script, [0], branch => not branch.captures(name))
-    for use in uses {
-      if not is_ever_captured {
-        problems.push(Problem {
-          line: use.line,
-          message: "{name} isn't an input, and nothing captures it",
-        })
-      } else if without_value.has(use.step) {
-        problems.push(Problem {
-          line: use.line,
-          message: "the script can get here without capturing {name}",
-        })
+  for name, uses in groups {
+    invariant if problems.is_empty() {
+      every use in all_uses {
+        _rest.has(use.name) or is_always_defined(script, use.name, use.step)
       }
     }
+
+    problems.append(undefined_uses(script, name, uses))
   }
 
   problems.dedup()
   problems
 }
 
-// A `fail` on an `on` line may also use what that line has just captured, so that's left out.
+fn undefined_uses(script: Script, name: Text, uses: [NameUse]) -> List<Problem> {
+  claim if result.is_empty() {
+    every use in uses { is_always_defined(script, name, use.step) }
+  }
+
+  if script.inputs.has(name) { return [] }
+  if not script.steps.any(step => flow.branches(step).any(branch => branch.captures(name))) {
+    message = "{name} isn't an input, and nothing captures it"
+    return uses.map(use => Problem { line: use.line, message })
+  }
+
+  without_value = flow.reachable(script, [0], branch => not branch.captures(name))
+  prove is_left_only_by_capturing(script, without_value, name)
+  prove every moves: List<Move>, to: Size {
+    if is_path(script, moves, to) {
+      without_value.has(to) or any move in moves { paths.captures(move.branch, name) }
+    }
+  } by {
+    captures_to_leave(script, without_value, name, moves, to)
+  }
+
+  message = "the script can get here without capturing {name}"
+  uses.filter(use => without_value.has(use.step)).map(use => Problem { line: use.line, message })
+}
+
 fn name_uses(script: Script) -> List<NameUse> {
+  claim every move: Move, name: Text {
+    if needs(script, move, name) {
+      any use in result { use.name == name and use.step == move.from }
+    }
+  }
+
   var uses = List<NameUse>()
   for index, step in script.steps {
-    for name in names_in(step) { uses.push(NameUse { name, line: step.line, step: index }) }
-    for branch in flow.branches(step) {
-      var names = branch.phrase()?.used_names() else []
-      if branch.action is :give_up(message) {
-        names.append(message.used_names().filter(name => not branch.captures(name)))
+    invariant every move: Move, name: Text {
+      if needs(script, move, name) and move.from < index {
+        any use in uses { use.name == name and use.step == move.from }
       }
-
-      for name in names { uses.push(NameUse { name, line: branch.line, step: index }) }
     }
+
+    uses.append(uses_in_step(step, index))
   }
 
   uses
 }
 
+fn uses_in_step(step: Step, index: Size) -> List<NameUse> {
+  claim every branch: Branch, name: Text {
+    if paths.is_way_out(step, branch) and (step_needs(step, name) or branch_needs(branch, name)) {
+      any use in result { use.name == name and use.step == index }
+    }
+  }
+
+  names_in(step).map(name => NameUse { name, line: step.line, step: index })
+    + flow.branches(step).flat_map(branch => names_in_branch(branch)
+      .map(name => NameUse { name, line: branch.line, step: index }))
+}
+
+// A `fail` on an `on` line may also use what that line has just captured, so that's left out.
+fn names_in_branch(branch: Branch) -> List<Text> {
+  claim every name: Text { result.has(name) == branch_needs(branch, name) }
+
+  names = branch.phrase()?.used_names() else []
+  :give_up(message) = branch.action else return names
+  names + message.used_names().filter(name => not branch.captures(name))
+}
+
 // The names that a step uses outside its branches.
 fn names_in(step: Step) -> List<Text> {
+  claim every name: Text { result.has(name) == step_needs(step, name) }
+
   match step.kind {
     :type_keys(text) | :print(text) => text.used_names()
     :compare(comparison) => comparison.expected.used_names() + [comparison.name]

@@ -1,13 +1,18 @@
 // Finds the parts of a script that lead nowhere, or that nothing leads to.
 import graph
 import ./flow { Branch }
-import ./paths { Move, is_closed, is_path, never_runs_off_the_end, stays_inside }
+import ./paths {
+  Move, is_closed, is_path, is_move, may_lead, never_runs_off_the_end, never_talks_after_exit,
+  sees_exit, stays_inside, stays_inside_after_exit,
+}
 import ./script { Case, Event, Problem, Script, Step, Wait }
 import ./search { Search }
 import ./template { Template }
 
 pub fn find(script: Script) -> List<Problem> {
-  claim if result.is_empty() { never_runs_off_the_end(script) }
+  claim if result.is_empty() {
+    never_runs_off_the_end(script) and never_talks_after_exit(script)
+  }
 
   if script.steps.is_empty() {
     return [Problem { line: 1, message: "the script has no steps" }]
@@ -126,12 +131,30 @@ fn leads_to_an_ending(script: Script) -> List<Bool> {
 }
 
 fn talk_after_exit(script: Script) -> List<Problem> {
+  claim if result.is_empty() { never_talks_after_exit(script) }
+
   var starts = List<Size>()
   for from in 0..script.steps.size {
+    invariant every move: Move, to: Size {
+      if is_move(script, move)
+          and move.from < from
+          and move.branch.event is some(:exit(_))
+          and may_lead(script, move.from, move.branch.action, to) {
+        starts.has(to)
+      }
+    }
+
     starts.append(flow.successors(script, from, branch => branch.event is some(:exit(_))))
   }
 
   after_exit = flow.reachable(script, starts, _ => true)
+  prove is_closed(script, after_exit)
+  prove every moves: List<Move>, to: Size {
+    if is_path(script, moves, to) and sees_exit(moves) { after_exit.has(to) }
+  } by {
+    stays_inside_after_exit(script, after_exit, moves, to)
+  }
+
   var problems = List<Problem>()
   for index, step in script.steps {
     if after_exit.has(index) and needs_the_command(step) {

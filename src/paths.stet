@@ -2,6 +2,7 @@
 // from flow.stet and the check, which it's used to judge.
 import ./flow { Branch }
 import ./script { Action, Script, Step }
+import ./template { Template }
 
 // A path is a list of these. Each leaves the step `from` by one of its branches.
 pub data Move { from: Size, branch: Branch }
@@ -71,6 +72,67 @@ pub spec fn never_runs_off_the_end(script: Script) -> Bool {
   }
 }
 
+pub spec fn uses(text: Template, name: Text) -> Bool { text.parts.has(:value(name)) }
+
+pub spec fn captures(branch: Branch, name: Text) -> Bool {
+  branch.event is some(:phrase(phrase)) and phrase.parts.has(:capture(name))
+}
+
+pub spec fn step_needs(step: Step, name: Text) -> Bool {
+  match step.kind {
+    :type_keys(text) | :print(text) => uses(text, name)
+    :compare(comparison) => comparison.name == name or uses(comparison.expected, name)
+    :wait(_) | :pause(_) | :act(_) => false
+  }
+}
+
+pub spec fn branch_needs(branch: Branch, name: Text) -> Bool {
+  (branch.event is some(:phrase(phrase)) and uses(phrase, name))
+    or (branch.action is :give_up(message) and uses(message, name) and not captures(branch, name))
+}
+
+// The name has to have a value already, for the script to make this move.
+pub spec fn needs(script: Script, move: Move, name: Text) -> Bool {
+  is_move(script, move)
+    and (step_needs(script.steps[move.from], name) or branch_needs(move.branch, name))
+}
+
+pub spec fn is_always_defined(script: Script, name: Text, step: Int) -> Bool {
+  script.inputs.has(name) or every moves: List<Move> {
+    if is_path(script, moves, step) {
+      any move in moves { captures(move.branch, name) }
+    }
+  }
+}
+
+pub spec fn all_names_are_defined(script: Script) -> Bool {
+  every move: Move, name: Text {
+    if needs(script, move, name) { is_always_defined(script, name, move.from) }
+  }
+}
+
+// The step types, waits for a phrase, or waits for something other than the exit.
+pub spec fn talks(step: Step) -> Bool {
+  match step.kind {
+    :type_keys(_) => true
+    :wait(wait) => (any case in wait.cases { case.event is :phrase(_) })
+      or every case in wait.cases { case.event is not :exit(_) }
+    :pause(_) | :print(_) | :compare(_) | :act(_) => false
+  }
+}
+
+pub spec fn sees_exit(moves: [Move]) -> Bool {
+  any move in moves { move.branch.event is some(:exit(_)) }
+}
+
+pub spec fn never_talks_after_exit(script: Script) -> Bool {
+  every moves: List<Move>, to: Size {
+    if is_path(script, moves, to) and sees_exit(moves) and to < script.steps.size {
+      not talks(script.steps[to])
+    }
+  }
+}
+
 // Whatever a move leads to from one of the steps is among them too.
 pub spec fn is_closed(script: Script, steps: Set<Size>) -> Bool {
   every move: Move, to: Size {
@@ -88,5 +150,48 @@ pub proof fn stays_inside(script: Script, steps: Set<Size>, moves: [Move], to: S
 
   if moves.last() is some(last) {
     stays_inside(script, steps, moves[..moves.size - 1], last.from)
+  }
+}
+
+pub proof fn stays_inside_after_exit(script: Script, steps: Set<Size>, moves: [Move], to: Size) {
+  require is_closed(script, steps), is_path(script, moves, to), sees_exit(moves)
+  require every move: Move, next: Size {
+    if is_move(script, move)
+        and move.branch.event is some(:exit(_))
+        and may_lead(script, move.from, move.branch.action, next) {
+      steps.has(next)
+    }
+  }
+
+  claim steps.has(to)
+
+  if moves.last() is some(last) and last.branch.event is not some(:exit(_)) {
+    stays_inside_after_exit(script, steps, moves[..moves.size - 1], last.from)
+  }
+}
+
+// The steps hold the first, and can only be left by capturing the name.
+pub spec fn is_left_only_by_capturing(script: Script, steps: Set<Size>, name: Text) -> Bool {
+  steps.has(0) and every move: Move, to: Size {
+    if steps.has(move.from)
+        and is_move(script, move)
+        and may_lead(script, move.from, move.branch.action, to) {
+      steps.has(to) or captures(move.branch, name)
+    }
+  }
+}
+
+pub proof fn captures_to_leave(
+  script: Script,
+  steps: Set<Size>,
+  name: Text,
+  moves: [Move],
+  to: Size,
+) {
+  require is_left_only_by_capturing(script, steps, name), is_path(script, moves, to)
+  claim steps.has(to) or any move in moves { captures(move.branch, name) }
+
+  if moves.last() is some(last) {
+    captures_to_leave(script, steps, name, moves[..moves.size - 1], last.from)
   }
 }

@@ -111,10 +111,14 @@ pub fn read_phrase(edit scanner: Scanner) -> Template {
 }
 
 pub fn Template.used_names(self) -> List<Text> {
+  claim every name: Text { result.has(name) == @parts.has(:value(name)) }
+
   @parts.filter_map(part => if part is :value(name) { some(name) } else { none })
 }
 
 pub fn Template.captured_names(self) -> List<Text> {
+  claim every name: Text { result.has(name) == @parts.has(:capture(name)) }
+
   @parts.filter_map(part => if part is :capture(name) { some(name) } else { none })
 }
 
