@@ -24,6 +24,9 @@ data RunOptions {
 Command is cli.Cli
 RunOptions is cli.Cli { inputs as "--set NAME=VALUE" }
 
+// The command is only started once its script has passed the check.
+claim before Session.start(_, _, _) { check.load returned _ }
+
 // Ends the program with this exit code, after printing the message.
 data Stop { code: u8, message: Text }
 
@@ -66,13 +69,10 @@ fn start(words: CommandLine, shows_output: Bool) -> Session {
 }
 
 fn play(file: cli.File, words: CommandLine, options: RunOptions) {
-  // The command is only started once its script has passed the check.
-  claim before Session.start(_, _, _) { check.load returned _ }
-
   checked = load(file)
   inputs = input_values(checked.script.inputs, options.inputs)
   var running = start(words, options.show)
-  player.play(checked, inputs, edit running) catch failure {
+  _ = player.play(checked, inputs, edit running) catch failure {
     description = report.describe(file.text(), failure, running.tail)
     running.close()
 
@@ -85,6 +85,9 @@ fn play(file: cli.File, words: CommandLine, options: RunOptions) {
 }
 
 fn run(command: Command) -> u8 {
+  claim if result == 0 { check.load returned _ }
+  claim if result == 0 and command is :run(_, _, _) { player.play returned _ }
+
   match command {
     :check(file) => _ = load(file)
     :run(file, words, options) => play(file, words, options)
@@ -97,6 +100,8 @@ fn run(command: Command) -> u8 {
 }
 
 fn main() -> u8 {
+  claim if run called { run returned result }
+
   command = cli.read<Command>("parley") catch e { return cli.report(e) }
   (code, received) = sockets.until_signal([:int, :term, :hup], 10s, () => run(command))
   if received is some(signal) { Signals.exit_with_signal(signal) }

@@ -133,6 +133,21 @@ pub spec fn never_talks_after_exit(script: Script) -> Bool {
   }
 }
 
+// The moves lead from the first step, and the last of them is a `done`.
+pub spec fn reaches_done(script: Script, moves: [Move]) -> Bool {
+  moves.last() is some(last)
+    and is_path(script, moves[..moves.size - 1], last.from)
+    and is_move(script, last)
+    and last.branch.action is :done
+}
+
+// Each `exit` case among the moves accepts this exit code.
+pub spec fn all_accept(moves: [Move], code: Int) -> Bool {
+  every move in moves {
+    if move.branch.event is some(:exit(some(wanted))) { Int(wanted) == code }
+  }
+}
+
 // Whatever a move leads to from one of the steps is among them too.
 pub spec fn is_closed(script: Script, steps: Set<Size>) -> Bool {
   every move: Move, to: Size {

@@ -2,9 +2,14 @@
 import io
 import tasks
 import ./check { CheckedScript }
+import ./flow { Branch }
+import ./paths {
+  Move, all_accept, has_sound_labels, is_move, is_path, is_way_out, may_lead, reaches_done,
+  sees_exit,
+}
 import ./pattern { Pattern }
 import ./search { none_ends_before, wins }
-import ./script { Action, Case, Deadline, Retry, Script, StepKind, Wait }
+import ./script { Action, Case, Deadline, Retry, Script, Step, Wait }
 import ./session { Ending, Miss, Session, output_after, taken_between }
 import ./template { Values }
 
@@ -42,27 +47,44 @@ type Player {
   misses: Misses = Misses {},
 }
 
-// `inputs` has a value for each of the script's inputs.
-pub fn play(checked: CheckedScript, inputs: Values, edit session: Session) {
-  // A run never succeeds while the command is running, or if a signal killed it.
-  claim if succeeds { session.ending is some(:exited(_)) }
+// `inputs` has a value for each of the script's inputs. Returns the path that the run took.
+pub fn play(
+  checked: CheckedScript,
+  inputs: Values,
+  edit session: Session,
+) -> ProofOnly<List<Move>> {
+  claim if succeeds { reaches_done(checked.script, result) }
+
+  // The command has exited, and wasn't killed. Its code is 0, unless the path asked for another.
+  claim if succeeds {
+    session.ending is some(:exited(code))
+      and all_accept(result, code)
+      and (code == 0 or sees_exit(result))
+  }
 
   script = checked.script
   var player = Player { values: inputs }, index: Size = 0
+  var path: ProofOnly<List<Move>> = proof_only([])
   loop {
-    invariant if player.accepted_exit { session.ending is some(:exited(_)) }
+    invariant is_path(script, path, index) and player.accepted_exit == sees_exit(path)
+    invariant if player.accepted_exit {
+      session.ending is some(:exited(code)) and all_accept(path, code)
+    }
 
     step = script.steps[index]
     player.line = step.line
     next = {
-      action = player.perform(step.kind, script.deadline, edit session)
+      branch = player.perform(step, script.deadline, edit session)
+      player.line = branch.line
+      prove is_move(script, Move { from: index, branch })
+      path = proof_only(path + [Move { from: index, branch }])
       fail_if_interrupted()
-      player.follow(action, index, script, edit session)
+      player.follow(branch.action, index, script, edit session)
     } catch reason {
       fail Failure { reason, line: player.line, section: step.section, misses: player.misses }
     }
 
-    index = next else return
+    index = next else return path
   }
 }
 
@@ -72,27 +94,31 @@ fn fail_if_interrupted() {
   if not tasks.yield_now() { fail Reason.interrupted }
 }
 
-fn Player.perform(edit self, kind: StepKind, deadline: Deadline, edit session: Session) -> Action {
+// Returns the way out of the step that's taken.
+fn Player.perform(edit self, step: Step, deadline: Deadline, edit session: Session) -> Branch {
+  claim if succeeds { is_way_out(step, result) }
+  claim identical(@retries, old @retries)
+
   // Only a wait uses up output, and nothing gives back what an earlier step used.
   claim session.inbox.taken.starts_with(old session.inbox.taken)
-  claim if kind is not :wait(_) { session.inbox.taken == old session.inbox.taken }
+  claim if step.kind is not :wait(_) { session.inbox.taken == old session.inbox.taken }
 
-  match kind {
+  var action = Action.next
+  match step.kind {
     :wait(wait) => {
       case = @wait(wait, edit session)
-      @line = case.line
-      return case.action
+      return Branch { line: case.line, event: case.event, action: case.action }
     }
     :type_keys(keys) => type_keys(keys.fill(@values), deadline, edit session)
     :pause(time) => _ = tasks.sleep(time)
     :print(text) => print_line(text.fill(@values), deadline)
     :compare(comparison) => if @values[comparison.name] == comparison.expected.fill(@values) {
-      return comparison.if_equal
+      action = comparison.if_equal
     }
-    :act(action) => return action
+    :act(written) => action = written
   }
 
-  :next
+  Branch { line: step.line, event: none, action }
 }
 
 // Returns the index of the next step, or none if the run has succeeded.
@@ -103,6 +129,19 @@ fn Player.follow(
   script: Script,
   edit session: Session,
 ) -> Size? {
+  proved require has_sound_labels(script, index, action)
+  claim if succeeds {
+    if result is some(to) { may_lead(script, index, action, to) } else { action is :done }
+  }
+
+  // The script only goes back up by spending one of a retry's tries, and none is ever given back.
+  claim if succeeds and result is some(to) and to <= index {
+    action is :retry(retry)
+      and (old self).retries_used(old @line) < @retries_used(old @line) <= retry.count
+  }
+
+  claim every line: Int { @retries_used(line) >= (old self).retries_used(line) }
+
   match action {
     :next => index + 1
     :goto(label) => script.step_at(label)
@@ -114,6 +153,8 @@ fn Player.follow(
     }
   }
 }
+
+spec fn Player.retries_used(self, line: Int) -> Int { @retries.get(line) else 0 }
 
 fn Player.retry_target(edit self, retry: Retry) -> Text {
   edit used = @retries.get_or_insert(@line, 0)
@@ -153,6 +194,16 @@ fn Player.wait_for_success(edit self, deadline: Deadline, edit session: Session)
 fn Player.wait(edit self, wait: Wait, edit session: Session) -> Case {
   claim session.inbox.taken.starts_with(old session.inbox.taken)
   claim if succeeds { wait.cases.has(result) }
+  claim identical(@retries, old @retries)
+  claim if old session.ending is not none { session.ending == old session.ending }
+  claim if succeeds {
+    @accepted_exit == (old @accepted_exit or result.event is :exit(_))
+  }
+
+  claim if succeeds and result.event is :exit(wanted) {
+    session.ending is some(:exited(code))
+      and if wanted is some(number) { Int(number) == code } else { true }
+  }
 
   // A phrase's case is taken if it wins in text that no earlier wait used, which it uses up.
   claim if succeeds and result.event is :phrase(_) {

@@ -10,7 +10,7 @@ with Exec, Scripts = FakeExec.new(), Net = FakeStreams.new()
 fn run(lines: Str, steps: [ScriptStep], code: Int = 0) {
   Exec.register_once("setup", exec.Script { steps, code })
   var session = Session.start("setup", [])
-  play(check.load(lines.replace("; ", "\n")), Map(), edit session)
+  _ = play(check.load(lines.replace("; ", "\n")), Map(), edit session)
 }
 
 fn typed() -> Text { Exec.stdin_of(Exec.calls.size - 1) }
@@ -192,7 +192,7 @@ fn outcome(script: CheckedScript, reads: [List<u8>], exits: Bool) -> (Text, Text
   if not exits { steps.push(:read_to_end) }
   Exec.register_once("setup", exec.Script { steps })
   var session = Session.start("setup", []), ending = "done"
-  play(script, Map(), edit session) catch e { ending = "{e.line}: {e.reason}" }
+  _ = play(script, Map(), edit session) catch e { ending = "{e.line}: {e.reason}" }
   _ = tasks.sleep(1m)
   (ending, typed())
 }

@@ -182,7 +182,7 @@ fn real_outcome(draft: Draft, command: Command) -> Outcome {
   inputs = Map.of(draft.inputs, name => ("{Char(name)}", input_value(name).into_bytes()))
   (start, printed_before) = (Clock.monotonic(), Stdout.out.size)
   var session = Session.start("setup", []), outcome = Outcome {}
-  player.play(checked, inputs, edit session) catch failure {
+  _ = player.play(checked, inputs, edit session) catch failure {
     outcome = Outcome { end: end_of(failure.reason), line: failure.line }
     for at, case in failure.misses.cases {
       outcome.misses.push((case.line, failure.misses.miss.trackers[at].fewest_edits))
