@@ -119,7 +119,6 @@ fn undefined_uses(script: Script, name: Text, uses: [NameUse]) -> List<Problem> 
   }
 
   without_value = flow.reachable(script, [0], branch => not branch.captures(name))
-  prove is_left_only_by_capturing(script, without_value, name)
   prove every moves: List<Move>, to: Size {
     if is_path(script, moves, to) {
       without_value.has(to) or any move in moves { paths.captures(move.branch, name) }

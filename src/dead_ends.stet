@@ -27,7 +27,6 @@ pub fn find(script: Script) -> List<Problem> {
   if not problems.is_empty() { return problems }
 
   reached = flow.reachable(script, [0], _ => true)
-  prove is_closed(script, reached)
   prove every moves: List<Move>, to: Size {
     if is_path(script, moves, to) { reached.has(to) }
   } by {
@@ -148,7 +147,6 @@ fn talk_after_exit(script: Script) -> List<Problem> {
   }
 
   after_exit = flow.reachable(script, starts, _ => true)
-  prove is_closed(script, after_exit)
   prove every moves: List<Move>, to: Size {
     if is_path(script, moves, to) and sees_exit(moves) { after_exit.has(to) }
   } by {

@@ -79,7 +79,6 @@ pub fn last_lines(text: [u8], count: Int) -> [u8] {
   var end = text.size, start = text.size
   for done in 0..count {
     invariant 0 <= end <= text.size and text[end..].count_of('\n') == done
-    invariant if done > 0 { start == end + 1 and end < text.size and text[end] == '\n' }
 
     end = text[..end].find_last('\n') else return text
     start = end + 1
@@ -94,6 +93,7 @@ pub proof fn last_lines_agree(a: [u8], b: [u8], text: [u8], count: Int) {
   require has_last_lines(b, text, count), b.count_of('\n') < count
   claim a == b
 
+  // If one were longer, it would have a line too many.
   if a.size < b.size { prove b == b[..b.size - a.size - 1] + ['\n'] + a }
   if b.size < a.size { prove a == a[..a.size - b.size - 1] + ['\n'] + b }
 }
@@ -111,7 +111,6 @@ pub proof fn match_is_in_last_lines(end: [u8], text: [u8], tokens: [Token]) {
   if token is :gap and ends_with(text, earlier_tokens) {
     match_is_in_last_lines(end, text, earlier_tokens)
   } else {
-    prove end.size > 0
     match_is_in_last_lines(
       end[..end.size - 1],
       text[..text.size - 1],

@@ -149,7 +149,5 @@ pub proof fn forgetting_is_ignored(a: Search, b: Search) {
   count = line_count(a.patterns[index])
   lines_a = last_lines(a.kept, count)
   lines_b = last_lines(b.kept, count)
-  prove has_last_lines(lines_a, a.used, count)
-  prove has_last_lines(lines_b, a.used, count)
   last_lines_agree(lines_a, lines_b, a.used, count)
 }
