@@ -84,6 +84,11 @@ pub fn Inbox.feed(edit self, edit watch: Watch) {
   claim watch.search.used == old watch.search.used + @taken[(old @taken).size..]
   claim watch.search.kept == old watch.search.kept + @taken[(old @taken).size..]
 
+  // It always gets something, so a wait makes progress however long its phrases are.
+  claim if old watch.search.winner is none and (old @taken).size < @received.size {
+    @taken.size > (old @taken).size
+  }
+
   batch = @buffer[@start..].first_items(batch_size(watch.search.patterns))
   count = watch.search.read(batch)
   if watch.search.winner is none {

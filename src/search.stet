@@ -59,6 +59,7 @@ pub fn Search.read(edit self, bytes: [u8]) -> Size {
   claim @used == old @used + bytes[..result]
   claim @kept == old @kept + bytes[..result]
   claim @winner is not none or result == bytes.size
+  claim if old @winner is none and not bytes.is_empty() { result > 0 }
   claim @patterns == old @patterns
 
   var count = 0
