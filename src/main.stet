@@ -101,6 +101,7 @@ fn run(command: Command) -> u8 {
 
 fn main() -> u8 {
   claim if run called { run returned result }
+  claim run called or cli.read failed _
 
   command = cli.read<Command>("parley") catch e { return cli.report(e) }
   (code, received) = sockets.until_signal([:int, :term, :hup], 10s, () => run(command))

@@ -134,6 +134,8 @@ fn Player.follow(
     if result is some(to) { may_lead(script, index, action, to) } else { action is :done }
   }
 
+  claim if action is not :done { session.inbox.taken == old session.inbox.taken }
+
   // The script only goes back up by spending one of a retry's tries, and none is ever given back.
   claim if succeeds and result is some(to) and to <= index {
     action is :retry(retry)

@@ -82,7 +82,8 @@ for step in 'wait 1m for "never"' 'retry top 9000000000000 times else goto end';
   kill -TERM $!
   code=0
   wait $! || code=$?
-  [ "$code" = 143 ] && grep -q 'script:2: in top: interrupted' err || fail "got $code after a signal"
+  [ "$code" = 143 ] && grep -q 'script:2: in top: interrupted' err ||
+    fail "got $code after a signal"
   ! is_running "$(cat pid)" || fail "the command outlived the signal"
 done
 
