@@ -94,28 +94,47 @@ count, and the dead ends that NOTES.md lists.
 
 ## What's proved, and what's tested
 
-Proved, for all inputs:
-- The search picks the phrase whose match ends earliest, and the first one in a tie. It misses no
-  match, and finds none that isn't there.
-- Neither the plain text, nor the search's winner, nor where its match ends depends on how the
-  output was split into reads.
-- Each byte that a search is given is either used up by it or left for the next, and never both.
-- The command is only started after its script has passed the check.
-- A run never succeeds while the command is running, or after a signal has killed it.
+Proved, for all inputs. Each proof starts from the parsed script, and from the bytes that were read
+from the terminal.
+- A wait takes the phrase whose match ends earliest, and the first one written in a tie. It finds no
+  match that isn't there, and misses none in the output that it had time to search. It only takes an
+  `exit` if no phrase is in the rest of the output. Turning a phrase and its values into a pattern
+  is only tested.
+- Neither the plain text, nor a search's winner, nor where its match ends, nor what it captures
+  depends on how the output was split into reads. The lines that a long wait forgets are never ones
+  that a capture needs. That a capture holds the right text, under the right name, is only tested.
+- Text that one match has used up is never offered to another, and the next wait starts just after
+  it. Neither `on timeout`, a retry nor typing loses or repeats any output.
+- The command is only started after its script has passed the check. In a script that passes, every
+  label exists, and only a `retry` goes back up. On every path, each name is an input or is captured
+  before it's used, the script doesn't run off its end, and nothing is typed or awaited after an
+  `exit`, except the exit again. That the check finds the other dead ends, and that it accepts a
+  sound script, is only tested.
+- A step only goes back up by spending one of its retry's tries. That a whole run comes to an end is
+  only tested.
+- `parley run` only exits with 0 if it followed a path through the script to `done`, and the command
+  has exited and wasn't killed. The command's code is one that each `exit` case on that path
+  accepts, or 0 if there was none. `--help` exits with 0 too.
 
 Only tested:
-- Turning a script's phrases into a search, and passing the output from the terminal to each wait in
-  turn. So "text never triggers two answers" is proved of the search, and tested of a whole run.
+- What the check accepts, against a slow model that follows every path. The generated scripts have
+  every kind of line, three names and up to nine labels.
+- Whole runs of those scripts, against a slow model: what's typed and printed, how long the run
+  takes, how and on which line it ends, and which phrases it missed. That covers `if`, retries and
+  deadlines on a simulated clock.
 - What a capture holds, and the nearest miss's count of edits, both against slow models.
-- The parser, what the check finds, which control codes are dropped, branches, retries, deadlines,
-  exit codes and reports. Generated scripts are played with split and with whole output.
-- Terminals, signals and cleanup, with real processes.
+- The parser, which control codes are dropped, the other exit codes and the reports.
+- With real processes: terminals, signals and cleanup, deadlines in a flood of output, and readers
+  of `print` and `--show` that stall or go away.
 
 ## Limits
 
 - Other users can see a `--set` value in the process list, so keep a password in a private script.
   A report quotes the command's output, which has any answer that the terminal echoed.
 - Output is scanned at a few MB a second. A wait holds only the last lines that it needs, but one
-  with `on timeout` holds all that it has read, since a later wait may want it.
+  with `on timeout` holds all that it has read, since a later wait may want it. That wait
+  searches it again, within its own deadline, so after a flood it can time out before it gets to its
+  phrase. The report then says so. Handing the output over can make a wait late by about two
+  milliseconds for each MB.
 - A reader of standard error that stalls for two seconds may miss some of `--show`, or the report.
   If Linux won't let parley open that stream again, writes to it block, and have no deadline.
