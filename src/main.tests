@@ -160,3 +160,14 @@ test "--show copies the output as phrases see it" {
     expect run_command("run s --show setup") == CommandResult { stderr: "a\nb" }
   })
 }
+
+test "a report has what the command printed during a pause" {
+  with_script("pause 1m\ndone", () => {
+    Exec.register("setup", Script { steps: [:stdout("unpacking"), :sleep(1h)] })
+    process = start_command("run s setup")
+    _ = tasks.sleep(5s)
+    process.signal(:term)
+    expect process.wait_for_exit(5s) == 143
+    expect process.stderr() == "s:1: interrupted\nlast output:\n  | unpacking\n"
+  })
+}

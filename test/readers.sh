@@ -60,3 +60,8 @@ grep -q "script:3: couldn't print" err || fail "a stalled reader wasn't reported
 expect_exit 1 -- sh -c "$installer" >&3 2>&3
 expect_exit 1 -- sh -c "$installer" > /dev/full 2> err
 [ ! -e answered ] || fail "the script went on after a print was lost"
+
+# What the command prints while a `print` is stuck is in the report.
+printf 'deadline 2s\nprint "x"\ndone\n' > script
+expect_exit 1 -- sh -c 'echo unpacking; sleep 60' >&3 2> err
+grep -q '| unpacking' err || fail "the command's output wasn't read during a print"

@@ -28,6 +28,11 @@ play 0 'wait for "Name: "
   done' 'exec > /dev/null 2>&1 < /dev/null; sleep 0.3
   printf "Name: " > /dev/tty; read -r name < /dev/tty; [ "$name" = ann ]'
 
+# A command that prints more than the terminal holds can finish during a pause.
+play 0 'deadline 1ms
+  pause 3s
+  done' 'seq 30000; sleep 0.2'
+
 # A service that an installer starts outlives the run, and doesn't hold it up.
 play 0 'done' 'trap "" HUP; sleep 60 & echo $! > pid'
 is_running "$(cat pid)" || fail "the service was killed"
