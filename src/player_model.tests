@@ -3,12 +3,14 @@ import exec { FakeExec, FakeStreams, ScriptStep, Scripts }
 import random { Rng }
 import sim
 import system { FakeStdout }
+import tasks
 import ./check
 import ./drafts { Choice, Draft, Jump, captured_in, with_stars }
 import ./near_miss { Tracker }
 import ./player { Reason }
 import ./samples { match_start, model_gaps, starred }
 import ./session { Session }
+import ./template { Values }
 
 with Exec, Scripts = FakeExec.new(), Net = FakeStreams.new(), Stdout, Console = FakeStdout.new()
 
@@ -176,13 +178,16 @@ fn end_of(reason: Reason) -> End {
   }
 }
 
+fn inputs_of(draft: Draft) -> Values {
+  Map.of(draft.inputs, name => ("{Char(name)}", input_value(name).into_bytes()))
+}
+
 fn real_outcome(draft: Draft, command: Command) -> Outcome {
   Exec.register_once("setup", command.script())
   checked = check.load(draft.source())
-  inputs = Map.of(draft.inputs, name => ("{Char(name)}", input_value(name).into_bytes()))
   (start, printed_before) = (Clock.monotonic(), Stdout.out.size)
   var session = Session.start("setup", []), outcome = Outcome {}
-  _ = player.play(checked, inputs, edit session) catch failure {
+  _ = player.play(checked, inputs_of(draft), edit session) catch failure {
     outcome = Outcome { end: end_of(failure.reason), line: failure.line }
     for at, case in failure.misses.cases {
       outcome.misses.push((case.line, failure.misses.miss.trackers[at].fewest_edits))
@@ -216,5 +221,25 @@ test "a run types, prints, lasts and ends as the model says" (seed: u64) {
     command = draw_command(edit rng)
     case = "{draft.source()}\n{command}"
     expect (real_outcome(draft, command), case) == (expected_outcome(draft, command), case)
+  }
+}
+
+test "wherever a run is cut off, it has read all that the command printed before then" (seed: u64) {
+  sim.set_max_delay(0ms)
+  var rng = random.new(seed)
+  draft = draw_sound_script(edit rng)
+  checked = check.load(draft.source())
+  for seconds in 0..8 {
+    command = draw_command(edit rng)
+    Exec.register_once("setup", command.script())
+    start = Clock.monotonic()
+    var session = Session.start("setup", [])
+    tasks.limit_waits(1s * seconds + 250ms, () => {
+      _ = player.play(checked, inputs_of(draft), edit session) catch _ {}
+    })
+
+    ms = (Clock.monotonic() - start).ms()
+    printed = command.output[..command.times.count(time => time < ms)]
+    expect session.tail.first_items(printed.size).utf8_lossy() == printed
   }
 }
