@@ -67,7 +67,7 @@ Each line is one of these. Indentation is free, and `#` starts a comment.
 | `on EVENT [ACTION]` | With no action, the script goes on below the wait. |
 | `send "TEXT"` | Types the text, and Enter. |
 | `type "TEXT"` | Types just the text, such as `"\x03"` for Ctrl-C. |
-| `pause TIME` | Does nothing for a time, such as `500ms`, `30s` or `1h30m`. |
+| `pause TIME` | Lets the command run for a time, such as `500ms`, `30s` or `1h30m`. |
 | `print "TEXT"` | Prints a line on standard output. |
 | `if NAME is "TEXT" ACTION` | Takes the action if the value is exactly that. |
 | `ACTION` | Takes the action. |

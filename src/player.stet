@@ -110,8 +110,8 @@ fn Player.perform(edit self, step: Step, deadline: Deadline, edit session: Sessi
       return Branch { line: case.line, event: case.event, action: case.action }
     }
     :type_keys(keys) => type_keys(keys.fill(@values), deadline, edit session)
-    :pause(time) => _ = tasks.sleep(time)
-    :print(text) => print_line(text.fill(@values), deadline)
+    :pause(time) => session.idle(time)
+    :print(text) => print_line(text.fill(@values), deadline, edit session)
     :compare(comparison) => if @values[comparison.name] == comparison.expected.fill(@values) {
       action = comparison.if_equal
     }
@@ -178,11 +178,17 @@ fn type_keys(keys: [u8], deadline: Deadline, edit session: Session) {
   }
 }
 
-fn print_line(text: [u8], deadline: Deadline) {
-  tasks.limit_waits(deadline, () => io.write_stdout(concat([text, "\n"]))) catch e {
+fn print_line(text: [u8], deadline: Deadline, edit session: Session) {
+  (_, error) = tasks.race(() => session.idle(deadline), () => try_to_print(text))
+  if error is some(cause) {
     fail_if_interrupted()
-    fail Reason.output_lost("{e.unquoted()}")
+    fail Reason.output_lost("{cause.unquoted()}")
   }
+}
+
+fn try_to_print(line: [u8]) -> io.Error? {
+  io.write_stdout(concat([line, "\n"])) catch e { return e }
+  none
 }
 
 fn Player.wait_for_success(edit self, deadline: Deadline, edit session: Session) {

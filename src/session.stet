@@ -145,6 +145,24 @@ pub fn Session.wait_for(
   :missed(miss)
 }
 
+// Lets the time pass. The output is received meanwhile, or the command would block on it.
+pub fn Session.idle(edit self, time: Duration) {
+  claim @inbox.taken == old @inbox.taken
+  claim if old @ending is not none { @ending == old @ending }
+
+  until = Clock.monotonic() + time
+  @keep_receiving(until)
+  if @ending is not none { _ = tasks.sleep(max(until - Clock.monotonic(), 0s)) }
+}
+
+// Returns once the command ends, the time is up or the task is canceled.
+fn Session.keep_receiving(edit self, until: MonotonicTime) {
+  claim @inbox.taken == old @inbox.taken
+  claim if old @ending is not none { @ending == old @ending }
+
+  while @ending is none and tasks.yield_now() and @receive(until) {}
+}
+
 // Waits until there's output, the command ends or the time is up, and adds any output to the inbox
 // as plain text. Returns false if the time is up, and by then has added all that came in time.
 fn Session.receive(edit self, until: MonotonicTime) -> Bool {
@@ -207,10 +225,7 @@ pub fn Session.type_keys(edit self, keys: [u8], until: MonotonicTime) {
   if @would_truncate(keys) { fail TypingError.line_too_long }
 
   terminal = @terminal
-  (_, written) = tasks.race(
-    () => while @ending is none and not tasks.is_canceled() and @receive(until) {},
-    () => Net.write(terminal, keys),
-  )
+  (_, written) = tasks.race(() => @keep_receiving(until), () => Net.write(terminal, keys))
 
   if written is not (:sent | :closed) and @ending is none { fail TypingError.not_reading }
 }
