@@ -79,6 +79,18 @@ test "a wait that times out leaves the output for the next" {
   expect typed() == "7\r"
 }
 
+test "a wait holds no output for later if its timeout ends the script" {
+  action = each("done", `fail "too slow"`)
+  script = check.load("wait 1s\non \"never\" done\non timeout {action}")
+  Exec.register_once("setup", exec.Script { steps: [flood(), :sleep(1h)] })
+  var session = Session.start("setup", [])
+  tasks.limit_waits(500ms, () => {
+    _ = play(script, Map(), edit session) catch _ {}
+  })
+
+  expect (session.inbox.unfinished?.search.kept.size else 0) == 0
+}
+
 test "a phrase beats the exit that follows it" {
   expect run(`wait; on exit done; on "error: {?e}\n" fail "{e}"`, [
     :stdout("error: disk\n"),
