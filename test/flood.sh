@@ -1,0 +1,28 @@
+#!/bin/sh
+# Tests that a step which doesn't search the output can't pile up a flood of it in memory.
+set -eu
+
+fail() { echo "$1: $(cat err)"; exit 1; }
+
+# The descriptor 3 is a pipe that's open for reading, but never read.
+mkfifo stalled
+exec 3<> stalled
+
+# The command prints 23 MB, and never reads an answer.
+seq 3000000 > flood
+installer='stty raw -echo; echo ready; cat flood; touch flooded'
+long_text=$(head -c 300000 /dev/zero | tr '\0' a)
+many_pauses=$(yes 'pause 1ms' | head -n 1000)
+
+for steps in "type \"$long_text\"" "print \"$long_text\"" 'pause 2s' "$many_pauses"; do
+  printf 'deadline 2s\nwait 1m for "ready"\n%s\n' "$steps" > script
+  printf 'wait\non "1" fail "stop"\non exit done\n' >> script
+  "$PROGRAM" check script
+  ! "$PROGRAM" run script -- sh -c "$installer" >&3 2> err || fail "the run succeeded"
+  [ ! -e flooded ] || fail "${steps%% *} took in the whole flood"
+done
+
+# What had to wait isn't lost.
+printf 'deadline 2m\npause 1s\ndone\n' > script
+"$PROGRAM" run script --show -- sh -c "$installer" 2> shown
+(echo ready; cat flood) | cmp - shown
