@@ -31,6 +31,8 @@
   only sees the exit once it has searched all the output.
 - A wait may search for 250 ms after its deadline, to finish the output that came in time.
 - A wait that times out uses up no output.
+- The output is also read during a `pause`, a `print` or typing. Once 16 MB is waiting to be
+  searched, the command is held up until the next wait.
 - No `exit` case accepts a command that was killed by a signal.
 - An answer for a command that has already exited goes nowhere, and the next wait sees the exit.
 - Typing and `print` have the script's deadline too. A `print` that's partly written by then gets

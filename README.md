@@ -132,9 +132,9 @@ Only tested:
 - Other users can see a `--set` value in the process list, so keep a password in a private script.
   A report quotes the command's output, which has any answer that the terminal echoed.
 - Output is scanned at a few MB a second. A wait holds only the last lines that it needs, but one
-  with `on timeout` holds all that it has read, since a later wait may want it. That wait
-  searches it again, within its own deadline, so after a flood it can time out before it gets to its
-  phrase. The report then says so. Handing the output over can make a wait late by about two
-  milliseconds for each MB.
+  whose `on timeout` isn't a `fail` or `done` holds all that it has read, since a later wait may
+  want it. That wait searches it again, within its own deadline, so after a flood it can time out
+  before it gets to its phrase. The report then says so. Handing the output over can make a wait
+  late by about two milliseconds for each MB.
 - A reader of standard error that stalls for two seconds may miss some of `--show`, or the report.
   If Linux won't let parley open that stream again, writes to it block, and have no deadline.

@@ -231,15 +231,19 @@ fn Player.wait(edit self, wait: Wait, edit session: Session) -> Case {
     none_ends_before(patterns_of(wait, old @values), output, output.size + 1)
   }
 
-  claim if succeeds and result.event is :timeout { session.inbox.taken == old session.inbox.taken }
+  // A timeout uses up no output, if the script goes on from it.
+  claim if succeeds and result.event is :timeout and result.action is not (:give_up(_) | :done) {
+    session.inbox.taken == old session.inbox.taken
+  }
 
   until = Clock.monotonic() + wait.deadline
   cases = wait.cases.filter(case => case.event is :phrase(_))
   on_timeout = wait.cases.first_where(case => case.event is :timeout)
 
   // Only after a timeout can a later wait read what this one has passed over.
+  keeps_output = on_timeout?.action is some(:next | :goto(_) | :retry(_))
   patterns = patterns_of(wait, @values)
-  miss = match session.wait_for(patterns, until, keeps_output: on_timeout is not none) {
+  miss = match session.wait_for(patterns, until, keeps_output) {
     :matched(index, captures) => {
       for at, name in cases[index].captured_names() { @values[name] = captures[at] }
       @misses = Misses {}

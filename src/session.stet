@@ -25,6 +25,9 @@ const read_size = 65_536
 // This is more than a terminal can hold, so it only stops a drain that a writer keeps refilling.
 const max_drain_size = 1 << 20
 
+// Once this much output is waiting to be searched, the command is left to block on the rest.
+const max_unread_size = 16 << 20
+
 // Unless the terminal is in raw mode, Linux silently drops the rest of a longer line.
 pub const max_line_size = 4095
 
@@ -164,7 +167,8 @@ fn Session.keep_receiving(edit self, until: MonotonicTime) {
 }
 
 // Waits until there's output, the command ends or the time is up, and adds any output to the inbox
-// as plain text. Returns false if the time is up, and by then has added all that came in time.
+// as plain text. Returns false if the time is up, and by then has added all that came in time,
+// unless the inbox is full.
 fn Session.receive(edit self, until: MonotonicTime) -> Bool {
   require @ending is none
   claim @inbox.taken == old @inbox.taken
@@ -175,8 +179,10 @@ fn Session.receive(edit self, until: MonotonicTime) -> Bool {
 
   // The exit is watched by itself, since a daemon can keep the terminal open long after it.
   var raw = List<u8>()
-  (_, end) = tasks.limit_waits(max(until - Clock.monotonic(), 0s), () => {
-    tasks.race(() => read_once(@terminal, edit raw), () => exec.wait_for_end(@child))
+  has_room = @inbox.unread_size() < max_unread_size
+  end = tasks.limit_waits(max(until - Clock.monotonic(), 0s), () => {
+    if not has_room { return exec.wait_for_end(@child) }
+    tasks.race(() => read_once(@terminal, edit raw), () => exec.wait_for_end(@child)).1
   })
 
   @ending = match end {
@@ -187,7 +193,7 @@ fn Session.receive(edit self, until: MonotonicTime) -> Bool {
   }
 
   is_in_time = Clock.monotonic() < until
-  if @ending is not none or not is_in_time { drain(@terminal, edit raw) }
+  if @ending is not none or (has_room and not is_in_time) { drain(@terminal, edit raw) }
   text = @filter.clean(raw)
   @inbox.add(text)
   @tail = (@tail + text.last_items(tail_size)).last_items(tail_size)
