@@ -66,6 +66,13 @@ play 1 "send \"$(letters 4096)\"
   done" 'read -r line'
 grep -q 'at most 4095 bytes' err || fail "no reason was given"
 
+# A line may be typed in several steps, and Ctrl-D hands over what's been typed so far.
+play 1 "type \"$(letters 3000)\"
+  send \"$(letters 3000)\"
+  done" 'read -r line'
+play 0 "send \"$(letters 3000)\\x04$(letters 3000)\"
+  done" 'read -r line; [ ${#line} = 6000 ]'
+
 # In raw mode an answer of any size goes through a command that echoes it, and one that's never
 # read runs into the deadline.
 long_answer="wait 30s for \"ready\"
