@@ -36,3 +36,41 @@ test "a silent command is given up on in time, and stopped" {
   session.close()
   expect Exec.signals.first() == :term and Exec.signals.has(:kill)
 }
+
+// Runs of letters, which add up to sizes around the limit, and keys that empty the terminal's line.
+table Keys  | byte: u8 | count: Size {
+  letter    | 'a'      | 1
+  half_line | 'a'      | 2047
+  full_line | 'a'      | 4095
+  enter     | '\r'     | 1
+  line_feed | '\n'     | 1
+  ctrl_c    | 0x03     | 1
+  ctrl_d    | 0x04     | 1
+  ctrl_u    | 0x15     | 1
+}
+
+test "an answer is refused just if Linux would drop some of it" (
+  answers: List<List<Keys>>,
+  is_raw: Bool,
+) {
+  var modes = exec.TerminalModes {}
+  modes.set([:icanon], not is_raw)
+  var session = start_reader(modes), typed = List<u8>()
+  for answer in answers.first_items(6) {
+    keys = answer.first_items(3).flat_map(run => List.filled(run.count, run.byte))
+    if not is_raw and (typed + keys).contains("a".repeat(4096)) {
+      expect session.type_keys(keys, Clock.monotonic() + 1s) fails :line_too_long
+    } else {
+      session.type_keys(keys, Clock.monotonic() + 1s)
+      typed.extend(keys)
+    }
+  }
+
+  expect Exec.stdin_of(0).bytes == typed
+}
+
+fn start_reader(modes: exec.TerminalModes) -> Session {
+  Exec.register("setup", Script { steps: [:read_to_end] })
+  Exec.terminal = modes
+  Session.start("setup", [])
+}
