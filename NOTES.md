@@ -41,8 +41,8 @@
   two seconds is no longer waited for. It's kept 1 MB, and then told how much it has missed.
 - At the end of a run, the rest of `--show` and the report each get two seconds to be read. If they
   aren't, the exit code is the same.
-- An answer with a line of over 4,095 bytes fails the run, unless the terminal is in raw mode, since
-  Linux would cut it short.
+- An answer that takes a line over 4,095 bytes fails the run, unless the terminal is in raw mode,
+  since Linux would cut it short. What earlier steps typed on that line counts, as do backspaces.
 - The nearest miss is the phrase that needs the smallest share of its fixed bytes edited, in the
   output since the last match. It's from the last wait that had phrases, unless one of them matched.
 - After SIGINT, SIGTERM or SIGHUP, parley stops the command, reports its position and ends by that

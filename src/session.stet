@@ -1,5 +1,5 @@
 // A command that's running on a pseudo-terminal of its own.
-import exec
+import exec { TerminalModes }
 import net
 import system
 import tasks
@@ -46,6 +46,9 @@ pub type Session {
 
   // Where the plain text is copied to, if anywhere.
   mirror: ErrorStream?,
+
+  // How much of an unfinished line has been typed.
+  line_size: Size = 0,
 
   // The last of the plain text, for a report.
   pub readonly tail: List<u8> = [],
@@ -228,7 +231,9 @@ pub fn Session.type_keys(edit self, keys: [u8], until: MonotonicTime) {
   claim if old @ending is not none { @ending == old @ending }
 
   if @ending is not none { return }
-  if @would_truncate(keys) { fail TypingError.line_too_long }
+  if Exec.modes(@terminal) is :ok(modes) {
+    @line_size = line_size_after(@line_size, keys, modes) else fail TypingError.line_too_long
+  }
 
   terminal = @terminal
   (_, written) = tasks.race(() => @keep_receiving(until), () => Net.write(terminal, keys))
@@ -236,10 +241,30 @@ pub fn Session.type_keys(edit self, keys: [u8], until: MonotonicTime) {
   if written is not (:sent | :closed) and @ending is none { fail TypingError.not_reading }
 }
 
-fn Session.would_truncate(self, keys: [u8]) -> Bool {
-  keys.split_where(key => key is '\r' | '\n').any(line => line.size > max_line_size)
-    and Exec.modes(@terminal) is :ok(modes)
-    and modes.has(:icanon)
+// Returns none if the keys would make a line too long.
+fn line_size_after(typed_size: Size, keys: [u8], modes: TerminalModes) -> Size? {
+  if not modes.has(:icanon) { return 0 }
+
+  var size = typed_size
+  for key in keys {
+    size = if empties_line(key, modes) { 0 } else { size + 1 }
+    if size > max_line_size { return none }
+  }
+
+  size
+}
+
+// Whether the key hands the line to the command, or throws it away. A control that's off is 0.
+fn empties_line(key: u8, modes: TerminalModes) -> Bool {
+  controls: [exec.ControlCharacter] = [:eof, :eol, :kill]
+  signals: [exec.ControlCharacter] = [:intr, :quit, :susp]
+  match key {
+    0 => false
+    '\n' => true
+    '\r' if modes.has(:icrnl) => true
+    else => controls.any(control => modes.character(control) == key)
+      or (modes.has(:isig) and signals.any(signal => modes.character(signal) == key))
+  }
 }
 
 // Stops the command if it's still running, and shows the last of its output.
