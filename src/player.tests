@@ -218,3 +218,24 @@ test "a script that passes the check comes to an end, and the same one at any sp
   pieces = reads.first_items(10).map(letters => bytes_of(letters.first_items(4)))
   expect outcome(script, pieces, exits) == outcome(script, [pieces.flat_map(piece => piece)], exits)
 }
+
+// Plays the lines against a command that prompts for a password, and turns the echo off `delay`
+// later, as `printf "Password: "; stty -echo` does. Returns what had been typed by then.
+fn typed_before_echo_is_off(lines: Str, delay: Duration) -> Text {
+  sim.set_max_delay(0ms)
+  Exec.terminal = exec.TerminalModes {}
+  (_, echoed) = tasks.all(
+    () => run(lines, [:sleep(5s), :stdout("Password: "), :read_until("secret")]),
+    () => {
+      _ = tasks.sleep(5s + delay)
+      typed()
+    },
+  )
+
+  expect typed().contains("secret")
+  echoed
+}
+
+test "a password isn't typed before the command can turn the echo off" {
+  expect typed_before_echo_is_off(`wait for "Password: "; send "secret"; done`, 2ms) == ""
+}
