@@ -237,5 +237,14 @@ fn typed_before_echo_is_off(lines: Str, delay: Duration) -> Text {
 }
 
 test "a password isn't typed before the command can turn the echo off" {
-  expect typed_before_echo_is_off(`wait for "Password: "; send "secret"; done`, 2ms) == ""
+  way_there = each(
+    `wait for "Password: "`,
+    `top:; wait 1s; on "Password: "; on timeout retry top 9 times`,
+    `pause 5s; wait for "Password: "`,
+    "pause 5s",
+    "wait 5s for timeout",
+  )
+  answer = each(`send "secret"`, `type "secret"`, `type "se"; send "cret"`)
+  lines = "{way_there}; {answer}; done"
+  expect typed_before_echo_is_off(lines, each(2ms, 49ms)) == ""
 }
