@@ -23,6 +23,8 @@
 ## Other rules
 - The terminal has 80 columns and 24 rows, and TERM is `dumb`. For another, run `env TERM=… COMMAND`.
 - The terminal echoes answers as it would a person's, and a phrase can match that echo.
+- While the echo is on, an answer is typed after 50 ms, so that the command can first turn the echo
+  off or flush its input. The typing's deadline starts after that.
 - A carriage return that ends some text counts as a line break, so a progress bar is many lines.
 - If a capture could start in several places it starts at the first, and it stops as soon as it can.
   One at the start of a phrase starts at the line's start, or where the last match ended.

@@ -130,7 +130,8 @@ Only tested:
 ## Limits
 
 - Other users can see a `--set` value in the process list, so keep a password in a private script.
-  A report quotes the command's output, which has any answer that the terminal echoed.
+  A report quotes the command's output, which has any answer that the terminal echoed. If a command
+  may take over 50 ms after its prompt to turn the echo off, put a `pause` before the password.
 - Output is scanned at a few MB a second. A wait holds only the last lines that it needs, but one
   whose `on timeout` isn't a `fail` or `done` holds all that it has read, since a later wait may
   want it. That wait searches it again, within its own deadline, so after a flood it can time out

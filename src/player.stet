@@ -169,7 +169,7 @@ fn Player.retry_target(edit self, retry: Retry) -> Text {
 }
 
 fn type_keys(keys: [u8], deadline: Deadline, edit session: Session) {
-  session.type_keys(keys, Clock.monotonic() + deadline) catch e {
+  session.type_keys(keys, deadline) catch e {
     fail_if_interrupted()
     match e {
       :not_reading => fail Reason.not_reading(deadline)

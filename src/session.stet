@@ -34,6 +34,9 @@ pub const max_line_size = 4095
 // How long a wait may go on searching after its deadline, for a phrase that came just in time.
 const overtime = 250ms
 
+// Many commands print a prompt first, and only then turn the echo off or flush their input.
+const reaction_time = 50ms
+
 const tail_size = 400
 const reopen_interval = 20ms
 const grace_period = 2s
@@ -226,16 +229,18 @@ fn drain(terminal: net.ConnId, edit raw: List<u8>) {
 
 // Keys for a command that has ended go nowhere, as a person's would, and the next wait reports the
 // exit. Output is received meanwhile, or a command that echoes a long answer would block us both.
-pub fn Session.type_keys(edit self, keys: [u8], until: MonotonicTime) {
+pub fn Session.type_keys(edit self, keys: [u8], deadline: Duration) {
   claim @inbox.taken == old @inbox.taken
   claim if old @ending is not none { @ending == old @ending }
 
+  if Exec.modes(@terminal) is :ok(modes) and modes.has(:echo) { @idle(reaction_time) }
   if @ending is not none { return }
   if Exec.modes(@terminal) is :ok(modes) {
     @line_size = line_size_after(@line_size, keys, modes) else fail TypingError.line_too_long
   }
 
   terminal = @terminal
+  until = Clock.monotonic() + deadline
   (_, written) = tasks.race(() => @keep_receiving(until), () => Net.write(terminal, keys))
 
   if written is not (:sent | :closed) and @ending is none { fail TypingError.not_reading }

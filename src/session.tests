@@ -23,7 +23,7 @@ test "output comes as plain text, and all of it before the exit" {
 test "typed keys reach the command" {
   Exec.register("setup", Script { steps: [:read_until("y\r"), :stdout("thanks")] })
   var session = Session.start("setup", [])
-  session.type_keys("y\r", Clock.monotonic() + 1s)
+  session.type_keys("y\r", 1s)
   expect receive_for(edit session, 1m) == "thanks"
 }
 
@@ -59,14 +59,30 @@ test "an answer is refused just if Linux would drop some of it" (
   for answer in answers.first_items(6) {
     keys = answer.first_items(3).flat_map(run => List.filled(run.count, run.byte))
     if not is_raw and (typed + keys).contains("a".repeat(4096)) {
-      expect session.type_keys(keys, Clock.monotonic() + 1s) fails :line_too_long
+      expect session.type_keys(keys, 1s) fails :line_too_long
     } else {
-      session.type_keys(keys, Clock.monotonic() + 1s)
+      session.type_keys(keys, 1s)
       typed.extend(keys)
     }
   }
 
   expect Exec.stdin_of(0).bytes == typed
+}
+
+test "only a terminal that echoes delays an answer, and that doesn't use up its deadline" {
+  (echoes, delay) = each((true, 50ms), (false, 0ms))
+  var modes = exec.TerminalModes {}
+  modes.set([:echo], echoes)
+  var session = start_reader(modes)
+  start = Clock.monotonic()
+  session.type_keys("y", 1ms)
+  expect Clock.monotonic() - start == delay and Exec.stdin_of(0) == "y"
+}
+
+test "nothing is typed if the run is interrupted during that delay" {
+  var session = start_reader(exec.TerminalModes {})
+  expect tasks.limit_waits(10ms, () => session.type_keys("y", 1s)) fails :not_reading
+  expect Exec.stdin_of(0) == ""
 }
 
 fn start_reader(modes: exec.TerminalModes) -> Session {
