@@ -94,3 +94,10 @@ test "a case that can win is accepted" {
   expect losing_lines(`"[]"`, `"[{?a}]"`).is_empty()
   expect losing_lines("exit 1", "exit").is_empty()
 }
+
+test "a phrase with a value can be one that never wins" {
+  (first, second) =
+    each((`"Password"`, `"Password for {user}: "`), (`"user {user}"`, `"user {user} exists"`))
+  expect problems_in("input user; wait; on {first}; on {second}; done")
+    == ["4: this can never win, because line 3 always matches first"]
+}
