@@ -94,14 +94,26 @@ fn first_end(phrase: Str, text: [u8]) -> Int {
   text.size + 1
 }
 
-fn always_beats(rival: Choice, choice: Choice, wins_ties: Bool) -> Bool {
+fn always_beats(rival: Choice, choice: Choice, wins_ties: Bool, inputs: [u8]) -> Bool {
   if rival.trigger == choice.trigger { return wins_ties }
   if rival.trigger == :exit(none) { return wins_ties and choice.trigger is :exit(_) }
   (:phrase(first), :phrase(second)) = (rival.trigger, choice.trigger) else return false
-  used_in(first + second).is_empty() and ["", "a", "b", "c"].all(filling => {
-    text = with_stars(second).replace("*", filling)
-    first_end(first, text) < first_end(second, text) + Int(wins_ties)
-  })
+  ["", "a", "b", "#", "#\n#"].all(value => ["", "a", "b", "c"].all(filling => {
+    (winner, loser) = (with_values(first, value, inputs), with_values(second, value, inputs))
+    text = with_stars(loser).replace("*", filling)
+    first_end(winner, text) < first_end(loser, text) + Int(wins_ties)
+  }))
+}
+
+// A # in the value differs from name to name. Only an input can have a line break.
+fn with_values(phrase: Str, value: Str, inputs: [u8]) -> Text {
+  var text: Text = phrase
+  for name in used_in(phrase) {
+    own = value.replace("#", "{name - 'x'}")
+    text = text.replace("{Char(name)}", if inputs.has(name) { own } else { own.replace("\n", "") })
+  }
+
+  text
 }
 
 fn mistake_in_step(draft: Draft, at: Int) -> Mistake? {
@@ -116,7 +128,7 @@ fn mistake_in_step(draft: Draft, at: Int) -> Mistake? {
   if choices.is_empty() { return :empty_wait }
   for i, rival in choices {
     for j, choice in choices {
-      if i != j and always_beats(rival, choice, i < j) { return :never_wins }
+      if i != j and always_beats(rival, choice, i < j, draft.inputs) { return :never_wins }
     }
   }
 

@@ -33,6 +33,7 @@ const times_ms = [1001, 2001, default_ms]
 
 const phrases: List<Text> = [
   "a", "b", "bb", "ab", "b\n", "a\nb", "bXa", "Y\n", "aZ\n", "XaYb", "a\nZb", "xb", "ay", "zXb",
+  "xba", "bya",
 ]
 
 const words: List<Text> = ["", "a", "b", "ab", "x", "y", "az", "xby"]
