@@ -101,3 +101,9 @@ test "a phrase with a value can be one that never wins" {
   expect problems_in("input user; wait; on {first}; on {second}; done")
     == ["4: this can never win, because line 3 always matches first"]
 }
+
+test "a phrase that wins for some values is accepted" {
+  (first, second) =
+    each((`"user {a}."`, `"user {b}.!"`), (`"user {a}"`, `"user "`), (`"[{?c}]"`, `"[{a}]!"`))
+  expect problems_in("input a; input b; wait; on {first}; on {second}; done").is_empty()
+}

@@ -6,8 +6,7 @@ import ./paths {
   sees_exit, stays_inside, stays_inside_after_exit,
 }
 import ./script { Case, Event, Problem, Script, Step, Wait }
-import ./search { Search }
-import ./template { Template }
+import ./template { Part }
 
 pub fn find(script: Script) -> List<Problem> {
   claim if result.is_empty() {
@@ -20,7 +19,9 @@ pub fn find(script: Script) -> List<Problem> {
 
   var problems = List<Problem>()
   for step in script.steps {
-    if step.kind is :wait(wait) { problems.append(wait_problems(wait, step.line)) }
+    if step.kind is :wait(wait) {
+      problems.append(wait_problems(wait, step.line, script.inputs))
+    }
   }
 
   // A wait with no cases would make all that follows it look unreachable.
@@ -36,7 +37,7 @@ pub fn find(script: Script) -> List<Problem> {
   unreachable_steps(script, reached) + missing_endings(script, reached) + talk_after_exit(script)
 }
 
-fn wait_problems(wait: Wait, line: Int) -> List<Problem> {
+fn wait_problems(wait: Wait, line: Int, inputs: [Text]) -> List<Problem> {
   if wait.cases.is_empty() {
     return [
       Problem { line, message: "this wait has nothing to wait for: add `for`, or `on` lines" },
@@ -45,7 +46,7 @@ fn wait_problems(wait: Wait, line: Int) -> List<Problem> {
 
   var problems = List<Problem>()
   for case in wait.cases {
-    if wait.cases.first_where(rival => always_beats(rival, case)) is some(rival) {
+    if wait.cases.first_where(rival => always_beats(rival, case, inputs)) is some(rival) {
       message = "this can never win, because line {rival.line} always matches first"
       problems.push(Problem { line: case.line, message })
     }
@@ -54,26 +55,48 @@ fn wait_problems(wait: Wait, line: Int) -> List<Problem> {
   problems
 }
 
-fn always_beats(rival: Case, case: Case) -> Bool {
+fn always_beats(rival: Case, case: Case, inputs: [Text]) -> Bool {
   wins_ties = rival.line < case.line
   match (rival.event, case.event) {
-    (:phrase(first), :phrase(second)) => phrase_always_beats(first, second, wins_ties)
+    (:phrase(first), :phrase(second)) => sure_match_end(first.parts, second.parts, inputs)
+        is some(end)
+      and (wins_ties or second.parts[end..].any(part => part is :byte(_)))
     (:exit(first), :exit(second)) => wins_ties and (first is none or first == second)
     (:timeout, :timeout) => wins_ties
     else => false
   }
 }
 
-// Tries the rival on the phrase's own text, with a byte that no fixed text has in place of each
-// capture. If it wins there, it does whatever the captures hold.
-fn phrase_always_beats(rival: Template, phrase: Template, wins_ties: Bool) -> Bool {
-  if rival.parts == phrase.parts { return wins_ties }
-  if not rival.used_names().is_empty() or not phrase.used_names().is_empty() { return false }
+// How many of the phrase's parts are sure to hold a match of the rival, whatever the values and
+// captures are.
+fn sure_match_end(rival: [Part], phrase: [Part], inputs: [Text]) -> Size? {
+  // `fits[n]` says whether the phrase's first n parts end with the rival's parts so far.
+  var fits = List.filled(phrase.size + 1, true)
+  for wanted in rival {
+    var next: List<Bool> = [wanted is :capture(_) and fits[0]]
+    for at, part in phrase {
+      next.push(
+        if wanted is :capture(_) {
+          fits[at + 1] or (next[at] and not may_break_line(part, inputs))
+        } else {
+          fits[at] and part == wanted
+        }
+      )
+    }
 
-  sample = phrase.pattern(Map()).map(token => if token is :byte(byte) { byte } else { u8(0) })
-  var search = Search([rival.pattern(Map())])
-  used_size = search.read(sample)
-  search.winner is not none and (wins_ties or used_size < sample.size)
+    if not next.has(true) { return none }
+    fits = next
+  }
+
+  fits.find(true)
+}
+
+fn may_break_line(part: Part, inputs: [Text]) -> Bool {
+  match part {
+    :byte(byte) => byte == '\n'
+    :value(name) => inputs.has(name)
+    :capture(_) => false
+  }
 }
 
 // Only the first of several in a row is reported.
