@@ -75,6 +75,12 @@ test "nothing is typed or awaited once the command may have exited" {
   expect problems_in(`wait; on "a"; on exit; print "bye"; wait for exit 0; done`).is_empty()
 }
 
+test "one exit code has to suit all the way to done" {
+  later_wait = each("wait for exit 0", `wait; on exit fail "no"; on timeout`)
+  expect problems_in("wait for exit 1; {later_wait}; done") is [problem]
+    and problem.ends_with("dead end: no path leads to `done`")
+}
+
 fn losing_lines(first: Str, second: Str) -> List<Text> {
   problems_in("wait; on {first}; on {second}; done").map(problem => problem.cut(':').0)
 }
