@@ -1,7 +1,7 @@
 // Compares the check with a slow model of NOTES.md, which follows every path through a script.
 import random
 import ./check
-import ./drafts { Choice, Draft, Jump, Line, captured_in, used_in, with_stars }
+import ./drafts { Choice, Draft, Jump, Line, Trigger, captured_in, used_in, with_stars }
 import ./samples { match_start, starred }
 
 type Mistake =
@@ -146,7 +146,7 @@ fn mistake_in(draft: Draft) -> Mistake? {
     if not places.any(place => place.at == at) { return :unreachable }
   }
 
-  if not jumps_at(draft, places).has(:done) { return :no_done }
+  if not [0, 1, 2].any(code => can_succeed(draft, code)) { return :no_done }
   for place in places {
     if lacks_a_value(draft.steps[place.at], place.defined) { return :undefined_name }
     if place.has_exited and talks(draft.steps[place.at]) { return :after_exit }
@@ -156,6 +156,29 @@ fn mistake_in(draft: Draft) -> Mistake? {
   }
 
   none
+}
+
+// Follows every run in which the command exits with this code.
+fn can_succeed(draft: Draft, code: Int) -> Bool {
+  var places: List<(Int, Bool)> = [(0, false)], done = 0
+  while done < places.size {
+    (at, has_exited) = places[done]
+    done += 1
+    for way in ways_taken(draft.steps[at], code, has_exited) {
+      if way.jump is :done { return true }
+      (down, up) = targets(way.jump, at)
+      for to in down + up { _ = places.push_unique((to, has_exited or way.is_exit)) }
+    }
+  }
+
+  false
+}
+
+fn ways_taken(line: Line, code: Int, has_exited: Bool) -> List<Way> {
+  :wait(ms, choices) = line else return ways_out(line)
+  exits = choices.filter(choice => choice.trigger == :exit(none) or choice.trigger == :exit(code))
+  others = choices.filter(choice => choice.trigger is not :exit(_) and not has_exited)
+  ways_out(:wait(ms, others + exits.first_items(1)))
 }
 
 fn jumps_at(draft: Draft, places: [Place]) -> List<Jump> {
@@ -191,4 +214,15 @@ test "the generated scripts have every kind of mistake, and many have none" {
   for seed in 0..60 { found.append(compare_with_model(u64(seed))) }
   for mistake in Mistake.all { expect found.has(mistake) }
   expect found.count(mistake => mistake is none) > found.size / 4
+}
+
+// Few of the generated scripts wait for the exit twice.
+test "the check agrees with the model on every short wait after an exit" {
+  triggers: List<Trigger> = [:exit(0), :exit(1), :exit(none), :timeout]
+  first = Choice { trigger: triggers[each(0..3)], jump: :next }
+  goes_on = Choice { trigger: triggers[each(0..4)], jump: :next }
+  gives_up = Choice { trigger: triggers[each(0..4)], jump: :give_up("") }
+  choices: List<Choice> = if each(true, false) { [goes_on, gives_up] } else { [gives_up, goes_on] }
+  draft = Draft { inputs: [], steps: [:wait(1, [first]), :wait(1, choices), :jump(:done)] }
+  expect is_accepted(draft.source()) == (mistake_in(draft) is none)
 }
