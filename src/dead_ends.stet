@@ -132,13 +132,39 @@ fn missing_endings(script: Script, reached: Set<Size>) -> List<Problem> {
     return [Problem { line: script.steps[index].line, message }]
   }
 
-  if not reached.any(
-    index => flow.branches(script.steps[index]).any(branch => branch.action is :done)
-  ) {
-    return [Problem { line: last_line, message: "dead end: no path leads to `done`" }]
+  for code in 0..=255 {
+    if can_reach_done(script, code) { return [] }
   }
 
-  []
+  [Problem { line: last_line, message: "dead end: no path leads to `done`" }]
+}
+
+// Once the command has exited, a wait can only take its first case that accepts the code.
+fn can_reach_done(script: Script, exit_code: Int) -> Bool {
+  var exit_lines = Set<Int>()
+  for step in script.steps {
+    :wait(wait) = step.kind else continue
+    if wait.cases.first_where(case => case.accepts_exit(exit_code)) is some(taken) {
+      exit_lines.add(taken.line)
+    }
+  }
+
+  before_exit = flow.reachable(script, [0], is_not_exit).keys()
+  leads_to_done(script, [0], is_not_exit)
+    or leads_to_done(
+      script,
+      before_exit,
+      branch => branch.event is none or exit_lines.has(branch.line),
+    )
+}
+
+fn is_not_exit(branch: Branch) -> Bool { branch.event is not some(:exit(_)) }
+
+fn leads_to_done(script: Script, starts: [Size], follows: fn(Branch) -> Bool) -> Bool {
+  flow.reachable(script, starts, follows).any(
+    index => flow.branches(script.steps[index])
+      .any(branch => branch.action is :done and follows(branch))
+  )
 }
 
 fn leads_to_an_ending(script: Script) -> List<Bool> {

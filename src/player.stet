@@ -280,5 +280,5 @@ fn Player.accept_exit(edit self, wait: Wait, ending: Ending) -> Case {
 
 // No case accepts a death by a signal.
 fn accepts(case: Case, ending: Ending) -> Bool {
-  case.event is :exit(wanted) and ending is :exited(code) and (wanted is none or wanted == code)
+  ending is :exited(code) and case.accepts_exit(code)
 }

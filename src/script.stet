@@ -53,3 +53,7 @@ pub fn Case.phrase(self) -> Template? {
 }
 
 pub fn Case.captured_names(self) -> List<Text> { @phrase()?.captured_names() else [] }
+
+pub fn Case.accepts_exit(self, code: Int) -> Bool {
+  @event is :exit(wanted) and (wanted is none or wanted == code)
+}
