@@ -30,6 +30,14 @@ test "a long line is cut on both sides" {
   expect_miss("Name:", "{dots}{dots}name:{dots}{dots}", 1, "{dots}name:{dots}")
 }
 
+test "the quote has the difference, even in a wrapped prompt or before a long capture" {
+  (phrase, output) = each(
+    ("Accept the license?", "Accept the\nlicense?"),
+    ("Token: * (ok)", "token: {"x".repeat(200)} (ok)"),
+  )
+  expect_miss(phrase, output, 1, output)
+}
+
 fn nearest_of(phrases: [Str], output: Str) -> Size? {
   nearest(phrases.map(phrase => tracked(starred(phrase), [output.bytes])))
 }
