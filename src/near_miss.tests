@@ -71,3 +71,19 @@ test "agrees with measuring every stretch" (sketch: Sketch, letters: List<Letter
 
   expect tracked(sketch.pattern(), [text]).fewest_edits == distances.min()
 }
+
+test "the quote is as close as the report says, at any split" (
+  sketch: Sketch,
+  runs: List<(Letter, Bool)>,
+) {
+  pattern = sketch.pattern()
+  var tracker = Tracker(pattern), output = List<u8>()
+  for (letter, is_long) in runs.first_items(8) {
+    bytes = List.filled(if is_long { 100 } else { 1 }, letter.byte)
+    tracker.read(bytes)
+    output.extend(bytes)
+  }
+
+  expect tracked(pattern, [tracker.excerpt()]).fewest_edits == tracker.fewest_edits
+  expect tracked(pattern, [output]).excerpt() == tracker.excerpt()
+}
