@@ -47,6 +47,7 @@
   since Linux would cut it short. What earlier steps typed on that line counts, as do backspaces.
 - The nearest miss is the phrase that needs the smallest share of its fixed bytes edited, in the
   output since the last match. It's from the last wait that had phrases, unless one of them matched.
+  It's quoted whole, unless it's over 4 KB longer than the phrase.
 - After SIGINT, SIGTERM or SIGHUP, parley stops the command, reports its position and ends by that
   signal.
 - The check reports mistakes in syntax first, then in labels, and then the rest.

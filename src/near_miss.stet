@@ -5,14 +5,24 @@ import ./pattern { Pattern, last_lines, line_count }
 // How much of a long line is quoted on each side of a stretch.
 const context_size = 80
 
+// A stretch is quoted whole, unless it's this much longer than its pattern.
+const max_extra_size = 4096
+
+// The output from the offset `start` on, and the edits that make it fit.
+data Stretch { edits: Int = 0, start: Int = 0 }
+
 pub type Tracker {
   pattern: Pattern,
 
-  // `edits[n]` is the fewest edits that make the output so far end with the first n tokens.
-  edits: List<Int>,
+  // How many bytes have been read.
+  offset: Int = 0,
 
-  // The fewest edits of any stretch so far.
+  // `stretches[n]` is the end of the output so far that's closest to the first n tokens.
+  stretches: List<Stretch>,
+
+  // The fewest edits of any stretch so far, and that stretch's size.
   pub readonly fewest_edits: Int,
+  closest_size: Int = 0,
 
   // The output up to the end of that stretch, and the rest of its line.
   before: List<u8> = [],
@@ -24,54 +34,61 @@ pub type Tracker {
 }
 
 pub fn Tracker.new(pattern: Pattern) -> Tracker {
-  var edits: List<Int> = [0]
-  for at, token in pattern {
-    edits.push(edits[at] + if token is :gap { 0 } else { 1 })
-  }
+  var stretches: List<Stretch> = [Stretch {}]
+  for at, token in pattern { stretches.push(stretches[at].plus(Int(token is :byte(_)))) }
 
-  Tracker { pattern, edits, fewest_edits: edits[pattern.size] }
+  Tracker { pattern, stretches, fewest_edits: stretches[pattern.size].edits }
 }
 
 pub fn Tracker.read(edit self, bytes: [u8]) {
   var best_end: Size? = none
   for at, byte in bytes {
-    previous = @edits[@pattern.size]
+    previous = @stretches[@pattern.size]
     current = @advance(byte)
 
     // Of equally close stretches the latest is the likeliest prompt, so it takes over. One that
     // merely runs on from the last doesn't.
-    if current < previous and current <= @fewest_edits {
-      @fewest_edits = current
+    if current.edits < previous.edits and current.edits <= @fewest_edits {
+      @fewest_edits = current.edits
+      @closest_size = @offset - current.start
       best_end = at + 1
     }
   }
 
-  quoted_size = @pattern.size + context_size
+  kept_size = @pattern.size + max_extra_size
   if best_end is some(end) {
-    @before = (@recent + bytes[..end]).last_items(quoted_size)
+    @before = (@recent + bytes[..end]).last_items(kept_size)
     @after.clear()
     @wants_more = bytes[end - 1] != '\n'
   }
 
   @finish_line(bytes[(best_end else 0)..])
-  @recent = (@recent + bytes.last_items(quoted_size)).last_items(quoted_size)
+  @recent = (@recent + bytes.last_items(kept_size)).last_items(kept_size)
 }
 
-// Returns the edits of the closest stretch that ends with this byte.
-fn Tracker.advance(edit self, byte: u8) -> Int {
-  var diagonal = 0, shorter = 0
+// Returns the closest stretch that ends with this byte.
+fn Tracker.advance(edit self, byte: u8) -> Stretch {
+  var diagonal = Stretch { start: @offset }
+  @offset += 1
+  var shorter = Stretch { start: @offset }
   for at, token in @pattern {
-    earlier = @edits[at + 1]
+    earlier = @stretches[at + 1]
     shorter = match token {
-      :byte(wanted) => min(diagonal + if byte == wanted { 0 } else { 1 }, min(earlier, shorter) + 1)
-      :gap => min(shorter, earlier + if byte == '\n' { 1 } else { 0 })
+      :byte(wanted) => closer(closer(shorter, earlier).plus(1), diagonal.plus(Int(byte != wanted)))
+      :gap => closer(shorter, earlier.plus(Int(byte == '\n')))
     }
 
-    @edits[at + 1] = shorter
+    @stretches[at + 1] = shorter
     diagonal = earlier
   }
 
   shorter
+}
+
+fn Stretch.plus(self, edits: Int) -> Stretch { Stretch { ..self, edits: @edits + edits } }
+
+fn closer(a: Stretch, b: Stretch) -> Stretch {
+  if a.edits <= b.edits { a } else { b }
 }
 
 fn Tracker.finish_line(edit self, bytes: [u8]) {
@@ -82,11 +99,13 @@ fn Tracker.finish_line(edit self, bytes: [u8]) {
   @wants_more = line_end is none
 }
 
-// The lines that the closest stretch is in.
+// The lines that the closest stretch is in, and at least as many as the pattern has.
 pub fn Tracker.excerpt(self) -> List<u8> {
   // A stretch that ends with a line feed is followed by an empty line, which isn't counted.
   count = line_count(@pattern) - Int(@pattern.last() == :byte('\n')) + Int(@before.last() == '\n')
-  last_lines(@before, count) + @after
+  lines_touched = @before.last_items(@closest_size).count(byte => byte == '\n') + 1
+  quoted_size = max(@closest_size, @pattern.size) + context_size
+  last_lines(@before, max(count, lines_touched)).last_items(quoted_size) + @after
 }
 
 // The edits that it takes to write the pattern out of nothing.

@@ -18,6 +18,7 @@ test "quotes the line that came closest" {
   expect_miss("Password: ", "Hello\nYour password: \nBye", 1, "Your password: \n")
   expect_miss("Continue? ", "Continue\nfoo", 2, "Continue\n")
   expect_miss("Version *\n", "a\nversion 1.2\nb\n", 1, "version 1.2\n")
+  expect_miss("Your name: ", "12345\nname: ", 5, "name: ")
   expect_miss("Key:\n> ", "a\nkey:\n> ", 1, "key:\n> ")
 }
 
