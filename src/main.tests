@@ -171,3 +171,7 @@ test "a report has what the command printed during a pause" {
     expect process.stderr() == "s:1: interrupted\nlast output:\n  | unpacking\n"
   })
 }
+
+test "a command's own -h doesn't pass for a successful run" {
+  with_script("done", () => { expect run_command("run s setup -h db").exit_code == 2 })
+}
