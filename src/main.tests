@@ -175,3 +175,21 @@ test "a report has what the command printed during a pause" {
 test "a command's own -h doesn't pass for a successful run" {
   with_script("done", () => { expect run_command("run s setup -h db").exit_code == 2 })
 }
+
+test "whatever follows a command, exit code 0 means that it was run" {
+  words: [Str] = ["", "x", "-h", "--help", "-hv", "--version", "--show", "help", "--"]
+  line = "run s setup {words[each(0..words.size)]} {words[each(0..words.size)]}"
+  with_script("done", () => {
+    Exec.register("setup", Script {})
+    succeeded = run_command(line).exit_code == 0
+    expect succeeded == Exec.calls.any(call => call[0] == "setup")
+  })
+}
+
+test "asking for help succeeds" {
+  line = each("--help", "help run", "run -h", "run s --help", "check s -h")
+  with_script("done", () => {
+    result = run_command(line)
+    expect result.exit_code == 0 and result.stdout.starts_with("usage")
+  })
+}
