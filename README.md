@@ -114,7 +114,8 @@ from the terminal.
   only tested.
 - `parley run` only exits with 0 if it followed a path through the script to `done`, and the command
   has exited and wasn't killed. The command's code is one that each `exit` case on that path
-  accepts, or 0 if there was none. `--help` exits with 0 too.
+  accepts, or 0 if there was none. `--help` exits with 0 too. That it's refused after a command is
+  only tested.
 
 Only tested:
 - What the check accepts, against a slow model that follows every path. The generated scripts have

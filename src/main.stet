@@ -103,7 +103,15 @@ fn main() -> u8 {
   claim if run called { run returned result }
   claim run called or cli.read failed _
 
-  command = cli.read<Command>("parley") catch e { return cli.report(e) }
+  command = cli.read<Command>("parley", prints_help: false) catch e {
+    // After a script and a command, -h was meant for the command, and mustn't pass for a success.
+    if e.reason is :help and e.operand_count >= 2 {
+      return cli.report(cli.invalid("parley", "put -- before a command that has options"))
+    }
+
+    return cli.report(e)
+  }
+
   (code, received) = sockets.until_signal([:int, :term, :hup], 10s, () => run(command))
   if received is some(signal) { Signals.exit_with_signal(signal) }
   code
