@@ -4,10 +4,24 @@
 - SPEC.md doesn't say what a captured value may hold. Here it is part of one line, and may be empty.
 - SPEC.md doesn't define a dead end. Here it is a path that runs off the end of the script, a step
   that nothing leads to, a script that can't reach `done`, talking to a command that has exited, or
-  a phrase that another in the same wait always beats.
+  a phrase that another in the same wait always beats. An `if` counts as going either way, and
+  one branch that needs two exit codes is accepted, if another can reach `done`.
 - SPEC.md doesn't say which gives way when a wait has more output than it can search in time. Here
   the deadline holds: the wait times out, even if its phrase is further on, and the report says how
   much wasn't searched. `on timeout` leaves all of it for the next wait.
+- Should a wait's memory have a limit? Here one that goes on from `on timeout` holds all its output,
+  which in a flood is tens of MB a second. A limit would have to fail the run, or break rule 3.
+- Is an answer's echo new text? Here it is, so an answer that repeats its prompt can trigger that
+  phrase again. The alternative is to start with the echo off, which hides answers from `--show`.
+- May a `--set` value hold a line break or a control key? Here it's typed as it is, so its second
+  line answers the next prompt. The alternative is to refuse it, and with it any multi-line value.
+- Should an input be able to be secret? Here it shows in the process list, and in a report if it's
+  echoed. The alternative is to read it from a file, and mask it.
+- Should what a command started be spared the SIGHUP that Linux sends as the command ends? Here it
+  isn't (README.md has a way around it). The alternative is a helper that holds the terminal.
+- What should a report say of a phrase that came after its `on timeout`, if no later wait has
+  phrases? Here it describes only what that wait saw, so it may say that nothing came close, and
+  show the phrase in the last output. The alternative is to go on comparing, and say it came late.
 
 ## Rules that must always hold
 1. When several phrases match, the one that ends earliest wins, and a tie goes to the one that I
@@ -46,8 +60,8 @@
 - An answer that takes a line over 4,095 bytes fails the run, unless the terminal is in raw mode,
   since Linux would cut it short. What earlier steps typed on that line counts, as do backspaces.
 - The nearest miss is the phrase that needs the smallest share of its fixed bytes edited, in the
-  output since the last match. It's from the last wait that had phrases, unless one of them matched.
-  It's quoted whole, unless it's over 4 KB longer than the phrase.
+  output from the last match to the end of its wait. It's from the last wait that had phrases,
+  unless one of them matched. It's quoted whole, unless it's over 4 KB longer than the phrase.
 - After SIGINT, SIGTERM or SIGHUP, parley stops the command, reports its position and ends by that
   signal.
 - The check reports mistakes in syntax first, then in labels, and then the rest.

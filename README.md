@@ -51,7 +51,12 @@ Had its first phrase been spelled "licence", the run would end like this:
 | 4 | The command exited when or how the script didn't expect. |
 
 When a run fails or is interrupted, a command that's still running gets SIGTERM, and two seconds
-later it's killed with all that it started. A service left by a command that exits keeps running.
+later it's killed with all that it started. Parley doesn't stop a service that's left by a command
+that exits.
+
+But as the command ends, Linux sends SIGHUP to the rest of its process group. That kills a service
+that hasn't yet detached or ignored the signal, and a wrapper script's child that's still cleaning
+up. To spare them, run `env --ignore-signal=HUP COMMAND`.
 
 ## Scripts
 
@@ -94,17 +99,19 @@ count, and the dead ends that NOTES.md lists.
 
 ## What's proved, and what's tested
 
-Proved, for all inputs. Each proof starts from the parsed script, and from the bytes that were read
-from the terminal.
+Proved, for all inputs. Each proof starts from the parsed script, and from the bytes that reach the
+filter for control codes. That all of the terminal's output gets there is only tested.
 - A wait takes the phrase whose match ends earliest, and the first one written in a tie. It finds no
   match that isn't there, and misses none in the output that it had time to search. It only takes an
   `exit` if no phrase is in the rest of the output. Turning a phrase and its values into a pattern
-  is only tested.
+  is only tested, as are that a wait doesn't give up early, and that it's the winner's action that's
+  taken.
 - Neither the plain text, nor a search's winner, nor where its match ends, nor what it captures
   depends on how the output was split into reads. The lines that a long wait forgets are never ones
   that a capture needs. That a capture holds the right text, under the right name, is only tested.
 - Text that one match has used up is never offered to another, and the next wait starts just after
-  it. Neither `on timeout`, a retry nor typing loses or repeats any output.
+  it. No output is lost or repeated by a retry, a `pause`, a `print`, typing, or an `on timeout`
+  that the script goes on from.
 - The command is only started after its script has passed the check. In a script that passes, every
   label exists, and only a `retry` goes back up. On every path, each name is an input or is captured
   before it's used, the script doesn't run off its end, and nothing is typed or awaited after an
@@ -122,11 +129,13 @@ Only tested:
   every kind of line, three names and up to nine labels.
 - Whole runs of those scripts, against a slow model: what's typed and printed, how long the run
   takes, how and on which line it ends, and which phrases it missed. That covers `if`, retries and
-  deadlines on a simulated clock.
-- What a capture holds, and the nearest miss's count of edits, both against slow models.
+  deadlines on a simulated clock, with the echo off.
+- What a capture holds, and the nearest miss's count of edits, both against slow models, and that
+  the miss's quote is as close as that count.
+- The delay before an answer that would be echoed, and the refusal of a line that's too long.
 - The parser, which control codes are dropped, the other exit codes and the reports.
-- With real processes: terminals, signals and cleanup, deadlines in a flood of output, and readers
-  of `print` and `--show` that stall or go away.
+- With real processes: terminals, signals and cleanup, deadlines in a flood of output and how much
+  of one is taken in, and readers of `print` and `--show` that stall or go away.
 
 ## Limits
 

@@ -59,7 +59,7 @@ pub type Session {
   // Once this is set, all that the command wrote has been received.
   pub readonly ending: Ending? = none,
 }
-  // All that has been read from the terminal is in the inbox once, even if it came during typing.
+  // All that has gone through the filter is in the inbox once, even if it came between waits.
   claim @inbox.received == plain_text_of(@filter.raw)
 
   // Text that has been used up is never offered again.

@@ -73,7 +73,7 @@ play 1 "type \"$(letters 3000)\"
 play 0 "send \"$(letters 3000)\\x04$(letters 3000)\"
   done" 'read -r line; [ ${#line} = 6000 ]'
 
-# In raw mode an answer of any size goes through a command that echoes it, and one that's never
+# In raw mode a much longer answer goes through a command that echoes it, and one that's never
 # read runs into the deadline.
 long_answer="wait 30s for \"ready\"
   type \"$(letters 300000)!\"
