@@ -58,9 +58,12 @@ fn wait_problems(wait: Wait, line: Int, inputs: [Text]) -> List<Problem> {
 fn always_beats(rival: Case, case: Case, inputs: [Text]) -> Bool {
   wins_ties = rival.line < case.line
   match (rival.event, case.event) {
-    (:phrase(first), :phrase(second)) => sure_match_end(first.parts, second.parts, inputs)
-        is some(end)
-      and (wins_ties or second.parts[end..].any(part => part is :byte(_)))
+    (:phrase(first), :phrase(second)) => {
+      end = sure_match_end(first.parts, second.parts, inputs) else return false
+
+      // A value may be empty, so only fixed text after that end rules out a tie.
+      wins_ties or second.parts[end..].any(part => part is :byte(_))
+    }
     (:exit(first), :exit(second)) => wins_ties and (first is none or first == second)
     (:timeout, :timeout) => wins_ties
     else => false
