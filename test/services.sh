@@ -5,10 +5,11 @@ set -eu
 fail() { echo "$1: $(cat err)"; exit 1; }
 
 # The service only creates the file `alive` once the run is over, and gives up after ten seconds.
+# Like many, it dies if it can't print, and it prints more than a terminal holds.
 cat > service <<'END'
 #!/bin/sh
 for _ in $(seq 500); do [ -e over ] || sleep 0.02; done
-[ -e over ] && touch alive
+[ -e over ] && seq 30000 && touch alive
 END
 chmod +x service
 
@@ -19,7 +20,10 @@ expect_survivor() {
   shift 2
   rm -f over alive
   code=0
-  "$PROGRAM" run script -- "$@" 2> err || code=$?
+
+  # This also waits for whatever keeps parley's own streams open.
+  printed=$("$PROGRAM" run script -- "$@" 2>&1) || code=$?
+  echo "$printed" > err
   touch over
   [ "$code" = "$expected" ] || fail "$*: expected exit code $expected, but got $code"
   for _ in $(seq 500); do [ -e alive ] || sleep 0.02; done
@@ -27,3 +31,13 @@ expect_survivor() {
 }
 
 for _ in $(seq 10); do expect_survivor 0 done sh -c 'nohup ./service &'; done
+
+# It doesn't matter how the service was started, or how the command and the script end.
+for start in './service &' 'nohup ./service &' 'setsid ./service &' '(./service &);' \
+  './service > /dev/null 2>&1 &' 'set -m; ./service &' 'sh -c "./service &";'; do
+  expect_survivor 0 done sh -c "$start"
+  expect_survivor 0 'wait for exit 7
+    pause 50ms
+    done' sh -c "$start sleep 0.05; exit 7"
+  expect_survivor 4 done sh -c "$start exit 1"
+done
