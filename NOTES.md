@@ -17,8 +17,6 @@
   line answers the next prompt. The alternative is to refuse it, and with it any multi-line value.
 - Should an input be able to be secret? Here it shows in the process list, and in a report if it's
   echoed. The alternative is to read it from a file, and mask it.
-- Should what a command started be spared the SIGHUP that Linux sends as the command ends? Here it
-  isn't (README.md has a way around it). The alternative is a helper that holds the terminal.
 - What should a report say of a phrase that came after its `on timeout`, if no later wait has
   phrases? Here it describes only what that wait saw, so it may say that nothing came close, and
   show the phrase in the last output. The alternative is to go on comparing, and say it came late.
@@ -33,6 +31,7 @@
 5. A script with an undefined name or a dead end is refused before my command is started.
 6. A run succeeds only if the script reached `done` and the command exited as the script expected.
 7. When a run fails, I'm told where the script was, and which expected phrase came closest.
+8. A run that succeeds leaves the services that my installer started running.
 
 ## Other rules
 - The terminal has 80 columns and 24 rows, and TERM is `dumb`. For another, run `env TERM=… COMMAND`.
@@ -49,7 +48,8 @@
 - A wait that times out uses up no output.
 - The output is also read during a `pause`, a `print` or typing. Once 16 MB is waiting to be
   searched, the command is held up until the next wait.
-- No `exit` case accepts a command that was killed by a signal.
+- No `exit` case accepts a command that was killed by a signal, and all that it started is killed.
+- What the terminal suspends, as by Ctrl-Z, gets SIGCONT after 50 ms, since nobody can type `fg`.
 - An answer for a command that has already exited goes nowhere, and the next wait sees the exit.
 - Typing and `print` have the script's deadline too. A `print` that's partly written by then gets
   two more seconds.

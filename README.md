@@ -51,12 +51,12 @@ Had its first phrase been spelled "licence", the run would end like this:
 | 4 | The command exited when or how the script didn't expect. |
 
 When a run fails or is interrupted, a command that's still running gets SIGTERM, and two seconds
-later it's killed with all that it started. Parley doesn't stop a service that's left by a command
-that exits.
+later it's killed with all that it started. If the command exits by itself, what it started lives
+on, as it would from an interactive shell, and doesn't hold up the run.
 
-But as the command ends, Linux sends SIGHUP to the rest of its process group. That kills a service
-that hasn't yet detached or ignored the signal, and a wrapper script's child that's still cleaning
-up. To spare them, run `env --ignore-signal=HUP COMMAND`.
+You may see two helpers in the process list. `parley: holder` is the command's parent, and stands in
+for the shell. If a service still has the terminal open after the run, `parley: sink` throws away
+what it prints there, and exits once the service has closed it.
 
 ## Scripts
 

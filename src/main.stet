@@ -4,6 +4,7 @@ import io
 import sockets
 import system
 import ./check { CheckedScript }
+import ./holder
 import ./player
 import ./report
 import ./session { Session }
@@ -101,7 +102,9 @@ fn run(command: Command) -> u8 {
 
 fn main() -> u8 {
   claim if run called { run returned result }
-  claim run called or cli.read failed _
+  claim run called or cli.read failed _ or holder.own_role returned some(_)
+
+  if holder.own_role() is some(role) { return holder.play_role(role) }
 
   command = cli.read<Command>("parley", prints_help: false) catch e {
     // After a script and a command, -h was meant for the command, and mustn't pass for a success.

@@ -1,7 +1,9 @@
-// These tests run the real main on a simulated machine.
+// These tests run the real main on a simulated machine. Here, as in the other modules' tests, one
+// fake child plays both the holder and its command.
 import exec { Script }
 import tasks
 import server/scenarios { CommandResult, run_command, start_command }
+import ./holder { this_program }
 
 with scenarios
 
@@ -42,7 +44,7 @@ const greeting: Str = `
 
 test "run plays a script, and prints what it captured" {
   with_script(greeting, () => {
-    Exec.register("setup", Script {
+    Exec.register(this_program, Script {
       steps: [
         :stdout("Your name: "),
         :read_until("a=b\r"),
@@ -51,7 +53,7 @@ test "run plays a script, and prints what it captured" {
     })
 
     expect run_command("run s --set user=a=b -- setup -v") == CommandResult { stdout: "id=7\n" }
-    expect Exec.calls.last() == ["setup", "-v"]
+    expect Exec.calls.last() == [this_program, "setup", "-v"]
   })
 }
 
@@ -64,17 +66,17 @@ test "nothing is started if the script or its inputs are wrong" {
     ("done", "--set a=1", "parley: the script has no input named a"),
   )
   with_script(text, () => {
-    Exec.register("setup", Script {})
+    Exec.register(this_program, Script {})
     expect run_command("run s {options} setup")
       == CommandResult { exit_code: 2, stderr: "{message}\n" }
-    expect not Exec.calls.any(call => call[0] == "setup")
+    expect not Exec.calls.any(call => call.has("setup"))
   })
 }
 
 // Runs a script against a command that prints this and hangs, and expects the report.
 fn expect_stall(text: Str, output: Str, exit_code: Int, expected: Str) {
   with_script(text, () => {
-    Exec.register("setup", Script { steps: [:stdout(output), :sleep(1h)] })
+    Exec.register(this_program, Script { steps: [:stdout(output), :sleep(1h)] })
     expect run_command("run s setup") == CommandResult { exit_code, stderr: "{expected}\n" }
     expect Exec.signals.first() == :term
   })
@@ -128,7 +130,7 @@ test "a prompt that the script never expected shows in the report" {
 
 test "an early exit is reported with its position" {
   with_script(greeting, () => {
-    Exec.register("setup", Script { code: 9 })
+    Exec.register(this_program, Script { code: 9 })
     stderr = `
       s:3: in greet: the command exited with 9, which wasn't expected here
       expected:
@@ -144,7 +146,7 @@ test "an early exit is reported with its position" {
 test "a signal stops the command, and isn't taken for a timeout" {
   step = each("pause 1m", "wait for timeout", `wait for exit`)
   with_script("{step}\nprint \"went on\"\ndone", () => {
-    Exec.register("setup", Script { steps: [:sleep(1h)] })
+    Exec.register(this_program, Script { steps: [:sleep(1h)] })
     process = start_command("run s setup")
     _ = tasks.sleep(5s)
     process.signal(:term)
@@ -156,14 +158,17 @@ test "a signal stops the command, and isn't taken for a timeout" {
 
 test "--show copies the output as phrases see it" {
   with_script("wait for \"a\"\ndone", () => {
-    Exec.register("setup", Script { steps: [:stdout("\u{1b}[1ma\r\n"), :sleep(1s), :stdout("b")] })
+    Exec.register(this_program, Script {
+      steps: [:stdout("\u{1b}[1ma\r\n"), :sleep(1s), :stdout("b")],
+    })
+
     expect run_command("run s --show setup") == CommandResult { stderr: "a\nb" }
   })
 }
 
 test "a report has what the command printed during a pause" {
   with_script("pause 1m\ndone", () => {
-    Exec.register("setup", Script { steps: [:stdout("unpacking"), :sleep(1h)] })
+    Exec.register(this_program, Script { steps: [:stdout("unpacking"), :sleep(1h)] })
     process = start_command("run s setup")
     _ = tasks.sleep(5s)
     process.signal(:term)
@@ -180,9 +185,9 @@ test "whatever follows a command, exit code 0 means that it was run" {
   words: [Str] = ["", "x", "-h", "--help", "-hv", "--version", "--show", "help", "--"]
   line = "run s setup {words[each(0..words.size)]} {words[each(0..words.size)]}"
   with_script("done", () => {
-    Exec.register("setup", Script {})
+    Exec.register(this_program, Script {})
     succeeded = run_command(line).exit_code == 0
-    expect succeeded == Exec.calls.any(call => call[0] == "setup")
+    expect succeeded == Exec.calls.any(call => call.has("setup"))
   })
 }
 

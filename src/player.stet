@@ -3,6 +3,7 @@ import io
 import tasks
 import ./check { CheckedScript }
 import ./flow { Branch }
+import ./holder { Ending }
 import ./paths {
   Move, all_accept, has_sound_labels, is_move, is_path, is_way_out, may_lead, reaches_done,
   sees_exit,
@@ -10,7 +11,7 @@ import ./paths {
 import ./pattern { Pattern }
 import ./search { none_ends_before, wins }
 import ./script { Action, Case, Deadline, Retry, Script, Step, Wait }
-import ./session { Ending, Miss, Session, output_after, taken_between }
+import ./session { Miss, Session, output_after, taken_between }
 import ./template { Values }
 
 pub type Reason =

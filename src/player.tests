@@ -1,6 +1,7 @@
 import clock { FakeClock }
 import exec { FakeExec, FakeStreams, ScriptStep, Scripts }
 import sim
+import ./holder { this_program }
 import ./samples { Letter, bytes_of }
 
 with Exec, Scripts = FakeExec.new(), Net = FakeStreams.new()
@@ -8,7 +9,7 @@ with Exec, Scripts = FakeExec.new(), Net = FakeStreams.new()
 // Plays a script, whose lines are separated by semicolons, against a command that takes these
 // steps.
 fn run(lines: Str, steps: [ScriptStep], code: Int = 0) {
-  Exec.register_once("setup", exec.Script { steps, code })
+  Exec.register_once(this_program, exec.Script { steps, code })
   var session = Session.start("setup", [])
   _ = play(check.load(lines.replace("; ", "\n")), Map(), edit session)
 }
@@ -82,7 +83,7 @@ test "a wait that times out leaves the output for the next" {
 test "a wait holds no output for later if its timeout ends the script" {
   action = each("done", `fail "too slow"`)
   script = check.load("wait 1s\non \"never\" done\non timeout {action}")
-  Exec.register_once("setup", exec.Script { steps: [flood(), :sleep(1h)] })
+  Exec.register_once(this_program, exec.Script { steps: [flood(), :sleep(1h)] })
   var session = Session.start("setup", [])
   tasks.limit_waits(500ms, () => {
     _ = play(script, Map(), edit session) catch _ {}
@@ -145,7 +146,7 @@ test "the exit doesn't beat a phrase that there was no time to find"
     with Clock = FakeClock { step: 100 } {
   cases = `on "Name:" fail "found"; on exit done; on timeout retry top 99 times`
   script = check.load("top:; wait 1s; {slow_case}; {cases}".replace("; ", "\n"))
-  Exec.register_once("setup", exec.Script { steps: [flood()] })
+  Exec.register_once(this_program, exec.Script { steps: [flood()] })
   var session = Session.start("setup", [])
 
   // This has the exit noticed before any of the output is searched.
@@ -202,7 +203,7 @@ fn outcome(script: CheckedScript, reads: [List<u8>], exits: Bool) -> (Text, Text
   var steps = List<ScriptStep>()
   for bytes in reads { steps.append([:stdout(bytes.utf8_lossy()), :sleep(100ms)]) }
   if not exits { steps.push(:read_to_end) }
-  Exec.register_once("setup", exec.Script { steps })
+  Exec.register_once(this_program, exec.Script { steps })
   var session = Session.start("setup", []), ending = "done"
   _ = play(script, Map(), edit session) catch e { ending = "{e.line}: {e.reason}" }
   _ = tasks.sleep(1m)

@@ -6,6 +6,7 @@ import system { FakeStdout }
 import tasks
 import ./check
 import ./drafts { Choice, Draft, Jump, captured_in, with_stars }
+import ./holder { this_program }
 import ./near_miss { Tracker }
 import ./player { Reason }
 import ./samples { match_start, model_gaps, starred }
@@ -183,7 +184,7 @@ fn inputs_of(draft: Draft) -> Values {
 }
 
 fn real_outcome(draft: Draft, command: Command) -> Outcome {
-  Exec.register_once("setup", command.script())
+  Exec.register_once(this_program, command.script())
   checked = check.load(draft.source())
   (start, printed_before) = (Clock.monotonic(), Stdout.out.size)
   var session = Session.start("setup", []), outcome = Outcome {}
@@ -231,7 +232,7 @@ test "wherever a run is cut off, it has read all that the command printed before
   checked = check.load(draft.source())
   for seconds in 0..8 {
     command = draw_command(edit rng)
-    Exec.register_once("setup", command.script())
+    Exec.register_once(this_program, command.script())
     start = Clock.monotonic()
     var session = Session.start("setup", [])
     tasks.limit_waits(1s * seconds + 250ms, () => {

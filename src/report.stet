@@ -1,10 +1,11 @@
 // Explains a failed run. It never quotes the script's answers, since one may be a password.
 import time
 import unix
+import ./holder { Ending }
 import ./near_miss
 import ./player { Failure, Misses, Reason }
 import ./script { Case }
-import ./session { Ending }
+import ./session
 
 const tail_lines = 5
 

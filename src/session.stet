@@ -1,17 +1,15 @@
 // A command that's running on a pseudo-terminal of its own.
 import exec { TerminalModes }
 import net
-import system
 import tasks
 import ./error_stream { ErrorStream }
+import ./holder { Ending, Holder }
 import ./inbox { Inbox }
 import ./near_miss { Tracker }
 import ./pattern { Pattern }
 import ./plain_text { Filter, plain_text_of }
 import ./search { none_ends_before, wins }
 
-pub type Ending = exited(Int) | killed(Int)
-pub type StartError = not_runnable | failed(system.FsError)
 pub type TypingError = not_reading | line_too_long
 
 // `index` is the pattern that won, and `captures` are what its gaps stood for.
@@ -42,8 +40,7 @@ const reopen_interval = 20ms
 const grace_period = 2s
 
 pub type Session {
-  child: exec.Child,
-  terminal: net.ConnId,
+  holder: Holder,
   filter: Filter,
   pub readonly inbox: Inbox,
 
@@ -75,36 +72,16 @@ pub spec fn output_after(earlier: Inbox, later: Inbox) -> [u8] {
   later.received[min(earlier.taken.size, later.received.size)..]
 }
 
-// This is here because only this module may use Exec.
+// This is here because error_stream may not use Exec.
 pub fn open_error_stream() -> ErrorStream {
   ErrorStream(if Exec.standard_stream(:error) is :ok(opened) { some(opened) } else { none })
 }
 
 // With `shows_output`, the plain text is copied to standard error as it's received.
 pub fn Session.start(program: Str, arguments: [Text], shows_output: Bool = false) -> Session {
-  options = exec.Start {
-    input: :terminal,
-    output: :terminal,
-    error: :terminal,
-    rows: 24,
-    columns: 80,
-
-    // Stopping an installer stops all that it started, but one that finishes may leave a service.
-    group: :tree_until_exit,
-
-    // Nothing here moves a cursor or answers a terminal's queries.
-    settings: [exec.EnvVar { name: "TERM", value: "dumb" }],
-  }
-
-  child = match exec.start(exec.any_program(program, arguments), options) {
-    :started(started) => started
-    :not_runnable => fail StartError.not_runnable
-    :failed(cause) => fail StartError.failed(cause)
-  }
-
-  terminal = Exec.stream(child, :input) else panic("the input is a terminal")
+  started = Holder.start([program] + arguments)
   mirror = if shows_output { some(open_error_stream()) } else { none }
-  Session { child, terminal, filter: Filter(), inbox: Inbox(), mirror }
+  Session { holder: started, filter: Filter(), inbox: Inbox(), mirror }
 }
 
 // Searches the output until a pattern wins, the command ends or the time is up. With
@@ -186,20 +163,13 @@ fn Session.receive(edit self, until: MonotonicTime) -> Bool {
   // The exit is watched by itself, since a daemon can keep the terminal open long after it.
   var raw = List<u8>()
   has_room = @inbox.unread_size() < max_unread_size
-  end = tasks.limit_waits(max(until - Clock.monotonic(), 0s), () => {
-    if not has_room { return exec.wait_for_end(@child) }
-    tasks.race(() => read_once(@terminal, edit raw), () => exec.wait_for_end(@child)).1
+  @ending = tasks.limit_waits(max(until - Clock.monotonic(), 0s), () => {
+    if not has_room { return @holder.wait_for_end() }
+    tasks.race(() => read_once(@holder.terminal, edit raw), () => @holder.wait_for_end()).1
   })
 
-  @ending = match end {
-    :exited(code) => :exited(code)
-    :killed(signal) => :killed(signal)
-    :timed_out => none
-    :gone => panic("nothing else waits for the command")
-  }
-
   is_in_time = Clock.monotonic() < until
-  if @ending is not none or (has_room and not is_in_time) { drain(@terminal, edit raw) }
+  if @ending is not none or (has_room and not is_in_time) { drain(@holder.terminal, edit raw) }
   text = @filter.clean(raw)
   @inbox.add(text)
   @tail = (@tail + text.last_items(tail_size)).last_items(tail_size)
@@ -233,17 +203,18 @@ pub fn Session.type_keys(edit self, keys: [u8], deadline: Duration) {
   claim @inbox.taken == old @inbox.taken
   claim if old @ending is not none { @ending == old @ending }
 
-  if Exec.modes(@terminal) is :ok(modes) and modes.has(:echo) { @idle(reaction_time) }
+  if Exec.modes(@holder.terminal) is :ok(modes) and modes.has(:echo) { @idle(reaction_time) }
   if @ending is not none { return }
-  if Exec.modes(@terminal) is :ok(modes) {
+  if Exec.modes(@holder.terminal) is :ok(modes) {
     @line_size = line_size_after(@line_size, keys, modes) else fail TypingError.line_too_long
   }
 
-  terminal = @terminal
+  terminal = @holder.terminal
   until = Clock.monotonic() + deadline
   (_, written) = tasks.race(() => @keep_receiving(until), () => Net.write(terminal, keys))
 
   if written is not (:sent | :closed) and @ending is none { fail TypingError.not_reading }
+  if Exec.modes(terminal) is :ok(modes) and keys.has(modes.character(:susp)) { @holder.resume() }
 }
 
 // Returns none if the keys would make a line too long.
@@ -274,16 +245,26 @@ fn empties_line(key: u8, modes: TerminalModes) -> Bool {
 
 // Stops the command if it's still running, and shows the last of its output.
 pub fn Session.close(take self) {
-  if @ending is none { @stop() }
+  if @ending is none {
+    @stop()
+  } else if is_in_use(@holder.terminal) {
+    as_cleanup(() => @holder.leave_sink())
+  }
+
   if take @mirror is some(mirror) { mirror.finish() }
+}
+
+fn is_in_use(terminal: net.ConnId) -> Bool {
+  var raw = List<u8>()
+  Net.read_some(terminal, edit raw, 1) is :ok(_)
 }
 
 // Asks the command and all that it started to exit, and kills what's left after the grace period.
 fn Session.stop(self) {
   // What it prints as it cleans up has to be read, or it would block.
-  terminal = @terminal
+  terminal = @holder.terminal
   _ = tasks.uncanceled(2 * grace_period, () => {
-    tasks.cancel_when(() => exec.stop(@child, :term, grace_period), () => discard_output(terminal))
+    tasks.cancel_when(() => @holder.stop(grace_period), () => discard_output(terminal))
   })
 }
 

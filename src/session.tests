@@ -1,4 +1,5 @@
 import exec { FakeExec, FakeStreams, Script, Scripts }
+import ./holder { this_program }
 
 with Exec, Scripts = FakeExec.new(), Net = FakeStreams.new()
 
@@ -10,25 +11,25 @@ fn receive_for(edit session: Session, time: Duration) -> Text {
 }
 
 test "output comes as plain text, and all of it before the exit" {
-  Exec.register("setup", Script {
+  Exec.register(this_program, Script {
     code: 3,
     steps: [:stdout("a\r"), :sleep(1s), :stdout("\nb\r\n")],
   })
 
   var session = Session.start("setup", ["-v"])
   expect receive_for(edit session, 1m) == "a\nb\n" and session.ending == :exited(3)
-  expect Exec.calls == [["setup", "-v"]]
+  expect Exec.calls == [[this_program, "setup", "-v"]]
 }
 
 test "typed keys reach the command" {
-  Exec.register("setup", Script { steps: [:read_until("y\r"), :stdout("thanks")] })
+  Exec.register(this_program, Script { steps: [:read_until("y\r"), :stdout("thanks")] })
   var session = Session.start("setup", [])
   session.type_keys("y\r", 1s)
   expect receive_for(edit session, 1m) == "thanks"
 }
 
 test "a silent command is given up on in time, and stopped" {
-  Exec.register("setup", Script { steps: [:sleep(1h)], ignores_signals: true })
+  Exec.register(this_program, Script { steps: [:sleep(1h)], ignores_signals: true })
   var session = Session.start("setup", [])
   start = Clock.monotonic()
   expect receive_for(edit session, 5s) == "" and session.ending is none
@@ -86,7 +87,7 @@ test "nothing is typed if the run is interrupted during that delay" {
 }
 
 fn start_reader(modes: exec.TerminalModes) -> Session {
-  Exec.register("setup", Script { steps: [:read_to_end] })
+  Exec.register(this_program, Script { steps: [:read_to_end] })
   Exec.terminal = modes
   Session.start("setup", [])
 }
