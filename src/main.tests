@@ -198,3 +198,10 @@ test "asking for help succeeds" {
     expect result.exit_code == 0 and result.stdout.starts_with("usage")
   })
 }
+
+test "a line break in a value doesn't answer the next prompt" {
+  with_script("input name\nsend \"\{name}\"\nwait for \"Erase? \"\nsend \"n\"\ndone", () => {
+    Exec.register(this_program, Script { steps: [:stdout("Erase? "), :read_until("n\r")] })
+    expect run_command("run s --set 'name=web\ny' setup").exit_code == 2
+  })
+}
