@@ -28,6 +28,16 @@ RunOptions is cli.Cli { inputs as "--set NAME=VALUE" }
 // The command is only started once its script has passed the check.
 claim before Session.start(_, _, _) { check.load returned _ }
 
+// No input presses Enter, or any control key but Tab.
+claim before player.play(_, inputs, _) { are_plain_keys(inputs) }
+claim before Session.start(_, _, _) { input_values returned _ }
+
+spec fn are_plain_keys(values: Values) -> Bool {
+  every _, value in values {
+    every key in value { key == '\t' or (key >= ' ' and key != 0x7f) }
+  }
+}
+
 // Ends the program with this exit code, after printing the message.
 data Stop { code: u8, message: Text }
 
@@ -46,6 +56,8 @@ fn load(file: cli.File) -> CheckedScript {
 }
 
 fn input_values(declared: [Text], given: [(Text, Text)]) -> Values {
+  claim if succeeds { are_plain_keys(result) }
+
   var values = Values()
   for (name, value) in given {
     if not declared.has(name) { fail refusal("the script has no input named {name}") }

@@ -1,6 +1,7 @@
 // These tests run the real main on a simulated machine. Here, as in the other modules' tests, one
 // fake child plays both the holder and its command.
 import exec { Script }
+import shlex
 import tasks
 import server/scenarios { CommandResult, run_command, start_command }
 import ./holder { this_program }
@@ -204,4 +205,28 @@ test "a line break in a value doesn't answer the next prompt" {
     Exec.register(this_program, Script { steps: [:stdout("Erase? "), :read_until("n\r")] })
     expect run_command("run s --set 'name=web\ny' setup").exit_code == 2
   })
+}
+
+test "a value is typed as it is, unless it has a control key, and then nothing is started" {
+  (before, after) = each(("", ""), ("s3", "cret"), ("s3cret", ""))
+  with_script("input a\ninput b\nsend \"\{a}\{b}\"\ndone", () => {
+    Exec.register(this_program, Script { steps: [:read_until("\r")] })
+    for byte in 1..=0x7f {
+      value = "{before}{Char(u8(byte))}{after}"
+      earlier_calls = Exec.calls.size
+      result = run_command(shlex.join(["run", "s", "--set", "a=é", "--set", "b={value}", "setup"]))
+      if byte is 1..=8 | 10..=31 | 127 {
+        stderr = "parley: the value of b has a line break or another control character\n"
+        expect result == CommandResult { exit_code: 2, stderr }
+        expect not Exec.calls[earlier_calls..].any(call => call[0] == this_program)
+      } else {
+        expect result == CommandResult {} and Exec.stdin_of(Exec.calls.size - 1) == "é{value}\r"
+      }
+    }
+  })
+}
+
+test "a value needn't be UTF-8" {
+  bytes: List<u8> = [u8(each(0x80..=0xff))]
+  expect input_values(["a"], [("a", system.decode_file_name(bytes))])["a"] == bytes
 }
