@@ -13,8 +13,6 @@
   which in a flood is tens of MB a second. A limit would have to fail the run, or break rule 3.
 - Is an answer's echo new text? Here it is, so an answer that repeats its prompt can trigger that
   phrase again. The alternative is to start with the echo off, which hides answers from `--show`.
-- May a `--set` value hold a line break or a control key? Here it's typed as it is, so its second
-  line answers the next prompt. The alternative is to refuse it, and with it any multi-line value.
 - Should an input be able to be secret? Here it shows in the process list, and in a report if it's
   echoed. The alternative is to read it from a file, and mask it.
 - What should a report say of a phrase that came after its `on timeout`, if no later wait has
@@ -32,6 +30,7 @@
 6. A run succeeds only if the script reached `done` and the command exited as the script expected.
 7. When a run fails, I'm told where the script was, and which expected phrase came closest.
 8. A run that succeeds leaves the services that my installer started running.
+9. A `--set` value never presses Enter, or any control key but Tab.
 
 ## Other rules
 - The terminal has 80 columns and 24 rows, and TERM is `dumb`. For another, run `env TERM=… COMMAND`.

@@ -64,7 +64,7 @@ Each line is one of these. Indentation is free, and `#` starts a comment.
 
 | Line | Meaning |
 |-|-|
-| `input NAME` | A value that `--set NAME=VALUE` has to give. It goes above the first step. |
+| `input NAME` | A value that `--set NAME=VALUE` has to give, with no control character but a tab. It goes above the first step. |
 | `deadline TIME` | The deadline wherever none is given, in place of 30s. It goes above the first step. |
 | `LABEL:` | Names the place. |
 | `wait [TIME] for EVENT` | Waits for one event. |
@@ -117,6 +117,8 @@ filter for control codes. That all of the terminal's output gets there is only t
   before it's used, the script doesn't run off its end, and nothing is typed or awaited after an
   `exit`, except the exit again. That the check finds the other dead ends, and that it accepts a
   sound script, is only tested.
+- A script is never played with a `--set` value that has byte 0x7f, or one below 0x20 other than a
+  tab. That other values are accepted, and typed as they were given, is only tested.
 - A step only goes back up by spending one of its retry's tries. That a whole run comes to an end is
   only tested.
 - `parley run` only exits with 0 if it followed a path through the script to `done`, and the command

@@ -62,7 +62,14 @@ fn input_values(declared: [Text], given: [(Text, Text)]) -> Values {
   for (name, value) in given {
     if not declared.has(name) { fail refusal("the script has no input named {name}") }
     if values.has(name) { fail refusal("{name} is set twice") }
-    values[name] = system.raw_name_bytes(value)
+    keys = system.raw_name_bytes(value)
+
+    // The message leaves the value out, since it may be a password.
+    if keys.any(key => key is 0x00..=0x08 | 0x0a..=0x1f | 0x7f) {
+      fail refusal("the value of {name} has a line break or another control character")
+    }
+
+    values[name] = keys
   }
 
   for name in declared {
