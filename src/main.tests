@@ -230,3 +230,18 @@ test "a value needn't be UTF-8" {
   bytes: List<u8> = [u8(each(0x80..=0xff))]
   expect input_values(["a"], [("a", system.decode_file_name(bytes))])["a"] == bytes
 }
+
+test "a phrase that comes after its timeout is reported as too late" {
+  with_script("wait 1s\non \"Overwrite? \" fail \"it exists\"\non timeout\ndone", () => {
+    Exec.register(this_program, Script { steps: [:sleep(2s), :stdout("Overwrite? "), :sleep(1h)] })
+    stderr = `
+      s:4: stalled: the script is done, but the command didn't exit in 30s
+      expected:
+        "Overwrite? " (line 2)
+      came too late: "Overwrite? " (line 2)
+      last output:
+        | Overwrite?
+      `
+    expect run_command("run s setup") == CommandResult { exit_code: 3, stderr: "{stderr} \n" }
+  })
+}
