@@ -8,7 +8,9 @@ import ./check
 import ./drafts { Choice, Draft, Jump, captured_in, with_stars }
 import ./holder { this_program }
 import ./near_miss { Tracker }
+import ./pattern { Pattern }
 import ./player { Reason }
+import ./report
 import ./samples { match_start, model_gaps, starred }
 import ./session { Session }
 import ./template { Values }
@@ -46,6 +48,7 @@ fn Command.script(self) -> exec.Script {
 type End = done | stalled | exited(Int) | out_of_retries | gave_up(Text)
 
 // A failed run has a line, and the line of each phrase that it missed, with how close that came.
+// `late_line` is that of the one that came too late.
 data Outcome {
   end: End = :done,
   ms: Int = 0,
@@ -53,6 +56,7 @@ data Outcome {
   printed: Text = "",
   line: Int = 0,
   misses: List<(Int, Int)> = [],
+  late_line: Int? = none,
 }
 
 type Model {
@@ -62,6 +66,9 @@ type Model {
   used: Int = 0,
   retries: List<Int> = [],
   has_seen_exit: Bool = false,
+
+  // The phrases that a report would list, and their lines.
+  missed: List<(Int, Pattern)> = [],
 }
 
 fn Model.fill(self, text: Str) -> Text {
@@ -76,7 +83,7 @@ fn Model.type_keys(edit self, keys: Str) {
 fn Model.wait(edit self, ms: Int, choices: [Choice]) -> Int {
   until = @outcome.ms + ms
   arrived = @command.times.count(time => time <= until)
-  var misses = List<(Int, Int)>()
+  var missed = List<(Int, Pattern)>()
   for end in @used..=arrived {
     text = @command.output.bytes[@used..end]
     for index, choice in choices {
@@ -89,19 +96,15 @@ fn Model.wait(edit self, ms: Int, choices: [Choice]) -> Int {
 
         @used = end
         @outcome.ms = max(@outcome.ms, @command.times[end - 1])
-        @outcome.misses = []
+        @missed = []
         return index
       }
 
-      if end == arrived {
-        var tracker = Tracker(pattern)
-        tracker.read(text)
-        misses.push((@outcome.line + 1 + index, tracker.fewest_edits))
-      }
+      if end == arrived { missed.push((@outcome.line + 1 + index, pattern)) }
     }
   }
 
-  if not misses.is_empty() { @outcome.misses = misses }
+  if not missed.is_empty() { @missed = missed }
   if until < @command.exit_time {
     @outcome.ms = until
     return choices.find_where(choice => choice.trigger is :timeout) else fail End.stalled
@@ -156,6 +159,25 @@ fn Model.step(edit self, draft: Draft, at: Int) -> Int {
   @follow(next, at)
 }
 
+// Compares the missed phrases with all the output from the last match to the failure.
+fn Model.compare_misses(edit self) {
+  text = @command.output.bytes[@used..@command.times.count(time => time <= @outcome.ms)]
+  for (line, pattern) in @missed {
+    var tracker = Tracker(pattern)
+    tracker.read(text)
+    @outcome.misses.push((line, tracker.fewest_edits))
+  }
+
+  for end in 0..=text.size {
+    for (line, pattern) in @missed {
+      if match_start(text[..end], pattern) is not none {
+        @outcome.late_line = line
+        return
+      }
+    }
+  }
+}
+
 fn input_value(name: u8) -> Text { "b".repeat(Int(name - 'x')) }
 
 fn expected_outcome(draft: Draft, command: Command) -> Outcome {
@@ -163,7 +185,8 @@ fn expected_outcome(draft: Draft, command: Command) -> Outcome {
   var at = 0
   loop {
     at = model.step(draft, at) catch end {
-      if end is :done { return Outcome { ..model.outcome, line: 0, misses: [] } }
+      if end is :done { return Outcome { ..model.outcome, line: 0 } }
+      model.compare_misses()
       return Outcome { ..model.outcome, end }
     }
   }
@@ -183,6 +206,11 @@ fn inputs_of(draft: Draft) -> Values {
   Map.of(draft.inputs, name => ("{Char(name)}", input_value(name).into_bytes()))
 }
 
+fn late_line_in(description: Str) -> Int? {
+  rest = try description.cut_text("\ncame too late: ").1
+  (try rest.cut_text("(line ").1).cut(')').0.to_int()
+}
+
 fn real_outcome(draft: Draft, command: Command) -> Outcome {
   Exec.register_once(this_program, command.script())
   checked = check.load(draft.source())
@@ -193,6 +221,8 @@ fn real_outcome(draft: Draft, command: Command) -> Outcome {
     for at, case in failure.misses.cases {
       outcome.misses.push((case.line, failure.misses.miss.trackers[at].fewest_edits))
     }
+
+    outcome.late_line = late_line_in(report.describe("s", failure, session.tail))
   }
 
   Outcome {
