@@ -15,9 +15,6 @@
   phrase again. The alternative is to start with the echo off, which hides answers from `--show`.
 - Should an input be able to be secret? Here it shows in the process list, and in a report if it's
   echoed. The alternative is to read it from a file, and mask it.
-- What should a report say of a phrase that came after its `on timeout`, if no later wait has
-  phrases? Here it describes only what that wait saw, so it may say that nothing came close, and
-  show the phrase in the last output. The alternative is to go on comparing, and say it came late.
 
 ## Rules that must always hold
 1. When several phrases match, the one that ends earliest wins, and a tie goes to the one that I
@@ -59,8 +56,11 @@
 - An answer that takes a line over 4,095 bytes fails the run, unless the terminal is in raw mode,
   since Linux would cut it short. What earlier steps typed on that line counts, as do backspaces.
 - The nearest miss is the phrase that needs the smallest share of its fixed bytes edited, in the
-  output from the last match to the end of its wait. It's from the last wait that had phrases,
-  unless one of them matched. It's quoted whole, unless it's over 4 KB longer than the phrase.
+  output from the last match to the failure. It's from the last wait that had phrases, unless one of
+  them matched. It's quoted whole, unless it's over 4 KB longer than the phrase.
+- Output that comes after that wait is compared while the command is quiet, so it doesn't slow the
+  run. At a failure, the rest gets what's left of the last wait's deadline, and 250 ms. If 64 MB
+  comes before the comparing catches up, the report says that there was no time for what follows.
 - After SIGINT, SIGTERM or SIGHUP, parley stops the command, reports its position and ends by that
   signal.
 - The check reports mistakes in syntax first, then in labels, and then the rest.

@@ -42,6 +42,9 @@ Had its first phrase been spelled "licence", the run would end like this:
       | Widget setup
       | Accept the license? [y/n]
 
+If a phrase came after the script had gone on from its wait's `on timeout`, the report has a line
+such as `came too late: "Overwrite? " (line 2)` in place of the nearest miss.
+
 | Exit code | Meaning |
 |-|-|
 | 0 | The script reached `done`, and the command exited as expected. |
@@ -130,8 +133,8 @@ Only tested:
 - What the check accepts, against a slow model that follows every path. The generated scripts have
   every kind of line, three names and up to nine labels.
 - Whole runs of those scripts, against a slow model: what's typed and printed, how long the run
-  takes, how and on which line it ends, and which phrases it missed. That covers `if`, retries and
-  deadlines on a simulated clock, with the echo off.
+  takes, how and on which line it ends, which phrases it missed, and which came too late. That
+  covers `if`, retries and deadlines on a simulated clock, with the echo off.
 - What a capture holds, and the nearest miss's count of edits, both against slow models, and that
   the miss's quote is as close as that count.
 - The delay before an answer that would be echoed, and the refusal of a line that's too long.

@@ -100,6 +100,8 @@ pub fn Holder.wait_for_end(self) -> Ending? {
   }
 }
 
+pub fn Holder.has_ended(self) -> Bool { Exec.has_ended(@child) }
+
 // Undoes a Ctrl-Z. The holder sees for itself if the command is suspended, but not if its child is.
 pub fn Holder.resume(self) { _ = Exec.signal(@child, :cont, group: false) }
 

@@ -55,6 +55,8 @@ pub fn Inbox.unread_size(self) -> Size {
   @buffer.size - @start
 }
 
+pub fn Inbox.unread(self) -> [u8] { @buffer[@start..] }
+
 // A wait that's retried carries on where it stopped, or each try would read all the output again.
 pub fn Inbox.start_watch(edit self, patterns: [Pattern]) -> Watch {
   claim result.search.patterns == patterns and can_be_put_back(result) and @unfinished is none
@@ -106,7 +108,7 @@ pub fn Inbox.feed(edit self, edit watch: Watch) {
 }
 
 // A wait with no phrases has nothing to compare, so it's never held up by the output.
-fn batch_size(patterns: [Pattern]) -> Int {
+pub fn batch_size(patterns: [Pattern]) -> Int {
   tokens = patterns.sum(pattern => pattern.size)
   if tokens == 0 { Int.max_value() } else { max(batch_comparisons / tokens, 1) }
 }

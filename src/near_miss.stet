@@ -12,7 +12,7 @@ const max_extra_size = 4096
 data Stretch { edits: Int = 0, start: Int = 0 }
 
 pub type Tracker {
-  pattern: Pattern,
+  pub readonly pattern: Pattern,
 
   // How many bytes have been read.
   offset: Int = 0,
@@ -23,6 +23,9 @@ pub type Tracker {
   // The fewest edits of any stretch so far, and that stretch's size.
   pub readonly fewest_edits: Int,
   closest_size: Int = 0,
+
+  // The offset at which the first stretch that needs no edits ended.
+  match_end: Int? = none,
 
   // The output up to the end of that stretch, and the rest of its line.
   before: List<u8> = [],
@@ -52,6 +55,7 @@ pub fn Tracker.read(edit self, bytes: [u8]) {
       @fewest_edits = current.edits
       @closest_size = @offset - current.start
       best_end = at + 1
+      if current.edits == 0 and @match_end is none { @match_end = @offset }
     }
   }
 
@@ -116,4 +120,10 @@ pub fn Tracker.fixed_size(self) -> Int { @pattern.count(token => token is :byte(
 pub fn nearest(trackers: [Tracker]) -> Size? {
   index = try trackers.find_min_by(tracker => F64(tracker.fewest_edits) / F64(tracker.fixed_size()))
   if trackers[index].fewest_edits < trackers[index].fixed_size() { index } else { none }
+}
+
+// Of the patterns that are there whole, the one whose match ends earliest. A tie goes to the first.
+pub fn first_whole(trackers: [Tracker]) -> Size? {
+  end = try trackers.filter_map(tracker => tracker.match_end).min()
+  trackers.find_where(tracker => tracker.match_end == end)
 }

@@ -4,6 +4,7 @@ import tasks
 import ./check { CheckedScript }
 import ./flow { Branch }
 import ./holder { Ending }
+import ./lookout { Miss }
 import ./paths {
   Move, all_accept, has_sound_labels, is_move, is_path, is_way_out, may_lead, reaches_done,
   sees_exit,
@@ -11,7 +12,7 @@ import ./paths {
 import ./pattern { Pattern }
 import ./search { none_ends_before, wins }
 import ./script { Action, Case, Deadline, Retry, Script, Step, Wait }
-import ./session { Miss, Session, output_after, taken_between }
+import ./session { Session, output_after, taken_between }
 import ./template { Values }
 
 pub type Reason =
@@ -45,7 +46,10 @@ type Player {
 
   // These are from the last wait that had phrases. They outlast it, since a script that branches
   // on a timeout or an exit only fails at a later step.
-  misses: Misses = Misses {},
+  missed_cases: List<Case> = [],
+
+  // The last wait's deadline. If an exit ended that wait early, a report may use the rest.
+  until: MonotonicTime,
 }
 
 // `inputs` has a value for each of the script's inputs. Returns the path that the run took.
@@ -64,7 +68,7 @@ pub fn play(
   }
 
   script = checked.script
-  var player = Player { values: inputs }, index: Size = 0
+  var player = Player { values: inputs, until: Clock.monotonic() }, index: Size = 0
   var path: ProofOnly<List<Move>> = proof_only([])
   loop {
     invariant is_path(script, path, index) and player.accepted_exit == sees_exit(path)
@@ -82,7 +86,8 @@ pub fn play(
       fail_if_interrupted()
       player.follow(branch.action, index, script, edit session)
     } catch reason {
-      fail Failure { reason, line: player.line, section: step.section, misses: player.misses }
+      misses = Misses { cases: player.missed_cases, miss: session.final_miss(player.until) }
+      fail Failure { reason, line: player.line, section: step.section, misses }
     }
 
     index = next else return path
@@ -237,24 +242,23 @@ fn Player.wait(edit self, wait: Wait, edit session: Session) -> Case {
     session.inbox.taken == old session.inbox.taken
   }
 
-  until = Clock.monotonic() + wait.deadline
+  @until = Clock.monotonic() + wait.deadline
   cases = wait.cases.filter(case => case.event is :phrase(_))
   on_timeout = wait.cases.first_where(case => case.event is :timeout)
 
   // Only after a timeout can a later wait read what this one has passed over.
   keeps_output = on_timeout?.action is some(:next | :goto(_) | :retry(_))
   patterns = patterns_of(wait, @values)
-  miss = match session.wait_for(patterns, until, keeps_output) {
+  has_read_all = match session.wait_for(patterns, @until, keeps_output) {
     :matched(index, captures) => {
       for at, name in cases[index].captured_names() { @values[name] = captures[at] }
-      @misses = Misses {}
+      @missed_cases = []
       return cases[index]
     }
-    :missed(found) => found
+    :missed(unread_size) => unread_size == 0
   }
 
-  has_read_all = miss.unread_size == 0
-  if not cases.is_empty() { @misses = Misses { cases, miss } }
+  if not cases.is_empty() { @missed_cases = cases }
   fail_if_interrupted()
 
   // A phrase beats the exit, since the command printed it first, and one may be in what's unread.

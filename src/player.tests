@@ -2,6 +2,7 @@ import clock { FakeClock }
 import exec { FakeExec, FakeStreams, ScriptStep, Scripts }
 import sim
 import ./holder { this_program }
+import ./near_miss
 import ./samples { Letter, bytes_of }
 
 with Exec, Scripts = FakeExec.new(), Net = FakeStreams.new()
@@ -152,6 +153,19 @@ test "the exit doesn't beat a phrase that there was no time to find"
   // This has the exit noticed before any of the output is searched.
   _ = session.wait_for([], Clock.monotonic() + 1m, keeps_output: true)
   expect play(script, Map(), edit session) fails Failure { reason: :gave_up("found"), .. }
+}
+
+test "a report compares what came after a timeout for as long as the last wait had"
+    with Clock = FakeClock { step: 100 } {
+  (deadline, has_time) = each(("1m", true), ("8s", false))
+  lines = "wait 1s; {slow_case}; on \"Name:\"; on timeout; wait {deadline} for exit 0; done"
+  run(lines, [:sleep(3s), :stdout("x".repeat(4000)), flood()], code: 1) catch Failure(failure) {
+    expect failure.reason is :ended(_) and (failure.misses.miss.unread_size == 0) == has_time
+    expect (near_miss.first_whole(failure.misses.miss.trackers) == 1) == has_time
+    return
+  }
+
+  panic("the run succeeded")
 }
 
 table DrawnEvent | text: Str {

@@ -28,6 +28,11 @@ fn miss_lines(misses: Misses) -> List<Text> {
     lines.push("there was no time to search the last {unread} of output")
   }
 
+  if near_miss.first_whole(misses.miss.trackers) is some(late) {
+    lines.push("came too late: {phrase_text(misses.cases[late])}")
+    return lines
+  }
+
   index = near_miss.nearest(misses.miss.trackers) else {
     lines.push("nearest miss: none, since no new output had anything in common with a phrase")
     return lines

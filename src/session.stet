@@ -5,7 +5,7 @@ import tasks
 import ./error_stream { ErrorStream }
 import ./holder { Ending, Holder }
 import ./inbox { Inbox }
-import ./near_miss { Tracker }
+import ./lookout { Lookout, Miss }
 import ./pattern { Pattern }
 import ./plain_text { Filter, plain_text_of }
 import ./search { none_ends_before, wins }
@@ -13,10 +13,7 @@ import ./search { none_ends_before, wins }
 pub type TypingError = not_reading | line_too_long
 
 // `index` is the pattern that won, and `captures` are what its gaps stood for.
-pub type Finding = matched(index: Size, captures: List<List<u8>>) | missed(Miss)
-
-// How close each pattern came, and how many bytes there was no time to search.
-pub data Miss { trackers: List<Tracker> = [], unread_size: Size = 0 }
+pub type Finding = matched(index: Size, captures: List<List<u8>>) | missed(unread_size: Size)
 
 const read_size = 65_536
 
@@ -26,11 +23,17 @@ const max_drain_size = 1 << 20
 // Once this much output is waiting to be searched, the command is left to block on the rest.
 const max_unread_size = 16 << 20
 
+// The most output that's held for later.
+const max_held_size = 64 << 20
+
 // Unless the terminal is in raw mode, Linux silently drops the rest of a longer line.
 pub const max_line_size = 4095
 
 // How long a wait may go on searching after its deadline, for a phrase that came just in time.
 const overtime = 250ms
+
+// The lookout only works when the command has been quiet for this long, so as not to slow it.
+const quiet_time = 1ms
 
 // Many commands print a prompt first, and only then turn the echo off or flush their input.
 const reaction_time = 50ms
@@ -43,6 +46,9 @@ pub type Session {
   holder: Holder,
   filter: Filter,
   pub readonly inbox: Inbox,
+
+  // This is for the last wait that had phrases, unless one of them matched.
+  lookout: Lookout? = none,
 
   // Where the plain text is copied to, if anywhere.
   mirror: ErrorStream?,
@@ -97,14 +103,15 @@ pub fn Session.wait_for(
   claim if result is :matched(index, _) { wins(patterns, index, taken_between(old @inbox, @inbox)) }
 
   // A miss has overlooked nothing but what it had no time for.
-  claim if result is :missed(miss) {
+  claim if result is :missed(unread_size) {
     output = output_after(old @inbox, @inbox)
-    none_ends_before(patterns, output, output.size - miss.unread_size + 1)
+    none_ends_before(patterns, output, output.size - unread_size + 1)
   }
 
   claim if result is :missed(_) and keeps_output { @inbox.taken == old @inbox.taken }
   claim if old @ending is not none { @ending == old @ending }
 
+  if not patterns.is_empty() { @lookout = none }
   var watch = @inbox.start_watch(patterns), is_in_time = true
   loop {
     invariant @inbox.taken == old @inbox.taken + watch.search.used and @inbox.unfinished is none
@@ -126,9 +133,28 @@ pub fn Session.wait_for(
     }
   }
 
-  miss = Miss { trackers: watch.trackers, unread_size: @inbox.unread_size() }
+  if not patterns.is_empty() {
+    var lookout = Lookout(watch.trackers, max_held_size)
+    lookout.add(@inbox.unread())
+    @lookout = lookout
+  }
+
+  unread_size = @inbox.unread_size()
   if keeps_output { @inbox.put_back(watch) }
-  :missed(miss)
+  :missed(unread_size)
+}
+
+// How close the phrases that were last missed have come, in all the output since the last match.
+// It searches until that time or a signal, and then has the same overtime as a wait.
+pub fn Session.final_miss(edit self, until: MonotonicTime) -> Miss {
+  edit lookout = @lookout else return Miss {}
+  while lookout.has_work() and Clock.monotonic() < until and tasks.yield_now() {
+    lookout.compare_batch()
+  }
+
+  end = Clock.monotonic() + overtime
+  while lookout.has_work() and Clock.monotonic() < end { lookout.compare_batch() }
+  lookout.miss()
 }
 
 // Lets the time pass. The output is received meanwhile, or the command would block on it.
@@ -151,7 +177,7 @@ fn Session.keep_receiving(edit self, until: MonotonicTime) {
 
 // Waits until there's output, the command ends or the time is up, and adds any output to the inbox
 // as plain text. Returns false if the time is up, and by then has added all that came in time,
-// unless the inbox is full.
+// unless the inbox is full. It returns early if it has used a quiet moment for the lookout.
 fn Session.receive(edit self, until: MonotonicTime) -> Bool {
   require @ending is none
   claim @inbox.taken == old @inbox.taken
@@ -163,17 +189,30 @@ fn Session.receive(edit self, until: MonotonicTime) -> Bool {
   // The exit is watched by itself, since a daemon can keep the terminal open long after it.
   var raw = List<u8>()
   has_room = @inbox.unread_size() < max_unread_size
-  @ending = tasks.limit_waits(max(until - Clock.monotonic(), 0s), () => {
+  time_left = max(until - Clock.monotonic(), 0s)
+
+  // On a busy machine, the quiet time may be over before the wait has even looked for the exit.
+  has_work = (@lookout?.has_work() else false) and not @holder.has_ended()
+  @ending = tasks.limit_waits(if has_work { min(time_left, quiet_time) } else { time_left }, () => {
     if not has_room { return @holder.wait_for_end() }
     tasks.race(() => read_once(@holder.terminal, edit raw), () => @holder.wait_for_end()).1
   })
 
   is_in_time = Clock.monotonic() < until
-  if @ending is not none or (has_room and not is_in_time) { drain(@holder.terminal, edit raw) }
+  is_quiet = has_work and raw.is_empty()
+  if @ending is not none or (has_room and (is_quiet or not is_in_time)) {
+    drain(@holder.terminal, edit raw)
+  }
+
   text = @filter.clean(raw)
   @inbox.add(text)
   @tail = (@tail + text.last_items(tail_size)).last_items(tail_size)
   @show(text, until)
+  if edit @lookout is some(lookout) {
+    lookout.add(text)
+    if is_quiet and is_in_time { lookout.compare_batch() }
+  }
+
   is_in_time
 }
 

@@ -26,3 +26,15 @@ done
 printf 'deadline 2m\npause 1s\ndone\n' > script
 "$PROGRAM" run script --show -- sh -c "$installer" 2> shown
 (echo ready; cat flood) | cmp - shown
+
+# A phrase that comes late is found behind a flood, whether the command then stalls or exits.
+printf 'deadline 5s\nwait 1ms\non "Overwrite? " fail "x"\non timeout\nsend ""\ndone\n' > script
+for ending in 'read -r line' 'exit 1'; do
+  ! "$PROGRAM" run script -- sh -c "read -r line; seq 300000; printf 'Overwrite? '; $ending" 2> err
+  grep -qF 'came too late: "Overwrite? " (line 3)' err || fail "the late phrase wasn't reported"
+done
+
+# Looking for late phrases doesn't hold the command up. Comparing these would take many minutes.
+many_phrases=$(seq -f 'on "this is phrase %g, which is about fifty bytes long"' 200)
+printf 'deadline 1m\nwait 1ms\n%s\non timeout\ndone\n' "$many_phrases" > script
+"$PROGRAM" run script -- sh -c "$installer" 2> err || fail "the command was held up"

@@ -1,0 +1,52 @@
+// Goes on comparing a wait's phrases with the output after it has missed them, in case the run
+// fails later. Comparing is slower than receiving, so the output is queued until there's time.
+import ./inbox { batch_size }
+import ./near_miss { Tracker }
+
+// How close each pattern came, and how many bytes there was no time to search.
+pub data Miss { trackers: List<Tracker> = [], unread_size: Int = 0 }
+
+pub type Lookout {
+  trackers: List<Tracker>,
+
+  // The trackers have read the queue as far as `start`.
+  queue: List<u8> = [],
+  start: Size = 0,
+  max_queue_size: Size,
+
+  // Once the queue has overflowed, the rest is only counted, since no match can span a hole.
+  skipped_size: Int = 0,
+}
+  claim @start <= @queue.size <= @max_queue_size
+
+pub fn Lookout.new(trackers: [Tracker], max_queue_size: Size) -> Lookout {
+  Lookout { trackers, max_queue_size }
+}
+
+pub fn Lookout.add(edit self, text: [u8]) {
+  room = if @skipped_size == 0 { @max_queue_size - @queue.size } else { 0 }
+  queued = text.first_items(room)
+  @queue.extend(queued)
+  @skipped_size += text.size - queued.size
+}
+
+pub fn Lookout.has_work(self) -> Bool { @start < @queue.size and not @has_found() }
+
+// No later output can beat a phrase that's there whole.
+fn Lookout.has_found(self) -> Bool { near_miss.first_whole(@trackers) is not none }
+
+// Takes a few milliseconds.
+pub fn Lookout.compare_batch(edit self) {
+  batch = @queue[@start..].first_items(batch_size(@trackers.map(tracker => tracker.pattern)))
+  for edit tracker in @trackers { tracker.read(batch) }
+  @start += batch.size
+  if @start == @queue.size {
+    @queue.clear()
+    @start = 0
+  }
+}
+
+pub fn Lookout.miss(self) -> Miss {
+  unread_size = if @has_found() { 0 } else { @queue.size - @start + @skipped_size }
+  Miss { trackers: @trackers, unread_size }
+}
