@@ -245,3 +245,19 @@ test "a phrase that comes after its timeout is reported as too late" {
     expect run_command("run s setup") == CommandResult { exit_code: 3, stderr: "{stderr} \n" }
   })
 }
+
+// What a report says of the output, after a command has printed these pieces and failed.
+fn reported_output(pieces: [Text]) -> Text {
+  var steps = List<exec.ScriptStep>(), stderr = ""
+  for piece in pieces { steps.append([:stdout(piece), :sleep(10ms)]) }
+  with_script("done", () => {
+    Exec.register(this_program, Script { steps, code: 1 })
+    stderr = run_command("run s setup").stderr
+  })
+
+  stderr.cut('\n').1 else panic("a report has several lines")
+}
+
+test "blank lines don't hide the error above them" {
+  expect reported_output(["ENOSPC\n\n\n\n\n\n"]) == "last output:\n  | ENOSPC\n"
+}
