@@ -261,3 +261,38 @@ fn reported_output(pieces: [Text]) -> Text {
 test "blank lines don't hide the error above them" {
   expect reported_output(["ENOSPC\n\n\n\n\n\n"]) == "last output:\n  | ENOSPC\n"
 }
+
+table Piece  | text: Str | count: Size {
+  word       | "error"   | 1
+  long_word  | "x"       | 150
+  space      | " "       | 1
+  tab        | "\t"      | 1
+  line_break | "\n"      | 1
+  many_lines | "\n \t"   | 200
+}
+
+test "a report shows the last five lines that aren't blank, as far as 400 bytes go" (
+  drawn: List<Piece>,
+) {
+  pieces = drawn.first_items(30).map(piece => piece.text.repeat(piece.count))
+  output = pieces.join("")
+  lines = output.split('\n').list()
+  var text = lines.filter(line => not line.is_blank()).join("\n")
+  if lines[lines.size - 1].is_blank() { text.add("\n") }
+  shown = text.last_bytes(400).lines().filter(line => not line.is_blank())
+  expected = if output.is_empty() {
+    "the command printed nothing\n"
+  } else if output.is_blank() {
+    "the command printed only blank lines\n"
+  } else {
+    "last output:\n" + shown.last_items(5).map(line => "  | {line}\n").join("")
+  }
+
+  expect reported_output(pieces) == expected
+}
+
+test "no run of spaces hides the error before it" {
+  spaces = " ".repeat(1000)
+  expect reported_output(["error\n", spaces, "\n", spaces]) == "last output:\n  | error\n"
+  expect reported_output(["error", spaces, "\n"]) == "last output:\n  | error{spaces[..80]}\n"
+}
