@@ -61,6 +61,8 @@
 - Output that comes after that wait is compared while the command is quiet, so it doesn't slow the
   run. At a failure, the rest gets what's left of the last wait's deadline, and 250 ms. If 64 MB
   comes before the comparing catches up, the report says that there was no time for what follows.
+- A report's last output is the last five lines that aren't empty or only spaces and tabs, up to 400
+  bytes, with at most 80 blanks at a line's end. If all were blank, it says so.
 - After SIGINT, SIGTERM or SIGHUP, parley stops the command, reports its position and ends by that
   signal.
 - The check reports mistakes in syntax first, then in labels, and then the rest.

@@ -270,7 +270,8 @@ test "wherever a run is cut off, it has read all that the command printed before
     })
 
     ms = (Clock.monotonic() - start).ms()
-    printed = command.output[..command.times.count(time => time < ms)]
-    expect session.tail.first_items(printed.size).utf8_lossy() == printed
+    expect session.tail.output_size >= command.times.count(time => time < ms)
+    lines = command.output[..session.tail.output_size].lines().filter(line => line != "")
+    expect session.tail.lines().join("\n") == lines.last_items(5).join("\n")
   }
 }

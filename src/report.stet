@@ -6,11 +6,9 @@ import ./near_miss
 import ./player { Failure, Misses, Reason }
 import ./script { Case }
 import ./session
+import ./tail { Tail }
 
-const tail_lines = 5
-
-// `tail` is the end of the command's output.
-pub fn describe(script_name: Str, failure: Failure, tail: [u8]) -> Text {
+pub fn describe(script_name: Str, failure: Failure, tail: Tail) -> Text {
   section = if failure.section is some(label) { " in {label}:" } else { "" }
   var lines: List<Text> = ["{script_name}:{failure.line}:{section} {reason_text(failure.reason)}"]
   lines.append(miss_lines(failure.misses))
@@ -50,11 +48,13 @@ fn phrase_text(case: Case) -> Text {
   "{phrase.source} (line {case.line})"
 }
 
-fn output_lines(tail: [u8]) -> List<Text> {
-  if tail.is_empty() { return ["the command printed nothing"] }
+fn output_lines(tail: Tail) -> List<Text> {
+  if tail.output_size == 0 { return ["the command printed nothing"] }
+  shown = tail.lines()
+  if shown.is_empty() { return ["the command printed only blank lines"] }
 
   var lines: List<Text> = ["last output:"]
-  for line in tail.utf8_lossy().lines().last_items(tail_lines) { lines.push("  | {line}") }
+  for line in shown { lines.push("  | {line}") }
   lines
 }
 

@@ -9,6 +9,7 @@ import ./lookout { Lookout, Miss }
 import ./pattern { Pattern }
 import ./plain_text { Filter, plain_text_of }
 import ./search { none_ends_before, wins }
+import ./tail { Tail }
 
 pub type TypingError = not_reading | line_too_long
 
@@ -38,7 +39,6 @@ const quiet_time = 1ms
 // Many commands print a prompt first, and only then turn the echo off or flush their input.
 const reaction_time = 50ms
 
-const tail_size = 400
 const reopen_interval = 20ms
 const grace_period = 2s
 
@@ -57,7 +57,7 @@ pub type Session {
   line_size: Size = 0,
 
   // The last of the plain text, for a report.
-  pub readonly tail: List<u8> = [],
+  pub readonly tail: Tail = Tail(),
 
   // Once this is set, all that the command wrote has been received.
   pub readonly ending: Ending? = none,
@@ -206,7 +206,7 @@ fn Session.receive(edit self, until: MonotonicTime) -> Bool {
 
   text = @filter.clean(raw)
   @inbox.add(text)
-  @tail = (@tail + text.last_items(tail_size)).last_items(tail_size)
+  @tail.add(text)
   @show(text, until)
   if edit @lookout is some(lookout) {
     lookout.add(text)
