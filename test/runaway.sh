@@ -1,0 +1,25 @@
+#!/bin/sh
+# Tests a wait that goes on from `on timeout`, with more output than the 64 MB that it may hold.
+set -eu
+
+fail() { echo "$1: $(cat err)"; exit 1; }
+
+# Plays the lines $2 against the shell code $3, and checks that the exit code is $1.
+play() {
+  printf '%s\n' "$2" > script
+  code=0
+  "$PROGRAM" run script -- sh -c "$3" > out 2> err || code=$?
+  [ "$code" = "$1" ] || fail "$3: expected exit code $1, but got $code"
+}
+
+flood() { echo "stty raw; yes $(seq -s - 30) | head -c $1"; }
+limit=$((64 << 20))
+
+# The wait is retried, so that it holds everything however slow the machine is.
+polling='top:
+  wait 500ms
+    on "Z" done
+    on exit 0 done
+    on timeout retry top 600 times'
+play 3 "$polling" "$(flood $((limit + 1))); sleep 3"
+grep -q 'too much output to go on' err || fail "no reason was given"
