@@ -65,6 +65,9 @@ pub type Session {
   // All that has gone through the filter is in the inbox once, even if it came between waits.
   claim @inbox.received == plain_text_of(@filter.raw)
 
+  // No wait leaves more than the limit held for the next.
+  claim if @inbox.unfinished is some(watch) { watch.search.kept.size <= max_held_size }
+
   // Text that has been used up is never offered again.
   claim every method { @inbox.taken.starts_with(old @inbox.taken) }
 

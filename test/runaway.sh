@@ -23,3 +23,30 @@ polling='top:
     on timeout retry top 600 times'
 play 3 "$polling" "$(flood $((limit + 1))); sleep 3"
 grep -q 'too much output to go on' err || fail "no reason was given"
+
+# However the wait ends, its memory doesn't grow with the output. Parley is three processes above.
+peak='pid=$$; for _ in 1 2 3; do pid=$(sed -n "s/^PPid:.//p" /proc/$pid/status); done
+  grep -q script /proc/$pid/cmdline && grep VmHWM /proc/$pid/status > peak'
+expect_small_peak() {
+  read -r _ kilobytes _ < peak
+  [ "$kilobytes" -lt 150000 ] || fail "parley took $kilobytes KB"
+}
+
+play 0 'wait 5m
+    on "Z{?key}\n"
+    on timeout goto end
+  wait for "next"
+  print "{key}"
+  end:
+  done' "$(flood 160000000); echo Z42; echo next; $peak"
+[ "$(cat out)" = 42 ] || fail "missed the key"
+expect_small_peak
+
+play 0 'wait 5m
+    on exit 0
+    on timeout
+  done' "$(flood 160000000); $peak"
+expect_small_peak
+
+# Up to the limit, the script goes on.
+play 0 "$polling" "$(flood $limit); sleep 1.5"
