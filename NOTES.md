@@ -9,8 +9,6 @@
 - SPEC.md doesn't say which gives way when a wait has more output than it can search in time. Here
   the deadline holds: the wait times out, even if its phrase is further on, and the report says how
   much wasn't searched. `on timeout` leaves all of it for the next wait.
-- Should a wait's memory have a limit? Here one that goes on from `on timeout` holds all its output,
-  which in a flood is tens of MB a second. A limit would have to fail the run, or break rule 3.
 - Is an answer's echo new text? Here it is, so an answer that repeats its prompt can trigger that
   phrase again. The alternative is to start with the echo off, which hides answers from `--show`.
 - Should an input be able to be secret? Here it shows in the process list, and in a report if it's
@@ -28,6 +26,7 @@
 7. When a run fails, I'm told where the script was, and which expected phrase came closest.
 8. A run that succeeds leaves the services that my installer started running.
 9. A `--set` value never presses Enter, or any control key but Tab.
+10. A script never goes on from a timeout with some of the output lost.
 
 ## Other rules
 - The terminal has 80 columns and 24 rows, and TERM is `dumb`. For another, run `env TERM=… COMMAND`.
@@ -41,7 +40,8 @@
 - A phrase that was printed before the command exited wins over the exit, so a wait with phrases
   only sees the exit once it has searched all the output.
 - A wait may search for 250 ms after its deadline, to finish the output that came in time.
-- A wait that times out uses up no output.
+- A wait that goes on from a timeout uses up no output. Its 64 MB (67,108,864 bytes) count all the
+  plain text that it has searched since the last match, including what earlier waits left it.
 - The output is also read during a `pause`, a `print` or typing. Once 16 MB is waiting to be
   searched, the command is held up until the next wait.
 - No `exit` case accepts a command that was killed by a signal, and all that it started is killed.

@@ -50,7 +50,7 @@ such as `came too late: "Overwrite? " (line 2)` in place of the nearest miss.
 | 0 | The script reached `done`, and the command exited as expected. |
 | 1 | The script reached `fail` or ran out of retries, or an answer or a `print` couldn't be delivered. |
 | 2 | Nothing was run: the script or the arguments are wrong, or the command can't be started. |
-| 3 | The command stalled. |
+| 3 | The command stalled, or a wait timed out with too much output to go on. |
 | 4 | The command exited when or how the script didn't expect. |
 
 When a run fails or is interrupted, a command that's still running gets SIGTERM, and two seconds
@@ -115,6 +115,8 @@ filter for control codes. That all of the terminal's output gets there is only t
 - Text that one match has used up is never offered to another, and the next wait starts just after
   it. No output is lost or repeated by a retry, a `pause`, a `print`, typing, or an `on timeout`
   that the script goes on from.
+- No wait hands the next more searched output than its limit, and none stops holding sooner. That
+  the limit is 64 MB, and the memory that a run takes, are only tested.
 - The command is only started after its script has passed the check. In a script that passes, every
   label exists, and only a `retry` goes back up. On every path, each name is an input or is captured
   before it's used, the script doesn't run off its end, and nothing is typed or awaited after an
@@ -139,8 +141,9 @@ Only tested:
   the miss's quote is as close as that count.
 - The delay before an answer that would be echoed, and the refusal of a line that's too long.
 - The parser, which control codes are dropped, the other exit codes and the reports.
-- With real processes: terminals, signals and cleanup, deadlines in a flood of output and how much
-  of one is taken in, and readers of `print` and `--show` that stall or go away.
+- With real processes: terminals, signals and cleanup, services that outlive the run, deadlines in
+  a flood of output and how much of one is taken in, and readers of `print` and `--show` that stall
+  or go away.
 
 ## Limits
 
@@ -152,5 +155,7 @@ Only tested:
   want it. That wait searches it again, within its own deadline, so after a flood it can time out
   before it gets to its phrase. The report then says so. Handing the output over can make a wait
   late by about two milliseconds for each MB.
+- Once such a wait holds over 64 MB, it stops holding and goes on searching. A phrase or an exit
+  still works, but a timeout then fails the run with 3, as `too much output to go on`.
 - A reader of standard error that stalls for two seconds may miss some of `--show`, or the report.
   If Linux won't let parley open that stream again, writes to it block, and have no deadline.

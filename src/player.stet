@@ -17,6 +17,7 @@ import ./template { Values }
 
 pub type Reason =
   | timed_out(Deadline)
+  | too_much_output(Deadline)
   | still_running(Deadline)
   | ended(Ending)
   | not_reading(Deadline)
@@ -249,13 +250,13 @@ fn Player.wait(edit self, wait: Wait, edit session: Session) -> Case {
   // Only after a timeout can a later wait read what this one has passed over.
   keeps_output = on_timeout?.action is some(:next | :goto(_) | :retry(_))
   patterns = patterns_of(wait, @values)
-  has_read_all = match session.wait_for(patterns, @until, keeps_output) {
+  (has_read_all, has_lost_output) = match session.wait_for(patterns, @until, keeps_output) {
     :matched(index, captures) => {
       for at, name in cases[index].captured_names() { @values[name] = captures[at] }
       @missed_cases = []
       return cases[index]
     }
-    :missed(unread_size) => unread_size == 0
+    :missed(unread_size, overflowed) => (unread_size == 0, overflowed)
   }
 
   if not cases.is_empty() { @missed_cases = cases }
@@ -263,6 +264,7 @@ fn Player.wait(edit self, wait: Wait, edit session: Session) -> Case {
 
   // A phrase beats the exit, since the command printed it first, and one may be in what's unread.
   if has_read_all and session.ending is some(ending) { return @accept_exit(wait, ending) }
+  if has_lost_output { fail Reason.too_much_output(wait.deadline) }
   on_timeout else fail Reason.timed_out(wait.deadline)
 }
 

@@ -45,7 +45,7 @@ fn Command.script(self) -> exec.Script {
   exec.Script { steps, code: @code }
 }
 
-type End = done | stalled | exited(Int) | out_of_retries | gave_up(Text)
+type End = done | stalled | too_much_output | exited(Int) | out_of_retries | gave_up(Text)
 
 // A failed run has a line, and the line of each phrase that it missed, with how close that came.
 // `late_line` is that of the one that came too late.
@@ -62,6 +62,7 @@ data Outcome {
 type Model {
   command: Command,
   values: Map<u8, Text>,
+  max_held_size: Size,
   outcome: Outcome = Outcome {},
   used: Int = 0,
   retries: List<Int> = [],
@@ -107,7 +108,10 @@ fn Model.wait(edit self, ms: Int, choices: [Choice]) -> Int {
   if not missed.is_empty() { @missed = missed }
   if until < @command.exit_time {
     @outcome.ms = until
-    return choices.find_where(choice => choice.trigger is :timeout) else fail End.stalled
+    index = choices.find_where(choice => choice.trigger is :timeout) else fail End.stalled
+    goes_on = choices[index].jump is not (:give_up(_) | :done)
+    if goes_on and arrived - @used > @max_held_size { fail End.too_much_output }
+    return index
   }
 
   @outcome.ms = max(@outcome.ms, @command.exit_time)
@@ -180,8 +184,9 @@ fn Model.compare_misses(edit self) {
 
 fn input_value(name: u8) -> Text { "b".repeat(Int(name - 'x')) }
 
-fn expected_outcome(draft: Draft, command: Command) -> Outcome {
-  var model = Model { command, values: Map.of(draft.inputs, name => (name, input_value(name))) }
+fn expected_outcome(draft: Draft, command: Command, max_held_size: Size) -> Outcome {
+  values = Map.of(draft.inputs, name => (name, input_value(name)))
+  var model = Model { command, values, max_held_size }
   var at = 0
   loop {
     at = model.step(draft, at) catch end {
@@ -195,6 +200,7 @@ fn expected_outcome(draft: Draft, command: Command) -> Outcome {
 fn end_of(reason: Reason) -> End {
   match reason {
     :timed_out(_) | :still_running(_) => :stalled
+    :too_much_output(_) => :too_much_output
     :ended(:exited(code)) => :exited(code)
     :out_of_retries(_) => :out_of_retries
     :gave_up(message) => :gave_up(message)
@@ -211,11 +217,11 @@ fn late_line_in(description: Str) -> Int? {
   (try rest.cut_text("(line ").1).cut(')').0.to_int()
 }
 
-fn real_outcome(draft: Draft, command: Command) -> Outcome {
+fn real_outcome(draft: Draft, command: Command, max_held_size: Size) -> Outcome {
   Exec.register_once(this_program, command.script())
   checked = check.load(draft.source())
   (start, printed_before) = (Clock.monotonic(), Stdout.out.size)
-  var session = Session.start("setup", []), outcome = Outcome {}
+  var session = Session.start("setup", [], max_held_size: max_held_size), outcome = Outcome {}
   _ = player.play(checked, inputs_of(draft), edit session) catch failure {
     outcome = Outcome { end: end_of(failure.reason), line: failure.line }
     for at, case in failure.misses.cases {
@@ -250,8 +256,11 @@ test "a run types, prints, lasts and ends as the model says" (seed: u64) {
   draft = draw_sound_script(edit rng)
   for _ in 0..8 {
     command = draw_command(edit rng)
-    case = "{draft.source()}\n{command}"
-    expect (real_outcome(draft, command), case) == (expected_outcome(draft, command), case)
+    for limit in [Size(rng.below(12)), 64 << 20] {
+      case = "{draft.source()}\n{command}\nlimit {limit}"
+      expect (real_outcome(draft, command, limit), case)
+        == (expected_outcome(draft, command, limit), case)
+    }
   }
 }
 

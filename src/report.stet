@@ -92,6 +92,8 @@ fn reason_text(reason: Reason) -> Text {
   match reason {
     :timed_out(deadline) =>
       "stalled: nothing that was expected came in {time.format_duration(deadline)}"
+    :too_much_output(deadline) =>
+      "{reason_text(:timed_out(deadline))}, and there was too much output to go on"
     :still_running(deadline) =>
       "stalled: the script is done, but the command didn't exit in {time.format_duration(deadline)}"
     :not_reading(deadline) =>
@@ -118,7 +120,7 @@ fn ending_text(ending: Ending) -> Text {
 pub fn exit_code(reason: Reason) -> u8 {
   match reason {
     :gave_up(_) | :out_of_retries(_) | :line_too_long | :output_lost(_) | :interrupted => 1
-    :timed_out(_) | :still_running(_) | :not_reading(_) => 3
+    :timed_out(_) | :too_much_output(_) | :still_running(_) | :not_reading(_) => 3
     :ended(_) => 4
   }
 }

@@ -13,8 +13,11 @@ import ./tail { Tail }
 
 pub type TypingError = not_reading | line_too_long
 
-// `index` is the pattern that won, and `captures` are what its gaps stood for.
-pub type Finding = matched(index: Size, captures: List<List<u8>>) | missed(unread_size: Size)
+// `index` is the pattern that won, and `captures` are what its gaps stood for. A wait has
+// `overflowed` if it was to keep its output for the next, and there was too much.
+pub type Finding =
+  | matched(index: Size, captures: List<List<u8>>)
+  | missed(unread_size: Size, overflowed: Bool)
 
 const read_size = 65_536
 
@@ -23,9 +26,6 @@ const max_drain_size = 1 << 20
 
 // Once this much output is waiting to be searched, the command is left to block on the rest.
 const max_unread_size = 16 << 20
-
-// The most output that's held for later.
-const max_held_size = 64 << 20
 
 // Unless the terminal is in raw mode, Linux silently drops the rest of a longer line.
 pub const max_line_size = 4095
@@ -47,6 +47,9 @@ pub type Session {
   filter: Filter,
   pub readonly inbox: Inbox,
 
+  // The most output that's held for later.
+  max_held_size: Size,
+
   // This is for the last wait that had phrases, unless one of them matched.
   lookout: Lookout? = none,
 
@@ -66,7 +69,7 @@ pub type Session {
   claim @inbox.received == plain_text_of(@filter.raw)
 
   // No wait leaves more than the limit held for the next.
-  claim if @inbox.unfinished is some(watch) { watch.search.kept.size <= max_held_size }
+  claim if @inbox.unfinished is some(watch) { watch.search.kept.size <= @max_held_size }
 
   // Text that has been used up is never offered again.
   claim every method { @inbox.taken.starts_with(old @inbox.taken) }
@@ -87,14 +90,19 @@ pub fn open_error_stream() -> ErrorStream {
 }
 
 // With `shows_output`, the plain text is copied to standard error as it's received.
-pub fn Session.start(program: Str, arguments: [Text], shows_output: Bool = false) -> Session {
+pub fn Session.start(
+  program: Str,
+  arguments: [Text],
+  shows_output: Bool = false,
+  max_held_size: Size = 64 << 20,
+) -> Session {
   started = Holder.start([program] + arguments)
   mirror = if shows_output { some(open_error_stream()) } else { none }
-  Session { holder: started, filter: Filter(), inbox: Inbox(), mirror }
+  Session { holder: started, filter: Filter(), inbox: Inbox(), max_held_size, mirror }
 }
 
 // Searches the output until a pattern wins, the command ends or the time is up. With
-// `keeps_output`, a wait that misses leaves all the output for the next one.
+// `keeps_output`, a wait that misses leaves all the output for the next one, unless it overflows.
 pub fn Session.wait_for(
   edit self,
   patterns: [Pattern],
@@ -106,25 +114,31 @@ pub fn Session.wait_for(
   claim if result is :matched(index, _) { wins(patterns, index, taken_between(old @inbox, @inbox)) }
 
   // A miss has overlooked nothing but what it had no time for.
-  claim if result is :missed(unread_size) {
+  claim if result is :missed(unread_size, _) {
     output = output_after(old @inbox, @inbox)
     none_ends_before(patterns, output, output.size - unread_size + 1)
   }
 
-  claim if result is :missed(_) and keeps_output { @inbox.taken == old @inbox.taken }
+  claim if result is :missed(_, false) and keeps_output { @inbox.taken == old @inbox.taken }
+  claim if result is :missed(_, true) {
+    keeps_output and taken_between(old @inbox, @inbox).size > @max_held_size
+  }
+
   claim if old @ending is not none { @ending == old @ending }
 
   if not patterns.is_empty() { @lookout = none }
-  var watch = @inbox.start_watch(patterns), is_in_time = true
+  var watch = @inbox.start_watch(patterns), is_in_time = true, overflowed = false
   loop {
     invariant @inbox.taken == old @inbox.taken + watch.search.used and @inbox.unfinished is none
     invariant watch.search.patterns == patterns
-    invariant if keeps_output { watch.search.kept == watch.search.used }
+    invariant overflowed == (keeps_output and watch.search.used.size > @max_held_size)
+    invariant if keeps_output and not overflowed { watch.search.kept == watch.search.used }
     invariant if old @ending is not none { @ending == old @ending }
 
     @inbox.feed(edit watch)
     if watch.search.winner is some(index) { return :matched(index, watch.search.captures()) }
-    if not keeps_output { watch.forget_old_lines() }
+    if keeps_output and watch.search.kept.size > @max_held_size { overflowed = true }
+    if overflowed or not keeps_output { watch.forget_old_lines() }
     if not tasks.yield_now() { break }
 
     // An earlier wait may have left more than this one has time for.
@@ -137,14 +151,14 @@ pub fn Session.wait_for(
   }
 
   if not patterns.is_empty() {
-    var lookout = Lookout(watch.trackers, max_held_size)
+    var lookout = Lookout(watch.trackers, @max_held_size)
     lookout.add(@inbox.unread())
     @lookout = lookout
   }
 
   unread_size = @inbox.unread_size()
-  if keeps_output { @inbox.put_back(watch) }
-  :missed(unread_size)
+  if keeps_output and not overflowed { @inbox.put_back(watch) }
+  :missed(unread_size, overflowed)
 }
 
 // How close the phrases that were last missed have come, in all the output since the last match.
