@@ -262,6 +262,10 @@ test "blank lines don't hide the error above them" {
   expect reported_output(["ENOSPC\n\n\n\n\n\n"]) == "last output:\n  | ENOSPC\n"
 }
 
+test "only spaces and tabs are blank" {
+  expect reported_output(["\u{a0}\n"]) == "last output:\n  | \u{a0}\n"
+}
+
 table Piece  | text: Str | count: Size {
   word       | "error"   | 1
   long_word  | "x"       | 150

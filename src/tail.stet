@@ -45,5 +45,5 @@ fn Tail.is_mid_line(self) -> Bool { @text.last() is some(byte) and byte != '\n' 
 pub fn Tail.lines(self) -> List<Text> {
   trailing = @blanks.last_items(if @is_mid_line() { max_trailing_size } else { 0 })
   text = (@text + trailing).last_items(max_size).utf8_lossy()
-  text.lines().filter(line => not line.is_blank()).last_items(max_lines).map(line => "{line}")
+  text.lines().filter(line => line.trim() != "").last_items(max_lines).map(line => "{line}")
 }
