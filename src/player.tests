@@ -263,3 +263,8 @@ test "a password isn't typed before the command can turn the echo off" {
   lines = "{way_there}; {answer}; done"
   expect typed_before_echo_is_off(lines, each(2ms, 49ms)) == ""
 }
+
+test "what's printed just before the exit is found, even if a pause has filled the inbox" {
+  steps: List<ScriptStep> = [:stdout("x".repeat(16 << 20)), :sleep(1m), :stdout("END")]
+  run(`pause 1h; wait 1h for "END"; done`, steps)
+}
