@@ -1,5 +1,6 @@
 import exec { FakeExec, FakeStreams, Script, Scripts }
 import ./holder { this_program }
+import ./samples { starred }
 
 with Exec, Scripts = FakeExec.new(), Net = FakeStreams.new()
 
@@ -36,6 +37,14 @@ test "a silent command is given up on in time, and stopped" {
   expect Clock.monotonic() - start == 5s
   session.close()
   expect Exec.signals.first() == :term and Exec.signals.has(:kill)
+}
+
+test "a wait whose time is up still searches all that has come" {
+  Exec.register(this_program, Script { steps: [:stdout("1\n2\nEND"), :sleep(1h)] })
+  var session = Session.start("setup", [])
+  until = Clock.monotonic() + 1s
+  _ = tasks.sleep(2s)
+  expect session.wait_for([starred("END")], until, each(false, true)) is :matched(0, _)
 }
 
 // Runs of letters, which add up to sizes around the limit, and keys that empty the terminal's line.

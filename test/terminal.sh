@@ -22,6 +22,19 @@ for _ in $(seq 30); do
   [ "$(cat out)" = word ] || fail "lost the last line"
 done
 
+# A phrase that came in time is seen, though parley was suspended until after the deadline. It's
+# behind more than one read of the terminal gives.
+printf 'wait 1s for "END"\ndone\n' > script
+"$PROGRAM" run script -- sh -c 'touch started; until [ -e suspended ]; do sleep 0.05; done
+  seq 1500; printf END; sleep 3' 2> err &
+for _ in $(seq 600); do [ -e started ] || sleep 0.05; done
+sleep 0.2
+kill -STOP $!
+touch suspended
+sleep 1.5
+kill -CONT $!
+wait $! || fail "missed a phrase that came in time"
+
 # A command can close its terminal, and open it again to ask something.
 play 0 'wait for "Name: "
   send "ann"
