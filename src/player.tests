@@ -268,3 +268,21 @@ test "what's printed just before the exit is found, even if a pause has filled t
   steps: List<ScriptStep> = [:stdout("x".repeat(16 << 20)), :sleep(1m), :stdout("END")]
   run(`pause 1h; wait 1h for "END"; done`, steps)
 }
+
+test "a long wait doesn't give up early" {
+  run(`wait 1h30m for "END"; done`, [:sleep(89m), :stdout("END")])
+}
+
+test "a wait lasts just as long as its deadline, whatever its size" {
+  sim.set_max_delay(0ms)
+  seconds = 7.pow(each(0..9))
+  lines = each(
+    "wait {seconds}s for \"END\"; done",
+    "wait {seconds}s; on exit done; on timeout; fail \"late\"",
+    "deadline {seconds}s; wait for \"END\"; done",
+    "deadline {seconds}s; done",
+  )
+  start = Clock.monotonic()
+  expect run(lines, [:read_to_end]) fails Failure { .. }
+  expect Clock.monotonic() - start == 1s * seconds
+}
