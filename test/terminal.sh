@@ -26,12 +26,13 @@ done
 # behind more than one read of the terminal gives.
 printf 'wait 1s for "END"\ndone\n' > script
 "$PROGRAM" run script -- sh -c 'touch started; until [ -e suspended ]; do sleep 0.05; done
-  seq 1500; printf END; sleep 3' 2> err &
+  seq 1500; printf END; touch printed; sleep 3' 2> err &
 for _ in $(seq 600); do [ -e started ] || sleep 0.05; done
 sleep 0.2
 kill -STOP $!
 touch suspended
-sleep 1.5
+for _ in $(seq 600); do [ -e printed ] || sleep 0.05; done
+sleep 1
 kill -CONT $!
 wait $! || fail "missed a phrase that came in time"
 
