@@ -1,18 +1,8 @@
 # Notes
 
 ## Open questions
-- SPEC.md doesn't say what a captured value may hold. Here it is part of one line, and may be empty.
-- SPEC.md doesn't define a dead end. Here it is a path that runs off the end of the script, a step
-  that nothing leads to, a script that can't reach `done`, talking to a command that has exited, or
-  a phrase that another in the same wait always beats. An `if` counts as going either way, and
-  one branch that needs two exit codes is accepted, if another can reach `done`.
-- SPEC.md doesn't say which gives way when a wait has more output than it can search in time. Here
-  the deadline holds: the wait times out, even if its phrase is further on, and the report says how
-  much wasn't searched. `on timeout` leaves all of it for the next wait.
-- Is an answer's echo new text? Here it is, so an answer that repeats its prompt can trigger that
-  phrase again. The alternative is to start with the echo off, which hides answers from `--show`.
-- Should an input be able to be secret? Here it shows in the process list, and in a report if it's
-  echoed. The alternative is to read it from a file, and mask it.
+- Should a capture have a size limit? A wait with a capture holds the lines that it could be in,
+  even past 64 MB, so one endless line still grows. A limit would have to cut or refuse the value.
 
 ## Rules that must always hold
 1. When several phrases match, the one that ends earliest wins, and a tie goes to the one that I
@@ -30,18 +20,24 @@
 
 ## Other rules
 - The terminal has 80 columns and 24 rows, and TERM is `dumb`. For another, run `env TERM=… COMMAND`.
-- The terminal echoes answers as it would a person's, and a phrase can match that echo.
+- The terminal echoes answers as it would a person's. The echo is new text, so an answer that
+  repeats its prompt can trigger that phrase again.
+- Inputs aren't secret. One shows in the process list, and in a report if it's echoed.
 - While the echo is on, an answer is typed after 50 ms, so that the command can first turn the echo
   off or flush its input. The typing's deadline starts after that.
 - A carriage return that ends some text counts as a line break, so a progress bar is many lines.
+- A capture is part of one line, and may be empty.
 - If a capture could start in several places it starts at the first, and it stops as soon as it can.
   One at the start of a phrase starts at the line's start, or where the last match ended.
 - A phrase needs some fixed text, and a value inside it matches only itself.
 - A phrase that was printed before the command exited wins over the exit, so a wait with phrases
   only sees the exit once it has searched all the output.
-- A wait may search for 250 ms after its deadline, to finish the output that came in time.
+- A wait may search for 250 ms after its deadline, to finish the output that came in time. Then the
+  deadline beats any unsearched output, even if the phrase is in it. The report says how much that
+  is, and `on timeout` leaves it for the next wait.
 - A wait that goes on from a timeout uses up no output. Its 64 MB (67,108,864 bytes) count all the
   plain text that it has searched since the last match, including what earlier waits left it.
+  `on timeout fail` and `on timeout done` don't go on, so they hold nothing and have no such limit.
 - The output is also read during a `pause`, a `print` or typing. Once 16 MB is waiting to be
   searched, the command is held up until the next wait.
 - No `exit` case accepts a command that was killed by a signal, and all that it started is killed.
@@ -65,4 +61,8 @@
   bytes, with at most 80 blanks at a line's end. If all were blank, it says so.
 - After SIGINT, SIGTERM or SIGHUP, parley stops the command, reports its position and ends by that
   signal.
+- A dead end is a path that runs off the end of the script, a step that nothing leads to, a script
+  that can't reach `done`, talking to a command that has exited, or a phrase that another in the
+  same wait always beats. An `if` counts as going either way, and one branch that needs two exit
+  codes is accepted, if another can reach `done`.
 - The check reports mistakes in syntax first, then in labels, and then the rest.

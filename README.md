@@ -129,7 +129,7 @@ filter for control codes. That all of the terminal's output gets there is only t
 - `parley run` only exits with 0 if it followed a path through the script to `done`, and the command
   has exited and wasn't killed. The command's code is one that each `exit` case on that path
   accepts, or 0 if there was none. `--help` exits with 0 too. That it's refused after a command is
-  only tested.
+  only tested, as is that the holder ends just as the command did.
 
 Only tested:
 - What the check accepts, against a slow model that follows every path. The generated scripts have
