@@ -293,6 +293,7 @@ test "a report shows the last five lines that aren't blank, as far as 400 bytes 
   }
 
   expect reported_output(pieces) == expected
+  expect reported_output([output]) == expected
 }
 
 test "no run of spaces hides the error before it" {

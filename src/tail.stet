@@ -18,7 +18,7 @@ pub type Tail {
 pub fn Tail.new() -> Tail { Tail {} }
 
 pub fn Tail.add(edit self, output: [u8]) {
-  for byte in output {
+  for byte in part_that_may_show(output) {
     if byte is ' ' | '\t' {
       @blanks.push(byte)
       continue
@@ -35,6 +35,17 @@ pub fn Tail.add(edit self, output: [u8]) {
   @output_size += output.size
   keep_end(edit @text)
   keep_end(edit @blanks)
+}
+
+// Skips what's followed by enough text to fill the tail, so that a flood isn't slowed.
+fn part_that_may_show(output: [u8]) -> [u8] {
+  var count = 0
+  for at, byte in reverse output {
+    if byte is not (' ' | '\t' | '\n') { count += 1 }
+    if count == max_size { return output[at..] }
+  }
+
+  output
 }
 
 fn keep_end(edit bytes: List<u8>) { bytes.remove_range(0, max(bytes.size - max_size, 0)) }
