@@ -121,6 +121,8 @@ fn run(command: Command) -> u8 {
 
 fn main() -> u8 {
   claim if run called { run returned result }
+
+  // Apart from a bad command line, only a helper that a run has started skips `run`.
   claim run called or cli.read failed _ or holder.own_role returned some(_)
 
   if holder.own_role() is some(role) { return holder.play_role(role) }

@@ -95,6 +95,8 @@ pub proof fn last_lines_agree(a: [u8], b: [u8], text: [u8], count: Int) {
 
   // If one were longer, it would have a line too many.
   if a.size < b.size { prove b == b[..b.size - a.size - 1] + ['\n'] + a }
+
+  // The same goes for the other.
   if b.size < a.size { prove a == a[..a.size - b.size - 1] + ['\n'] + b }
 }
 

@@ -82,6 +82,8 @@ pub fn play(
     next = {
       branch = player.perform(step, script.deadline, edit session)
       player.line = branch.line
+
+      // The path grows by the way out that was taken.
       prove is_move(script, Move { from: index, branch })
       path = proof_only(path + [Move { from: index, branch }])
       fail_if_interrupted()
