@@ -19,7 +19,7 @@ pub type Lookout {
 }
   claim @start <= @queue.size <= @max_queue_size
 
-pub fn Lookout.new(trackers: [Tracker], max_queue_size: Size) -> Lookout {
+pub fn Lookout.new(trackers: [Tracker], max_queue_size: Size = 64 << 20) -> Lookout {
   Lookout { trackers, max_queue_size }
 }
 

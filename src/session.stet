@@ -47,7 +47,7 @@ pub type Session {
   filter: Filter,
   pub readonly inbox: Inbox,
 
-  // The most output that's held for later.
+  // The most output that a wait holds for the next.
   max_held_size: Size,
 
   // This is for the last wait that had phrases, unless one of them matched.
@@ -151,7 +151,7 @@ pub fn Session.wait_for(
   }
 
   if not patterns.is_empty() {
-    var lookout = Lookout(watch.trackers, @max_held_size)
+    var lookout = Lookout(watch.trackers)
     lookout.add(@inbox.unread())
     @lookout = lookout
   }
