@@ -48,15 +48,19 @@ fn Command.script(self) -> exec.Script {
 type End = done | stalled | too_much_output | exited(Int) | out_of_retries | gave_up(Text)
 
 // A failed run has a line, and the line of each phrase that it missed, with how close that came.
-// `late_line` is that of the one that came too late.
+// `late_line` is that of the one that came too late, and then a report doesn't say how close.
 data Outcome {
   end: End = :done,
   ms: Int = 0,
   typed: Text = "",
   printed: Text = "",
   line: Int = 0,
-  misses: List<(Int, Int)> = [],
+  misses: List<(Int, Int?)> = [],
   late_line: Int? = none,
+}
+
+fn Outcome.add_miss(edit self, line: Int, tracker: Tracker) {
+  @misses.push((line, if @late_line is none { some(tracker.fewest_edits) } else { none }))
 }
 
 type Model {
@@ -166,20 +170,22 @@ fn Model.step(edit self, draft: Draft, at: Int) -> Int {
 // Compares the missed phrases with all the output from the last match to the failure.
 fn Model.compare_misses(edit self) {
   text = @command.output.bytes[@used..@command.times.count(time => time <= @outcome.ms)]
+  @outcome.late_line = @first_missed_in(text)
   for (line, pattern) in @missed {
     var tracker = Tracker(pattern)
     tracker.read(text)
-    @outcome.misses.push((line, tracker.fewest_edits))
+    @outcome.add_miss(line, tracker)
   }
+}
 
+fn Model.first_missed_in(self, text: [u8]) -> Int? {
   for end in 0..=text.size {
     for (line, pattern) in @missed {
-      if match_start(text[..end], pattern) is not none {
-        @outcome.late_line = line
-        return
-      }
+      if match_start(text[..end], pattern) is not none { return line }
     }
   }
+
+  none
 }
 
 fn input_value(name: u8) -> Text { "b".repeat(Int(name - 'x')) }
@@ -224,11 +230,10 @@ fn real_outcome(draft: Draft, command: Command, max_held_size: Size) -> Outcome 
   var session = Session.start("setup", [], max_held_size: max_held_size), outcome = Outcome {}
   _ = player.play(checked, inputs_of(draft), edit session) catch failure {
     outcome = Outcome { end: end_of(failure.reason), line: failure.line }
-    for at, case in failure.misses.cases {
-      outcome.misses.push((case.line, failure.misses.miss.trackers[at].fewest_edits))
-    }
-
     outcome.late_line = late_line_in(report.describe("s", failure, session.tail))
+    for at, case in failure.misses.cases {
+      outcome.add_miss(case.line, failure.misses.miss.trackers[at])
+    }
   }
 
   Outcome {
