@@ -1,8 +1,9 @@
 # Notes
 
 ## Open questions
-- Should a capture have a size limit? A wait with a capture holds the lines that it could be in,
-  even past 64 MB, so one endless line still grows. A limit would have to cut or refuse the value.
+- Should an answer wait for the echo if it has a secret's value without naming the secret, as from
+  a capture or an input? Today it doesn't, since the script can't tell what a capture will hold. It's
+  typed as any other answer, and its echo is masked.
 
 ## Rules that must always hold
 1. When several phrases match, the one that ends earliest wins, and a tie goes to the one that I
@@ -17,6 +18,9 @@
 8. A run that succeeds leaves the services that my installer started running.
 9. A `--set` value never presses Enter, or any control key but Tab.
 10. A script never goes on from a timeout with some of the output lost.
+11. Parley never gives a secret away in anything that it writes, other than by typing it.
+12. Unless I wrote `visible`, a secret is never typed while the echo is on.
+13. Masking never changes what's matched, captured or typed.
 
 ## Other rules
 - The terminal has 80 columns and 24 rows, and TERM is `dumb`. For another, run `env TERM=… COMMAND`.
@@ -25,6 +29,17 @@
 - Inputs aren't secret. One shows in the process list, and in a report if it's echoed.
 - While the echo is on, an answer is typed after 50 ms, so that the command can first turn the echo
   off or flush its input. The typing's deadline starts after that.
+- A refusal names a secret, but not its file or variable, in case the value was put there by mistake.
+- All names are checked before any secret is read. Each secret's file has a deadline of its own.
+- A variable's value is taken whole, so one that ends with a line break is refused.
+- A secret's answer looks at the echo every 50 ms, and at the deadline. An echo that can't be looked
+  at counts as on. If it comes back on while a long answer is being typed, the rest waits for it,
+  within the typing's deadline.
+- `visible` is allowed in an answer with no secret, and changes nothing there.
+- A report's quote and last output are cut to size before they're masked. A secret's own spaces and
+  tabs don't count as blank.
+- The text of a `print` or `fail` is masked as it stands, with any control codes that I wrote in it.
+  The name of a command that can't be started is masked too.
 - A carriage return that ends some text counts as a line break, so a progress bar is many lines.
 - A capture is part of one line, and may be empty.
 - If a capture could start in several places it starts at the first, and it stops as soon as it can.
