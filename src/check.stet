@@ -4,8 +4,9 @@ import ./flow { Branch }
 import ./parser
 import ./paths {
   Move, all_labels_are_sound, all_names_are_defined, branch_needs, captures_to_leave,
-  has_sound_labels, is_always_defined, is_left_only_by_capturing, is_move, is_path, needs,
-  never_runs_off_the_end, never_talks_after_exit, step_needs,
+  has_sound_labels, is_always_defined, is_left_only_by_capturing, is_move, is_path,
+  names_outside_answer, needs, never_runs_off_the_end, never_talks_after_exit,
+  only_answers_name_secrets, step_needs,
 }
 import ./script { Problem, Script, Step }
 
@@ -13,6 +14,7 @@ import ./script { Problem, Script, Step }
 pub type CheckedScript { pub readonly script: Script }
   claim all_labels_are_sound(@script)
   claim all_names_are_defined(@script)
+  claim only_answers_name_secrets(@script)
   claim never_runs_off_the_end(@script)
   claim never_talks_after_exit(@script)
 
@@ -24,7 +26,7 @@ pub fn load(text: Str) -> CheckedScript {
   parser.Parsed { script, problems } = parser.parse(text)
   refuse_any(problems)
   refuse_any(label_problems(script))
-  refuse_any(undefined_names(script) + dead_ends.find(script))
+  refuse_any(undefined_names(script) + misused_secrets(script) + dead_ends.find(script))
   CheckedScript { script }
 }
 
@@ -84,7 +86,7 @@ fn label_mistake(script: Script, name: Str, from: Size, is_retry: Bool) -> Text?
 
 data NameUse { name: Text, line: Int, step: Size }
 
-// A name is defined at a step if it's an input, or every path to that step captures it.
+// A name is defined at a step if it's an input or a secret, or every path to that step captures it.
 fn undefined_names(script: Script) -> List<Problem> {
   claim if result.is_empty() { all_names_are_defined(script) }
 
@@ -112,7 +114,7 @@ fn undefined_uses(script: Script, name: Text, uses: [NameUse]) -> List<Problem> 
     every use in uses { is_always_defined(script, name, use.step) }
   }
 
-  if script.inputs.has(name) { return [] }
+  if script.inputs.has(name) or script.secrets.has(name) { return [] }
   if not script.steps.any(step => flow.branches(step).any(branch => branch.captures(name))) {
     message = "{name} isn't an input, and nothing captures it"
     return uses.map(use => Problem { line: use.line, message })
@@ -178,8 +180,35 @@ fn names_in(step: Step) -> List<Text> {
   claim every name: Text { result.has(name) == step_needs(step, name) }
 
   match step.kind {
-    :type_keys(text) | :print(text) => text.used_names()
+    :type_keys(answer) => answer.keys.used_names()
+    :print(text) => text.used_names()
     :compare(comparison) => comparison.expected.used_names() + [comparison.name]
     :wait(_) | :pause(_) | :act(_) => []
+  }
+}
+
+fn misused_secrets(script: Script) -> List<Problem> {
+  claim if result.is_empty() { only_answers_name_secrets(script) }
+
+  var problems = script.steps.flat_map(
+    step => flow.branches(step).filter_map(branch => misuse_in(script, step, branch))
+  )
+  problems.dedup()
+  problems
+}
+
+fn misuse_in(script: Script, step: Step, branch: Branch) -> Problem? {
+  claim if result is none {
+    every name in script.secrets { not names_outside_answer(step, branch, name) }
+  }
+
+  secret = try script.secrets.first_where(
+    name => branch.captures(name)
+      or names_in_branch(branch).has(name)
+      or (step.kind is not :type_keys(_) and names_in(step).has(name))
+  )
+  Problem {
+    line: branch.line,
+    message: "{secret} is a secret, which only `send` and `type` may use",
   }
 }

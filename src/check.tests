@@ -113,3 +113,30 @@ test "a phrase that wins for some values is accepted" {
     each((`"user {a}."`, `"user {b}.!"`), (`"user {a}"`, `"user "`), (`"[{?c}]"`, `"[{a}]!"`))
   expect problems_in("input a; input b; wait; on {first}; on {second}; done").is_empty()
 }
+
+test "an answer may name a secret" {
+  step = each("send", "type", "send visible", "type visible")
+  expect problems_in("secret a; input b; {step} \"\{b}:\{a}\"; done").is_empty()
+}
+
+test "nothing else may name a secret" {
+  (use, line) = each(
+    (`print "{a}{a}"`, 3),
+    (`wait for "{a}?"`, 3),
+    (`wait for "{?a}."`, 3),
+    (`if a is "" done`, 3),
+    (`if b is "{a}" done`, 3),
+    (`if b is "" fail "{a}"`, 3),
+    (`if b is "" goto end; fail "{a}"`, 4),
+    (`wait; on "x"; on "{a}?"`, 5),
+    (`wait; on "x"; on "{?a}." fail "{a}"`, 5),
+    (`wait; on "x"; on timeout fail "{a}"`, 5),
+  )
+  expect problems_in("secret a; input b; {use}; end:; done")
+    == ["{line}: a is a secret, which only `send` and `type` may use"]
+}
+
+test "`secret` and `visible` can still be names and labels" {
+  lines = `input W; W:; send "{W}"; wait for "{?W}."; if W is "" retry W 2 times; done`
+  expect problems_in(lines.replace("W", each("secret", "visible"))).is_empty()
+}

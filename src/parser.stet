@@ -2,7 +2,8 @@
 import scan { Scanner }
 import time
 import ./script {
-  Action, Case, Comparison, Deadline, Event, Label, Problem, Retry, Script, Step, StepKind, Wait,
+  Action, Answer, Case, Comparison, Deadline, Event, Label, Problem, Retry, Script, Step, StepKind,
+  Wait,
 }
 import ./template { SyntaxError }
 
@@ -41,6 +42,7 @@ fn Parser.read_line(edit self, edit scanner: Scanner, line: Int) {
   } else {
     match word {
       "input" => @add_input(read_name(edit scanner))
+      "secret" => @add_secret(read_name(edit scanner))
       "deadline" => @set_deadline(read_duration(edit scanner))
       "on" => @add_case(read_case(edit scanner, line))
       "wait" => @add_wait(edit scanner, line)
@@ -63,8 +65,19 @@ fn Parser.add_label(edit self, name: Str, line: Int) {
 
 fn Parser.add_input(edit self, name: Str) {
   if not @script.steps.is_empty() { fail mistake("inputs go above the first step") }
-  if @script.inputs.has(name) { fail mistake("{name} is already an input") }
+  @refuse_if_declared(name)
   @script.inputs.push(name)
+}
+
+fn Parser.add_secret(edit self, name: Str) {
+  if not @script.steps.is_empty() { fail mistake("secrets go above the first step") }
+  @refuse_if_declared(name)
+  @script.secrets.push(name)
+}
+
+fn Parser.refuse_if_declared(self, name: Str) {
+  if @script.inputs.has(name) { fail mistake("{name} is already an input") }
+  if @script.secrets.has(name) { fail mistake("{name} is already a secret") }
 }
 
 fn Parser.set_deadline(edit self, deadline: Deadline) {
@@ -116,11 +129,11 @@ fn Parser.last_wait(self) -> edit Wait {
 fn read_step(word: Str, edit scanner: Scanner) -> StepKind {
   match word {
     "send" => {
-      var keys = read_text(edit scanner)
-      keys.parts.push(:byte('\r'))  // This is what the Enter key sends.
-      :type_keys(keys)
+      var answer = read_answer(edit scanner)
+      answer.keys.parts.push(:byte('\r'))  // This is what the Enter key sends.
+      :type_keys(answer)
     }
-    "type" => :type_keys(read_text(edit scanner))
+    "type" => :type_keys(read_answer(edit scanner))
     "pause" => :pause(read_duration(edit scanner))
     "print" => :print(read_text(edit scanner))
     "if" => :compare(read_comparison(edit scanner))
@@ -128,6 +141,11 @@ fn read_step(word: Str, edit scanner: Scanner) -> StepKind {
     else =>
       fail mistake("expected a step: wait, send, type, pause, print, if, goto, retry, fail or done")
   }
+}
+
+fn read_answer(edit scanner: Scanner) -> Answer {
+  is_visible = eat_word(edit scanner, "visible")
+  Answer { keys: read_text(edit scanner), is_visible }
 }
 
 fn read_case(edit scanner: Scanner, line: Int) -> Case {

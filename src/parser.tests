@@ -62,6 +62,13 @@ test "refuses a line that's malformed or out of place" {
     "input",
     "input a\ninput a",
     "done\ninput a",
+    "secret",
+    "secret a\nsecret a",
+    "secret a\ninput a",
+    "input a\nsecret a",
+    "done\nsecret a",
+    "send visible",
+    "print visible \"a\"",
     "deadline forever",
     "deadline 1s\ndeadline 2s",
     "done\ndeadline 1s",

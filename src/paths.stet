@@ -80,7 +80,8 @@ pub spec fn captures(branch: Branch, name: Text) -> Bool {
 
 pub spec fn step_needs(step: Step, name: Text) -> Bool {
   match step.kind {
-    :type_keys(text) | :print(text) => uses(text, name)
+    :type_keys(answer) => uses(answer.keys, name)
+    :print(text) => uses(text, name)
     :compare(comparison) => comparison.name == name or uses(comparison.expected, name)
     :wait(_) | :pause(_) | :act(_) => false
   }
@@ -98,7 +99,7 @@ pub spec fn needs(script: Script, move: Move, name: Text) -> Bool {
 }
 
 pub spec fn is_always_defined(script: Script, name: Text, step: Int) -> Bool {
-  script.inputs.has(name) or every moves: List<Move> {
+  script.inputs.has(name) or script.secrets.has(name) or every moves: List<Move> {
     if is_path(script, moves, step) {
       any move in moves { captures(move.branch, name) }
     }
@@ -108,6 +109,21 @@ pub spec fn is_always_defined(script: Script, name: Text, step: Int) -> Bool {
 pub spec fn all_names_are_defined(script: Script) -> Bool {
   every move: Move, name: Text {
     if needs(script, move, name) { is_always_defined(script, name, move.from) }
+  }
+}
+
+// The move has the name somewhere other than in an answer.
+pub spec fn names_outside_answer(step: Step, branch: Branch, name: Text) -> Bool {
+  (step_needs(step, name) and step.kind is not :type_keys(_))
+    or branch_needs(branch, name)
+    or captures(branch, name)
+}
+
+pub spec fn only_answers_name_secrets(script: Script) -> Bool {
+  every move: Move, name: Text {
+    if is_move(script, move) and script.secrets.has(name) {
+      not names_outside_answer(script.steps[move.from], move.branch, name)
+    }
   }
 }
 

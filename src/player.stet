@@ -118,7 +118,7 @@ fn Player.perform(edit self, step: Step, deadline: Deadline, edit session: Sessi
       case = @wait(wait, edit session)
       return Branch { line: case.line, event: case.event, action: case.action }
     }
-    :type_keys(keys) => type_keys(keys.fill(@values), deadline, edit session)
+    :type_keys(answer) => type_keys(answer.keys.fill(@values), deadline, edit session)
     :pause(time) => session.idle(time)
     :print(text) => print_line(text.fill(@values), deadline, edit session)
     :compare(comparison) => if @values[comparison.name] == comparison.expected.fill(@values) {

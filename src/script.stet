@@ -6,6 +6,7 @@ pub type Deadline = Duration where it > 0s
 
 pub data Script {
   inputs: List<Text> = [],
+  secrets: List<Text> = [],
 
   // The deadline of every wait that doesn't have its own.
   deadline: Deadline = 30s,
@@ -21,7 +22,7 @@ pub data Step { line: Int, section: Text?, kind: StepKind }
 
 pub type StepKind =
   | wait(Wait)
-  | type_keys(Template)
+  | type_keys(Answer)
   | pause(Deadline)
   | print(Template)
   | compare(Comparison)
@@ -32,6 +33,9 @@ pub data Case { line: Int, event: Event, action: Action }
 
 // `:exit(none)` accepts any exit code.
 pub type Event = phrase(Template) | exit(u8?) | timeout
+
+// An answer that `is_visible` is typed with the echo on or off, even if it names a secret.
+pub data Answer { keys: Template, is_visible: Bool }
 
 pub data Comparison { name: Text, expected: Template, if_equal: Action }
 
