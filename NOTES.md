@@ -31,7 +31,8 @@
   off or flush its input. The typing's deadline starts after that.
 - A refusal names a secret, but not its file or variable, in case the value was put there by mistake.
 - All names are checked before any secret is read. Each secret's file has a deadline of its own.
-- A variable's value is taken whole, so one that ends with a line break is refused.
+- A variable's value is taken whole, so one that ends with a line break is refused. If the
+  variable's name ends with `*`, all others that start the same way are kept from the command too.
 - A secret's answer looks at the echo every 50 ms, and at the deadline. An echo that can't be looked
   at counts as on. If it comes back on while a long answer is being typed, the rest waits for it,
   within the typing's deadline.

@@ -3,7 +3,7 @@
 import exec
 import net
 import sockets
-import system
+import system { Setting }
 import tasks
 import unix { Process, ProcessControl }
 
@@ -36,10 +36,19 @@ const suspension_time = 50ms
 
 // A holder's descriptor 3 is a pipe for a StartError, which is closed once the command has started.
 // Its descriptor 4 is a pipe for the number of the signal that killed the command.
-pub type Holder { child: exec.Child, fatal_signal: net.Conn, pub readonly terminal: net.ConnId }
+pub type Holder {
+  child: exec.Child,
+  fatal_signal: net.Conn,
+  pub readonly terminal: net.ConnId,
+
+  // These take the withheld variables out of a helper's environment.
+  unsets: List<exec.EnvVar>,
+}
 
 // Returns once the command is running, on a terminal of its own.
-pub fn Holder.start(words: [Text]) -> Holder {
+pub fn Holder.start(words: [Text], withheld_variables: [Setting]) -> Holder {
+  // `unset` only takes a name that's written in the source, so the operator's is put in afterward.
+  unsets = withheld_variables.map(name => exec.EnvVar { ..exec.unset("NAME"), name })
   (start_error, error_writer) = open_pipe()
   (fatal_signal, signal_writer) = open_pipe()
   child = start_helper(:holder, words, exec.Start {
@@ -54,7 +63,7 @@ pub fn Holder.start(words: [Text]) -> Holder {
     group: :tree_until_exit,
 
     // Nothing here moves a cursor or answers a terminal's queries.
-    settings: [exec.EnvVar { name: "TERM", value: "dumb" }],
+    settings: [exec.EnvVar { name: "TERM", value: "dumb" }] + unsets,
   })
 
   Net.close(error_writer)
@@ -67,7 +76,7 @@ pub fn Holder.start(words: [Text]) -> Holder {
   if not message.is_empty() { fail decode_error(message.utf8_lossy()) }
 
   terminal = Exec.stream(child, :input) else panic("the input is a terminal")
-  Holder { child, fatal_signal, terminal }
+  Holder { child, fatal_signal, terminal, unsets }
 }
 
 fn open_pipe() -> (net.Conn, net.Conn) {
@@ -113,6 +122,7 @@ pub fn Holder.leave_sink(self) {
   _ = exec.start_detached(exec.any_program(this_program), exec.Start {
     extra_fds: [@terminal],
     group: :new_session,
+    settings: @unsets,
     argv0: "{Role.sink.program_name}",
   })
 }

@@ -7,6 +7,8 @@ import ./check { CheckedScript }
 import ./holder
 import ./player
 import ./report
+import ./script { Deadline }
+import ./secret_source { Source }
 import ./session { Session }
 import ./template { Values }
 
@@ -18,19 +20,27 @@ type Command =
 type CommandLine = List<Text> where it.size > 0
 
 data RunOptions {
-  inputs: List<(Text, Text)>,  // give one of the script's inputs its value
-  show: Bool,                  // copy the command's output to standard error
+  inputs: List<(Text, Text)>,                   // give one of the script's inputs its value
+  secret_files: List<(Text, cli.File)>,         // read one of its secrets from a file or a pipe
+  secret_variables: List<(Text, cli.Setting)>,  // take one of its secrets from the environment
+  show: Bool,                                   // copy the command's output to standard error
 }
 
 Command is cli.Cli
-RunOptions is cli.Cli { inputs as "--set NAME=VALUE" }
+
+RunOptions is cli.Cli {
+  inputs as "--set NAME=VALUE",
+  secret_files as "--secret NAME=FILE",
+  secret_variables as "--secret-env NAME=VARIABLE"
+}
 
 // The command is only started once its script has passed the check.
 claim before Session.start(_, _, _) { check.load returned _ }
 
-// No input presses Enter, or any control key but Tab.
+// No input or secret presses Enter, or any control key but Tab.
 claim before player.play(_, inputs, _) { are_plain_keys(inputs) }
 claim before Session.start(_, _, _) { input_values returned _ }
+claim before Session.start(_, _, _) { secret_values returned _ }
 
 spec fn are_plain_keys(values: Values) -> Bool {
   every _, value in values {
@@ -63,12 +73,7 @@ fn input_values(declared: [Text], given: [(Text, Text)]) -> Values {
     if not declared.has(name) { fail refusal("the script has no input named {name}") }
     if values.has(name) { fail refusal("{name} is set twice") }
     keys = system.raw_name_bytes(value)
-
-    // The message leaves the value out, since it may be a password.
-    if keys.any(key => key is 0x00..=0x08 | 0x0a..=0x1f | 0x7f) {
-      fail refusal("the value of {name} has a line break or another control character")
-    }
-
+    refuse_control_keys(name, keys)
     values[name] = keys
   }
 
@@ -79,8 +84,55 @@ fn input_values(declared: [Text], given: [(Text, Text)]) -> Values {
   values
 }
 
-fn start(words: CommandLine, shows_output: Bool) -> Session {
-  Session.start(words[0], words[1..], shows_output) catch e {
+// The message leaves the value out, since it may be a password.
+fn refuse_control_keys(name: Str, keys: [u8]) {
+  if keys.any(key => key is 0x00..=0x08 | 0x0a..=0x1f | 0x7f) {
+    fail refusal("the value of {name} has a line break or another control character")
+  }
+}
+
+fn secret_sources(declared: [Text], options: RunOptions) -> Map<Text, Source> {
+  for (name, _) in options.inputs {
+    if declared.has(name) { fail refusal("{name} is a secret, so --set can't give it") }
+  }
+
+  given = options.secret_files.map(((name, file)) => (name, Source.file(file)))
+    + options.secret_variables.map(((name, variable)) => (name, Source.variable(variable)))
+  var sources = Map<Text, Source>()
+  for (name, source) in given {
+    if not declared.has(name) { fail refusal("the script has no secret named {name}") }
+    if sources.has(name) { fail refusal("the secret {name} is given twice") }
+    sources[name] = source
+  }
+
+  if declared.first_where(name => not sources.has(name)) is some(missing) {
+    fail refusal("the script needs --secret {missing}=FILE or --secret-env {missing}=VARIABLE")
+  }
+
+  sources
+}
+
+fn secret_values(sources: Map<Text, Source>, deadline: Deadline) -> Values {
+  claim if succeeds { are_plain_keys(result) }
+
+  var values = Values()
+  for name, source in sources {
+    keys = source.read(deadline) catch e { fail refusal("the secret {name} {e.why}") }
+    refuse_control_keys(name, keys)
+    values[name] = keys
+  }
+
+  values
+}
+
+fn start(words: CommandLine, options: RunOptions) -> Session {
+  withheld_variables = options.secret_variables.map(((_, variable)) => variable.setting())
+  Session.start(
+    words[0],
+    words[1..],
+    options.show,
+    withheld_variables: withheld_variables,
+  ) catch e {
     match e {
       :not_runnable => fail refusal("can't run {words[0]}: it isn't a program, and has no #! line")
       :failed(cause) => fail refusal("can't run {words[0]}: {cause}")
@@ -90,9 +142,13 @@ fn start(words: CommandLine, shows_output: Bool) -> Session {
 
 fn play(file: cli.File, words: CommandLine, options: RunOptions) {
   checked = load(file)
-  inputs = input_values(checked.script.inputs, options.inputs)
-  var running = start(words, options.show)
-  _ = player.play(checked, inputs, edit running) catch failure {
+  sources = secret_sources(checked.script.secrets, options)
+  var values = input_values(checked.script.inputs, options.inputs)
+  secrets = secret_values(sources, checked.script.deadline)
+  for name, value in secrets { values[name] = value }
+
+  var running = start(words, options)
+  _ = player.play(checked, values, edit running) catch failure {
     description = report.describe(file.text(), failure, running.tail)
     running.close()
 

@@ -301,3 +301,72 @@ test "no run of spaces hides the error before it" {
   expect reported_output(["error\n", spaces, "\n", spaces]) == "last output:\n  | error\n"
   expect reported_output(["error", spaces, "\n"]) == "last output:\n  | error{spaces[..80]}\n"
 }
+
+// As `with_script`, with these contents in the file "f" and in the variable V.
+fn with_secret(text: Str, contents: Str, scene: fn()) {
+  files: [(Str, [u8])] = [("s", text.bytes), ("f", contents.bytes)]
+  scenarios.run(main, autostart: false, settings: ["V={contents}"], files: files, scene)
+}
+
+const registration = "secret key\nsend visible \"<\{key}>\"\ndone"
+
+test "a secret comes from a file, less one line break, or from a variable" {
+  value = each("k", " é=\t ", "k".repeat(4095))
+  (option, ending) = each(
+    ("--secret key=f", ""),
+    ("--secret key=f", "\n"),
+    ("--secret key=f", "\r\n"),
+    ("--secret-env key=V", ""),
+  )
+  with_secret(registration, "{value}{ending}", () => {
+    Exec.register(this_program, Script { steps: [:read_until("\r")] })
+    expect run_command("run s {option} setup") == CommandResult {}
+    expect Exec.stdin_of(Exec.calls.size - 1) == "<{value}>\r"
+  })
+}
+
+test "check needs no secrets" {
+  with_script(registration, () => { expect run_command("check s") == CommandResult {} })
+}
+
+fn expect_refusal(options: Str, contents: Str, message: Str) {
+  with_secret("input user\n{registration}", contents, () => {
+    Exec.register(this_program, Script {})
+    expect run_command("run s --set user=ann {options} setup")
+      == CommandResult { exit_code: 2, stderr: "parley: {message}\n" }
+    expect not Exec.calls.any(call => call[0] == this_program)
+  })
+}
+
+test "nothing is started unless each secret is given once, in one of its two ways" {
+  (options, message) = each(
+    ("", "the script needs --secret key=FILE or --secret-env key=VARIABLE"),
+    ("--secret key=f --secret pw=f", "the script has no secret named pw"),
+    ("--secret key=f --secret user=f", "the script has no secret named user"),
+    ("--secret key=f --secret-env user=V", "the script has no secret named user"),
+    ("--secret key=f --secret key=f", "the secret key is given twice"),
+    ("--secret key=f --secret-env key=V", "the secret key is given twice"),
+    ("--set key=hunter2", "key is a secret, so --set can't give it"),
+    ("--secret key=f --set key=hunter2", "key is a secret, so --set can't give it"),
+    ("--secret key=hunter2", "the secret key can't be read: no such file or folder"),
+    ("--secret-env key=hunter2", "the secret key is missing, since its variable isn't set"),
+  )
+  expect_refusal(options, "hunter2", message)
+}
+
+test "a secret that's empty or too long is refused" {
+  option = each("--secret key=f", "--secret-env key=V")
+  expect_refusal(option, "k".repeat(each(4096, 4098)), "the secret key is over 4095 bytes")
+
+  // A simulated variable can't be empty, so test/secrets.sh tries that.
+  expect_refusal("--secret key=f", each("", "\r\n"), "the secret key is empty")
+}
+
+test "a secret with a control key is refused" {
+  message = "the value of key has a line break or another control character"
+  for contents in ["a\n\n", "a\n\r\n", "a\r", "a\nb", "a\u{3}", "\u{7f}a"] {
+    expect_refusal("--secret key=f", contents, message)
+  }
+
+  expect_refusal("--secret-env key=V", "a\n", message)
+}

@@ -1,6 +1,7 @@
 // A command that's running on a pseudo-terminal of its own.
 import exec { TerminalModes }
 import net
+import system { Setting }
 import tasks
 import ./error_stream { ErrorStream }
 import ./holder { Ending, Holder }
@@ -89,14 +90,16 @@ pub fn open_error_stream() -> ErrorStream {
   ErrorStream(if Exec.standard_stream(:error) is :ok(opened) { some(opened) } else { none })
 }
 
-// With `shows_output`, the plain text is copied to standard error as it's received.
+// With `shows_output`, the plain text is copied to standard error as it's received. Nothing that's
+// started inherits the `withheld_variables`.
 pub fn Session.start(
   program: Str,
   arguments: [Text],
   shows_output: Bool = false,
   max_held_size: Size = 64 << 20,
+  withheld_variables: [Setting] = [],
 ) -> Session {
-  started = Holder.start([program] + arguments)
+  started = Holder.start([program] + arguments, withheld_variables)
   mirror = if shows_output { some(open_error_stream()) } else { none }
   Session { holder: started, filter: Filter(), inbox: Inbox(), max_held_size, mirror }
 }

@@ -1,0 +1,67 @@
+#!/bin/sh
+# Tests secrets with real pipes, variables and terminals.
+set -eu
+
+fail() { echo "$1: $(head -c 2000 err)"; exit 1; }
+
+# Plays the lines $2 with the arguments that follow. The exit code has to be $1, with nothing leaked.
+play() {
+  expected=$1
+  printf 'secret pw\n%s\n' "$2" > script
+  shift 2
+  code=0
+  "$PROGRAM" run script "$@" > out 2> err || code=$?
+  [ "$code" = "$expected" ] || fail "$*: expected exit code $expected, but got $code"
+  ! grep -q hunter2 out err || fail "$*: the secret was given away"
+}
+
+expect_report() { grep -qF -- "$1" err || fail "expected '$1'"; }
+
+echo hunter2 > pw
+answer='send visible "{pw}"
+  done'
+accept='read -r line; [ "$line" = hunter2 ]'
+
+# A secret can come from a pipe, in pieces, and each secret from a place of its own.
+(printf hun; sleep 0.2; echo ter2) | play 0 "$answer" --secret pw=/dev/stdin -- sh -c "$accept"
+play 0 "$answer" --secret=pw=/dev/fd/5 -- sh -c "$accept"' && [ ! -e /proc/$$/fd/5 ]' 5< pw
+mkfifo pipe
+echo other > 'a=b,c'
+(sleep 0.2; cat pw > pipe) &
+play 0 "secret other
+  $answer" --secret pw=pipe --secret 'other=a=b,c' -- sh -c "$accept"
+
+# A pipe has to finish in time, whether or not it has a writer.
+hurried='deadline 300ms
+  done'
+play 2 "$hurried" --secret pw=pipe -- touch ran
+expect_report "the secret pw didn't come in 300ms"
+exec 3<> pipe
+cat pw >&3
+play 2 "$hurried" --secret pw=/dev/stdin -- touch ran < pipe
+expect_report "the secret pw didn't come in 300ms"
+exec 3>&-
+
+for file in /dev/zero /dev/null . hunter2; do
+  play 2 done --secret "pw=$file" -- touch ran
+  expect_report 'the secret pw'
+done
+(export PW=; play 2 done --secret-env pw=PW -- touch ran)
+expect_report 'the secret pw is empty'
+[ ! -e ran ] || fail "something was run"
+
+# Neither the command nor a helper inherits a secret's variable, though they get the others.
+export PW=hunter2 PW_RUN="$PWD"
+play 0 "$answer" --secret-env pw=PW -- sh -c "$accept"' || exit 1
+  cat /proc/$$/environ /proc/$PPID/environ > inherited; sleep 60 & echo $! > pid'
+unset PW PW_RUN
+sinks=0
+for sink in $(grep -lzx 'parley: sink' /proc/[0-9]*/cmdline 2> /dev/null); do
+  environment=${sink%cmdline}environ
+  grep -qszxF "PW_RUN=$PWD" "$environment" || continue
+  cat "$environment" >> inherited
+  sinks=$((sinks + 1))
+done
+kill "$(cat pid)"
+[ "$sinks" = 1 ] && [ "$(grep -cz ^PW_RUN= inherited)" = 3 ] || fail "a variable was lost"
+! grep -qz ^PW= inherited || fail "the variable was inherited"
