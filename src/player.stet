@@ -11,7 +11,7 @@ import ./paths {
 }
 import ./pattern { Pattern }
 import ./search { none_ends_before, wins }
-import ./script { Action, Case, Deadline, Retry, Script, Step, Wait }
+import ./script { Action, Answer, Case, Deadline, Retry, Script, Step, Wait }
 import ./session { Session, output_after, taken_between }
 import ./template { Values }
 
@@ -21,6 +21,7 @@ pub type Reason =
   | still_running(Deadline)
   | ended(Ending)
   | not_reading(Deadline)
+  | echo_stayed_on(Deadline)
   | line_too_long
   | out_of_retries(Retry)
   | gave_up(Text)
@@ -80,7 +81,7 @@ pub fn play(
     step = script.steps[index]
     player.line = step.line
     next = {
-      branch = player.perform(step, script.deadline, edit session)
+      branch = player.perform(step, script, edit session)
       player.line = branch.line
 
       // The path grows by the way out that was taken.
@@ -104,7 +105,7 @@ fn fail_if_interrupted() {
 }
 
 // Returns the way out of the step that's taken.
-fn Player.perform(edit self, step: Step, deadline: Deadline, edit session: Session) -> Branch {
+fn Player.perform(edit self, step: Step, script: Script, edit session: Session) -> Branch {
   claim if succeeds { is_way_out(step, result) }
   claim identical(@retries, old @retries)
 
@@ -118,9 +119,9 @@ fn Player.perform(edit self, step: Step, deadline: Deadline, edit session: Sessi
       case = @wait(wait, edit session)
       return Branch { line: case.line, event: case.event, action: case.action }
     }
-    :type_keys(answer) => type_keys(answer.keys.fill(@values), deadline, edit session)
+    :type_keys(answer) => type_answer(answer, script, @values, edit session)
     :pause(time) => session.idle(time)
-    :print(text) => print_line(text.fill(@values), deadline, edit session)
+    :print(text) => print_line(text.fill(@values), script.deadline, edit session)
     :compare(comparison) => if @values[comparison.name] == comparison.expected.fill(@values) {
       action = comparison.if_equal
     }
@@ -177,11 +178,15 @@ fn Player.retry_target(edit self, retry: Retry) -> Text {
   retry.label
 }
 
-fn type_keys(keys: [u8], deadline: Deadline, edit session: Session) {
-  session.type_keys(keys, deadline) catch e {
+fn type_answer(answer: Answer, script: Script, values: Values, edit session: Session) {
+  claim before Session.type_keys(_, _, _, is_secret) { is_secret == script.needs_echo_off(answer) }
+
+  deadline = script.deadline
+  session.type_keys(answer.keys.fill(values), deadline, script.needs_echo_off(answer)) catch e {
     fail_if_interrupted()
     match e {
       :not_reading => fail Reason.not_reading(deadline)
+      :echo_stayed_on => fail Reason.echo_stayed_on(deadline)
       :line_too_long => fail Reason.line_too_long
     }
   }

@@ -286,3 +286,57 @@ test "a wait lasts just as long as its deadline, whatever its size" {
   expect run(lines, [:read_to_end]) fails Failure { .. }
   expect Clock.monotonic() - start == 1s * seconds
 }
+
+// Plays the lines with the secret pw. The echo is on until `delay` has passed. Returns what had
+// been typed by then.
+fn run_with_echo_for(delay: Duration, lines: Str, steps: [ScriptStep]) -> Text {
+  sim.set_max_delay(0ms)
+  var modes = exec.TerminalModes {}
+  Exec.terminal = modes
+  Exec.register_once(this_program, exec.Script { steps })
+  script = check.load("secret pw; deadline 10s; {lines}".replace("; ", "\n"))
+  values: Values = Map.of_pairs([("pw", copy "hunter2".bytes)])
+  var session = Session.start("setup", []), failure: Failure? = none
+  modes.set([:echo], false)
+  (_, echoed) = tasks.all(
+    () => {
+      _ = play(script, values, edit session) catch e { failure = e }
+    },
+    () => {
+      _ = tasks.sleep(delay)
+      Exec.terminal = modes
+      typed()
+    },
+  )
+
+  if failure is some(e) { fail e }
+  echoed
+}
+
+test "none of an answer with a secret is typed until the echo is off" {
+  answer = each(`send "ann:{pw}"`, `type "ann:{pw}\r"`)
+  delay = each(1ms, 100ms, 9999ms)
+  expect run_with_echo_for(delay, "{answer}; done", [:read_until("\r")]) == ""
+  expect typed() == "ann:hunter2\r"
+}
+
+test "other answers don't wait for the echo" {
+  answer = each(`send visible "{pw}"`, `type visible "{pw}\r"`, `send "hunter2"`)
+  expect run_with_echo_for(1s, "{answer}; done", [:read_until("\r")]) == "hunter2\r"
+}
+
+test "a run fails if the echo stays on past the deadline" {
+  expect run_with_echo_for(10_001ms, `send "ann:{pw}"; done`, [:read_to_end]) fails Failure {
+    reason: :echo_stayed_on(_),
+    line: 3,
+    ..,
+  }
+
+  expect typed() == ""
+}
+
+test "a secret goes nowhere if the command exits first, and the output is kept" {
+  steps: List<ScriptStep> = [:sleep(1s), :stdout("bye"), :sleep(1s)]
+  _ = run_with_echo_for(1m, `send "{pw}"; wait for "bye"; done`, steps)
+  expect typed() == ""
+}

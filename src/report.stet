@@ -98,6 +98,7 @@ fn reason_text(reason: Reason) -> Text {
       "stalled: the script is done, but the command didn't exit in {time.format_duration(deadline)}"
     :not_reading(deadline) =>
       "stalled: the command didn't take the answer in {time.format_duration(deadline)}"
+    :echo_stayed_on(deadline) => "stalled: a secret needs the echo off, but the echo stayed on for {time.format_duration(deadline)}"
     :ended(ending) => "the command {ending_text(ending)}, which wasn't expected here"
     :line_too_long => "the answer wasn't typed, since the terminal takes lines of at most {session.max_line_size} bytes"
     :out_of_retries(retry) =>
@@ -120,7 +121,11 @@ fn ending_text(ending: Ending) -> Text {
 pub fn exit_code(reason: Reason) -> u8 {
   match reason {
     :gave_up(_) | :out_of_retries(_) | :line_too_long | :output_lost(_) | :interrupted => 1
-    :timed_out(_) | :too_much_output(_) | :still_running(_) | :not_reading(_) => 3
+    :timed_out(_)
+      | :too_much_output(_)
+      | :still_running(_)
+      | :not_reading(_)
+      | :echo_stayed_on(_) => 3
     :ended(_) => 4
   }
 }

@@ -52,6 +52,13 @@ pub fn Script.step_at(self, label: Str) -> Size {
   (@labels.get(label) else panic("the check refuses an undefined label")).step
 }
 
+pub fn Script.needs_echo_off(self, answer: Answer) -> Bool {
+  claim result
+    == (not answer.is_visible and any name in @secrets { answer.keys.parts.has(:value(name)) })
+
+  not answer.is_visible and @secrets.any(name => answer.keys.used_names().has(name))
+}
+
 pub fn Case.phrase(self) -> Template? {
   if @event is :phrase(phrase) { phrase } else { none }
 }

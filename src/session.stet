@@ -12,7 +12,7 @@ import ./plain_text { Filter, plain_text_of }
 import ./search { none_ends_before, wins }
 import ./tail { Tail }
 
-pub type TypingError = not_reading | line_too_long
+pub type TypingError = not_reading | line_too_long | echo_stayed_on
 
 // `index` is the pattern that won, and `captures` are what its gaps stood for. A wait has
 // `overflowed` if it was to keep its output for the next, and there was too much.
@@ -41,6 +41,7 @@ const quiet_time = 1ms
 const reaction_time = 50ms
 
 const reopen_interval = 20ms
+const write_interval = 1ms
 const grace_period = 2s
 
 pub type Session {
@@ -258,11 +259,19 @@ fn drain(terminal: net.ConnId, edit raw: List<u8>) {
 
 // Keys for a command that has ended go nowhere, as a person's would, and the next wait reports the
 // exit. Output is received meanwhile, or a command that echoes a long answer would block us both.
-pub fn Session.type_keys(edit self, keys: [u8], deadline: Duration) {
+pub fn Session.type_keys(edit self, keys: [u8], deadline: Duration, is_secret: Bool = false) {
   claim @inbox.taken == old @inbox.taken
   claim if old @ending is not none { @ending == old @ending }
 
-  if Exec.modes(@holder.terminal) is :ok(modes) and modes.has(:echo) { @idle(reaction_time) }
+  // A secret is only written by `write_unechoed`.
+  claim if is_secret { Net.write never called }
+
+  if is_secret {
+    @wait_for_echo_off(Clock.monotonic() + deadline)
+  } else if Exec.modes(@holder.terminal) is :ok(modes) and modes.has(:echo) {
+    @idle(reaction_time)
+  }
+
   if @ending is not none { return }
   if Exec.modes(@holder.terminal) is :ok(modes) {
     @line_size = line_size_after(@line_size, keys, modes) else fail TypingError.line_too_long
@@ -270,10 +279,69 @@ pub fn Session.type_keys(edit self, keys: [u8], deadline: Duration) {
 
   terminal = @holder.terminal
   until = Clock.monotonic() + deadline
-  (_, written) = tasks.race(() => @keep_receiving(until), () => Net.write(terminal, keys))
+  (_, is_finished) = tasks.race(
+    () => @keep_receiving(until),
+    () => {
+      if is_secret {
+        write_unechoed(terminal, keys)
+      } else {
+        Net.write(terminal, keys) is :sent | :closed
+      }
+    },
+  )
 
-  if written is not (:sent | :closed) and @ending is none { fail TypingError.not_reading }
+  if not is_finished and @ending is none {
+    if is_secret and not is_echo_off(terminal) { fail TypingError.echo_stayed_on }
+    fail TypingError.not_reading
+  }
+
   if Exec.modes(terminal) is :ok(modes) and keys.has(modes.character(:susp)) { @holder.resume() }
+}
+
+// It also returns if the command ends.
+fn Session.wait_for_echo_off(edit self, until: MonotonicTime) {
+  claim @inbox.taken == old @inbox.taken
+  claim if old @ending is not none { @ending == old @ending }
+
+  terminal = @holder.terminal
+  while @ending is none and not is_echo_off(terminal) {
+    if Clock.monotonic() >= until or tasks.is_canceled() { fail TypingError.echo_stayed_on }
+
+    // Nothing says when a terminal's modes change.
+    _ = tasks.race(
+      () => @keep_receiving(until),
+      () => {
+        while tasks.sleep(reaction_time) is :woke and not is_echo_off(terminal) {}
+      },
+    )
+  }
+}
+
+fn is_echo_off(terminal: net.ConnId) -> Bool {
+  claim if result {
+    any Exec.modes(_) returned :ok(modes) { not modes.has(:echo) }
+  }
+
+  Exec.modes(terminal) is :ok(modes) and not modes.has(:echo)
+}
+
+// A write that waited for room could go on after the echo had come back, so none of these waits.
+// Returns false if it's canceled first.
+fn write_unechoed(terminal: net.ConnId, keys: [u8]) -> Bool {
+  claim before Net.write_some(_, _) { last is_echo_off(terminal) returned true }
+
+  var rest = keys[..]
+  while not tasks.is_canceled() {
+    if is_echo_off(terminal) {
+      :sent(count) = Net.write_some(terminal, rest) else return true
+      rest = rest[count..]
+      if rest.is_empty() { return true }
+    }
+
+    _ = tasks.sleep(write_interval)
+  }
+
+  false
 }
 
 // Returns none if the keys would make a line too long.

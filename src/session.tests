@@ -100,3 +100,20 @@ fn start_reader(modes: exec.TerminalModes) -> Session {
   Exec.terminal = modes
   Session.start("setup", [])
 }
+
+test "a secret isn't typed if the echo can't be looked at" {
+  var session = start_reader(exec.TerminalModes {})
+  Exec.terminal = none
+  expect session.type_keys("y", 1s, is_secret: true) fails :echo_stayed_on
+  expect Exec.stdin_of(0) == ""
+}
+
+test "an interruption ends the wait for the echo" {
+  var session = start_reader(exec.TerminalModes {})
+  start = Clock.monotonic()
+  expect tasks.limit_waits(
+    1s,
+    () => session.type_keys("y", 1h, is_secret: true),
+  ) fails :echo_stayed_on
+  expect Clock.monotonic() - start == 1s and Exec.stdin_of(0) == ""
+}

@@ -65,3 +65,36 @@ done
 kill "$(cat pid)"
 [ "$sinks" = 1 ] && [ "$(grep -cz ^PW_RUN= inherited)" = 3 ] || fail "a variable was lost"
 ! grep -qz ^PW= inherited || fail "the variable was inherited"
+
+# A secret waits for the echo to go off, and the output is read meanwhile.
+printf 'hunter2\r\n' > crlf
+play 0 'wait for "Password: "
+  send "{pw}"
+  wait 5s
+    on "hunter" fail "it was echoed"
+    on "size={?n}."
+  print "{n}"
+  done' --secret pw=crlf -- sh -c 'printf "Password: "; sleep 1; seq 30000
+  stty -echo; read p; echo "size=${#p}."'
+[ "$(cat out)" = 7 ] || fail "the secret was changed"
+
+for installer in 'read p' 'exec yes'; do
+  play 3 'deadline 1s
+    wait 1m for "Password: "
+    send "{pw}"
+    done' --secret pw=pw -- sh -c "printf 'Password: '; $installer"
+  expect_report 'script:4: stalled: a secret needs the echo off, but the echo stayed on for 1s'
+done
+
+# The typing has a deadline of its own, and stops if the echo comes back on.
+long_answer="deadline 3s
+  type \"$(head -c 300000 /dev/zero | tr '\0' a){pw}\"
+  done"
+play 0 "$long_answer" --secret pw=pw -- sh -c 'sleep 1.6; stty raw -echo; sleep 1.6
+  head -c 300007 > typed'
+grep -q 'ahunter2$' typed || fail "the answer was cut short"
+play 3 "$long_answer" --secret pw=pw -- sh -c 'stty raw -echo; head -c 1; stty echo; cat > typed'
+expect_report 'the echo stayed on'
+! grep -q h typed || fail "the secret was typed with the echo on"
+play 3 "$long_answer" --secret pw=pw -- sh -c 'stty raw -echo; sleep 60'
+expect_report "didn't take the answer"
