@@ -5,6 +5,7 @@ import sockets
 import system
 import ./check { CheckedScript }
 import ./holder
+import ./mask { Secrets }
 import ./player
 import ./report
 import ./script { Deadline }
@@ -125,17 +126,19 @@ fn secret_values(sources: Map<Text, Source>, deadline: Deadline) -> Values {
   values
 }
 
-fn start(words: CommandLine, options: RunOptions) -> Session {
-  withheld_variables = options.secret_variables.map(((_, variable)) => variable.setting())
+fn start(words: CommandLine, options: RunOptions, secrets: Secrets) -> Session {
+  variables = options.secret_variables.map(((_, variable)) => variable.setting())
   Session.start(
     words[0],
     words[1..],
     options.show,
-    withheld_variables: withheld_variables,
+    secrets: secrets,
+    withheld_variables: variables,
   ) catch e {
+    program = system.decode_file_name(secrets.mask(system.raw_name_bytes(words[0])))
     match e {
-      :not_runnable => fail refusal("can't run {words[0]}: it isn't a program, and has no #! line")
-      :failed(cause) => fail refusal("can't run {words[0]}: {cause}")
+      :not_runnable => fail refusal("can't run {program}: it isn't a program, and has no #! line")
+      :failed(cause) => fail refusal("can't run {program}: {cause}")
     }
   }
 }
@@ -147,9 +150,9 @@ fn play(file: cli.File, words: CommandLine, options: RunOptions) {
   secrets = secret_values(sources, checked.script.deadline)
   for name, value in secrets { values[name] = value }
 
-  var running = start(words, options)
+  var running = start(words, options, Secrets { values: secrets.values() })
   _ = player.play(checked, values, edit running) catch failure {
-    description = report.describe(file.text(), failure, running.tail)
+    description = report.describe(file.text(), failure, running.final_tail())
     running.close()
 
     // The output may have stopped in the middle of a line.

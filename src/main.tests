@@ -370,3 +370,68 @@ test "a secret with a control key is refused" {
 
   expect_refusal("--secret-env key=V", "a\n", message)
 }
+
+// Plays the lines with a secret, against a command that prints these pieces and exits with 1.
+fn run_masked(
+  lines: Str,
+  pieces: [Str],
+  value: Str = "hunter2",
+  options: Str = "",
+) -> CommandResult {
+  var steps = List<exec.ScriptStep>(), result = CommandResult {}
+  for piece in pieces { steps.append([:stdout(piece), :sleep(1s)]) }
+  with_secret("secret pw; {lines}".replace("; ", "\n"), value, () => {
+    Exec.register(this_program, Script { steps, code: 1 })
+    result = run_command("run s --secret pw=f {options} setup")
+  })
+
+  result
+}
+
+test "--show masks a value at any split, even with a color in it, and its start at the end" {
+  (end, shown_end) = each(("hun", "hun"), ("hunt", "[secret]"), ("hunte\n", "hunte\n"))
+  output = "hunt url=hun\u{1b}[1mter2hunter2@db {end}"
+  split = each(0..=output.size)
+  expect run_masked("wait for exit; done", [output[..split], output[split..]], options: "--show")
+    == CommandResult { stderr: "hunt url=[secret]@db {shown_end}" }
+}
+
+test "--show holds back only what may still be a secret" {
+  with_secret("secret pw\ndone", "hunter2", () => {
+    Exec.register(this_program, Script {
+      steps: [:stdout("a hunter2 hunte"), :sleep(9s), :stdout("d")],
+    })
+
+    process = start_command("run s --secret pw=f --show setup")
+    _ = tasks.sleep(5s)
+    expect process.stderr() == "a [secret] "
+    expect process.wait_for_exit(1m) == 0 and process.stderr() == "a [secret] hunted"
+  })
+}
+
+test "print and fail are masked, but phrases, captures and `if` see the real text" {
+  lines = `wait for "<hun{?x}>"; print "{x} hun{x}"; if x is "ter2" fail "hun{x}!"; done`
+  stderr = "s:4: failed: [secret]!\nlast output:\n  | <[secret]>\n"
+  expect run_masked(lines, ["<hunter2>"])
+    == CommandResult { exit_code: 1, stdout: "ter2 [secret]\n", stderr }
+}
+
+test "a captured secret is typed as it is" {
+  with_secret("secret pw\nwait for \"<\{?x}>\"\nsend \"\{x}\"\ndone", "hunter2", () => {
+    Exec.register(this_program, Script { steps: [:stdout("<hunter2>"), :read_until("\r")] })
+    expect run_command("run s --secret pw=f setup") == CommandResult {}
+    expect Exec.stdin_of(Exec.calls.size - 1) == "hunter2\r"
+  })
+}
+
+test "the last output is masked where it begins or ends inside a value" {
+  dots = ".".repeat(each(390..=395))
+  expect run_masked("done", ["hunter2{dots}hunt"]).stderr
+    .ends_with(":\n  | [secret]{dots}[secret]\n")
+}
+
+test "a value's own blanks aren't trimmed from the last output" {
+  spaces = " ".repeat(100)
+  expect run_masked("done", ["pass\t{spaces}\n"], "pass\t").stderr
+    .ends_with("| [secret]{spaces[..80]}\n")
+}

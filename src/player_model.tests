@@ -230,7 +230,7 @@ fn real_outcome(draft: Draft, command: Command, max_held_size: Size) -> Outcome 
   var session = Session.start("setup", [], max_held_size: max_held_size), outcome = Outcome {}
   _ = player.play(checked, inputs_of(draft), edit session) catch failure {
     outcome = Outcome { end: end_of(failure.reason), line: failure.line }
-    outcome.late_line = late_line_in(report.describe("s", failure, session.tail))
+    outcome.late_line = late_line_in(report.describe("s", failure, session.final_tail()))
     for at, case in failure.misses.cases {
       outcome.add_miss(case.line, failure.misses.miss.trackers[at])
     }
@@ -284,8 +284,9 @@ test "wherever a run is cut off, it has read all that the command printed before
     })
 
     ms = (Clock.monotonic() - start).ms()
-    expect session.tail.output_size >= command.times.count(time => time < ms)
-    lines = command.output[..session.tail.output_size].lines().filter(line => line != "")
-    expect session.tail.lines().join("\n") == lines.last_items(5).join("\n")
+    tail = session.final_tail()
+    expect tail.output_size >= command.times.count(time => time < ms)
+    lines = command.output[..tail.output_size].lines().filter(line => line != "")
+    expect tail.lines().join("\n") == lines.last_items(5).join("\n")
   }
 }

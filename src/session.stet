@@ -7,6 +7,7 @@ import ./error_stream { ErrorStream }
 import ./holder { Ending, Holder }
 import ./inbox { Inbox }
 import ./lookout { Lookout, Miss }
+import ./mask { Blotter, Labeler, Secrets }
 import ./pattern { Pattern }
 import ./plain_text { Filter, plain_text_of }
 import ./search { none_ends_before, wins }
@@ -55,14 +56,19 @@ pub type Session {
   // This is for the last wait that had phrases, unless one of them matched.
   lookout: Lookout? = none,
 
+  // Only the mirror and the tail get the text that the blotter has been over.
+  pub readonly secrets: Secrets,
+  blotter: Blotter,
+
   // Where the plain text is copied to, if anywhere.
   mirror: ErrorStream?,
+  mirror_labeler: Labeler = Labeler(),
 
   // How much of an unfinished line has been typed.
   line_size: Size = 0,
 
   // The last of the plain text, for a report.
-  pub readonly tail: Tail = Tail(),
+  tail: Tail = Tail(),
 
   // Once this is set, all that the command wrote has been received.
   pub readonly ending: Ending? = none,
@@ -98,11 +104,20 @@ pub fn Session.start(
   arguments: [Text],
   shows_output: Bool = false,
   max_held_size: Size = 64 << 20,
+  secrets: Secrets = Secrets {},
   withheld_variables: [Setting] = [],
 ) -> Session {
   started = Holder.start([program] + arguments, withheld_variables)
   mirror = if shows_output { some(open_error_stream()) } else { none }
-  Session { holder: started, filter: Filter(), inbox: Inbox(), max_held_size, mirror }
+  Session {
+    holder: started,
+    filter: Filter(),
+    inbox: Inbox(),
+    max_held_size,
+    secrets,
+    blotter: Blotter(secrets),
+    mirror,
+  }
 }
 
 // Searches the output until a pattern wins, the command ends or the time is up. With
@@ -178,6 +193,13 @@ pub fn Session.final_miss(edit self, until: MonotonicTime) -> Miss {
   lookout.miss()
 }
 
+// The last of all the output that has been read, with the secrets blotted out.
+pub fn Session.final_tail(self) -> Tail {
+  var tail = copy @tail
+  tail.add(@blotter.rest())
+  tail
+}
+
 // Lets the time pass. The output is received meanwhile, or the command would block on it.
 pub fn Session.idle(edit self, time: Duration) {
   claim @inbox.taken == old @inbox.taken
@@ -227,8 +249,9 @@ fn Session.receive(edit self, until: MonotonicTime) -> Bool {
 
   text = @filter.clean(raw)
   @inbox.add(text)
-  @tail.add(text)
-  @show(text, until)
+  blotted = @blotter.add(text)
+  @tail.add(blotted)
+  @show(blotted, until)
   if edit @lookout is some(lookout) {
     lookout.add(text)
     if is_quiet and is_in_time { lookout.compare_batch() }
@@ -237,9 +260,9 @@ fn Session.receive(edit self, until: MonotonicTime) -> Bool {
   is_in_time
 }
 
-fn Session.show(edit self, text: [u8], until: MonotonicTime) {
+fn Session.show(edit self, blotted: [u8], until: MonotonicTime) {
   edit mirror = @mirror else return
-  mirror.add(text)
+  mirror.add(@mirror_labeler.add(blotted))
   mirror.flush(until)
 }
 
@@ -378,6 +401,7 @@ pub fn Session.close(take self) {
     as_cleanup(() => @holder.leave_sink())
   }
 
+  if edit @mirror is some(mirror) { mirror.add(@mirror_labeler.add(@blotter.rest())) }
   if take @mirror is some(mirror) { mirror.finish() }
 }
 

@@ -1,4 +1,6 @@
-// Keeps the end of the command's output for a report, leaving out its blank lines.
+// Keeps the end of the command's output for a report, leaving out its blank lines. It's given
+// blotted text, and masks that once it has been cut to size.
+import ./mask
 
 const max_size = 400
 const max_lines = 5
@@ -55,6 +57,6 @@ fn Tail.is_mid_line(self) -> Bool { @text.last() is some(byte) and byte != '\n' 
 // The first line may have lost its start, and is left out if only blanks remain of it.
 pub fn Tail.lines(self) -> List<Text> {
   trailing = @blanks.last_items(if @is_mid_line() { max_trailing_size } else { 0 })
-  text = (@text + trailing).last_items(max_size).utf8_lossy()
+  text = mask.labeled((@text + trailing).last_items(max_size)).utf8_lossy()
   text.lines().filter(line => line.trim() != "").last_items(max_lines).map(line => "{line}")
 }

@@ -50,6 +50,9 @@ done
 expect_report 'the secret pw is empty'
 [ ! -e ran ] || fail "something was run"
 
+play 2 done --secret pw=pw -- 'setup -p hunter2'
+expect_report "can't run setup -p [secret]:"
+
 # Neither the command nor a helper inherits a secret's variable, though they get the others.
 export PW=hunter2 PW_RUN="$PWD"
 play 0 "$answer" --secret-env pw=PW -- sh -c "$accept"' || exit 1
@@ -98,3 +101,25 @@ expect_report 'the echo stayed on'
 ! grep -q h typed || fail "the secret was typed with the echo on"
 play 3 "$long_answer" --secret pw=pw -- sh -c 'stty raw -echo; sleep 60'
 expect_report "didn't take the answer"
+
+# The echo of a visible answer is masked, even for the longest secret, or one that isn't UTF-8.
+seq 2000 | tr -d '\n' | head -c 4095 > longest
+printf '\251a\377\tb\303' > odd
+for file in pw longest odd; do
+  play 1 'send visible "{pw}"
+    wait
+      on "got {?key}." fail "{key}"
+      on exit done' --secret "pw=$file" --show -- sh -c 'read -r key; printf "got %s." "$key"'
+  [ "$(head -n 3 err | tr '\n' '|')" = '[secret]|got [secret].|script:4: failed: [secret]|' ] &&
+    tail -n 1 err | grep -qE '\| (got )?\[secret]\.$' || fail "$file wasn't masked"
+done
+
+# A flood isn't held up by a long secret that's always about to match, or always matches.
+letters() { head -c "$1" /dev/zero | tr '\0' a; }
+letters 30000000 > flood
+letters 4095 > always
+(letters 4094; echo b) > almost
+play 0 done --secret pw=always --show -- cat flood
+[ "$(cat err)" = '[secret]' ] || fail "the flood wasn't masked"
+play 0 done --secret pw=almost --show -- cat flood
+(letters $((30000000 - 4094)); printf '[secret]') | cmp - err
