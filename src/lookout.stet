@@ -16,6 +16,9 @@ pub type Lookout {
 
   // Once the queue has overflowed, the rest is only counted, since no match can span a hole.
   skipped_size: Int = 0,
+
+  // The first of what was skipped, where a secret in a tracker's quote may go on.
+  first_skipped: List<u8> = [],
 }
   claim @start <= @queue.size <= @max_queue_size
 
@@ -28,6 +31,10 @@ pub fn Lookout.add(edit self, text: [u8]) {
   queued = text.first_items(room)
   @queue.extend(queued)
   @skipped_size += text.size - queued.size
+  if @skipped_size > 0 {
+    wanted_size = @trackers.first()?.max_after_size() else 0
+    @first_skipped.extend(text[queued.size..].first_items(wanted_size - @first_skipped.size))
+  }
 }
 
 pub fn Lookout.has_work(self) -> Bool { @start < @queue.size and not @has_found() }
@@ -48,5 +55,11 @@ pub fn Lookout.compare_batch(edit self) {
 
 pub fn Lookout.miss(self) -> Miss {
   unread_size = if @has_found() { 0 } else { @queue.size - @start + @skipped_size }
-  Miss { trackers: @trackers, unread_size }
+  var trackers = copy @trackers
+  for edit tracker in trackers {
+    tracker.finish_line(@queue[@start..])
+    tracker.finish_line(@first_skipped)
+  }
+
+  Miss { trackers, unread_size }
 }

@@ -1,3 +1,4 @@
+import ./mask { Secrets }
 import ./samples { Letter, Sketch, bytes_of, starred }
 import ./search { Search }
 
@@ -31,4 +32,14 @@ test "what didn't fit is counted, and no phrase is pieced together around it" {
   }
 
   expect near_miss.first_whole(lookout.miss().trackers) is none and lookout.miss().unread_size == 4
+}
+
+test "a quote is masked even if its secret ends in output that wasn't compared" {
+  secrets = Secrets { values: [copy "hunter2".bytes] }
+  var tracker = Tracker(starred("Name:"), secrets.margin())
+  tracker.read("name:hu")
+  var lookout = Lookout([tracker], each(0..6))
+  (end, quote) = each(("r2", "name:[secret]"), ("r3", "name:hu"))
+  for text in ["nte", end] { lookout.add(text) }
+  expect lookout.miss().trackers[0].excerpt(secrets) == quote
 }

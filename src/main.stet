@@ -152,7 +152,7 @@ fn play(file: cli.File, words: CommandLine, options: RunOptions) {
 
   var running = start(words, options, Secrets { values: secrets.values() })
   _ = player.play(checked, values, edit running) catch failure {
-    description = report.describe(file.text(), failure, running.final_tail())
+    description = report.describe(file.text(), failure, running.final_tail(), running.secrets)
     running.close()
 
     // The output may have stopped in the middle of a line.

@@ -435,3 +435,39 @@ test "a value's own blanks aren't trimmed from the last output" {
   expect run_masked("done", ["pass\t{spaces}\n"], "pass\t").stderr
     .ends_with("| [secret]{spaces[..80]}\n")
 }
+
+test "the nearest miss counts edits in the real text, and phrases are listed as they were written" {
+  stderr = `
+    s:2: the command exited with 1, which wasn't expected here
+    expected:
+      "Url=hunter2@" (line 2)
+    nearest miss, 1 edit away:
+      wanted "Url=hunter2@" (line 2)
+      saw    "url=[secret]@db [secret]"
+    last output:
+      | url=[secret]@db [secret]
+    `
+  expect run_masked(`wait for "Url=hunter2@"; done`, ["url=hunter2@db hunt"])
+    == CommandResult { exit_code: 4, stderr: "{stderr}\n" }
+}
+
+fn quote_in(result: CommandResult) -> Text {
+  (result.stderr.cut_text("saw    ").1 else panic("there's a nearest miss")).cut('\n').0
+}
+
+test "a quote is masked if the last match ended inside a value" {
+  between = each(
+    "",
+    `wait 1ms; on "never"; on timeout`,
+    `top:; wait 1ms; on "never"; on timeout retry top 2 times else goto end; end:`,
+  )
+  lines = `wait for "h"; wait for "un"; ` + between + `; wait for "Name:"; done`
+  expect quote_in(run_masked(lines, ["hunter2 name:"])) == `"[secret] name:"`
+}
+
+test "a quote is masked even if it has just one byte of the longest value at each end" {
+  value = "\"{"k".repeat(4093)}\\"
+  dots = ".".repeat(79)
+  result = run_masked(`wait for "Name:"; done`, [value, "{dots}name:{dots}\"", value[1..]], value)
+  expect quote_in(result) == "\"[secret]{dots}name:{dots}[secret]\""
+}

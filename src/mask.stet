@@ -26,6 +26,14 @@ pub fn Secrets.mask(self, text: [u8]) -> List<u8> {
   parts.join([blot])
 }
 
+// Masks a quote of the output. It comes with a margin on each side, unless the line or the output
+// has less than that.
+pub fn Secrets.mask_quote(self, before: [u8], quote: [u8], after: [u8]) -> List<u8> {
+  var blotter = Blotter(self)
+  settled = blotter.add(concat([before, quote, after]))
+  labeled((settled + blotter.rest())[before.size..before.size + quote.size])
+}
+
 // Blots the values out of plain text that comes in pieces.
 pub type Blotter {
   finders: List<Finder>,

@@ -1,3 +1,5 @@
+import random
+import ./mask_model { draw_output, draw_values, hidden_in_output, written }
 import ./pattern { Token }
 import ./samples { Letter, Sketch, bytes_of, starred }
 
@@ -87,4 +89,27 @@ test "the quote is as close as the report says, at any split" (
 
   expect tracked(pattern, [tracker.excerpt()]).fewest_edits == tracker.fewest_edits
   expect tracked(pattern, [output]).excerpt() == tracker.excerpt()
+}
+
+test "a quote is masked just as that part of the whole output would be" (seed: u64) {
+  var rng = random.new(seed)
+  values = draw_values(edit rng).map(value => concat(List.filled(rng.between(1, 9), value[..])))
+  secrets = Secrets { values }
+  before = draw_output(edit rng, values)
+  output = concat([before, "!", draw_output(edit rng, values)])
+
+  // An earlier match has used up some of the output.
+  var at = rng.between(0, before.size), plain = Tracker(starred("!?"))
+  var tracker = Tracker(plain.pattern, secrets.margin(), output[..at].last_items(secrets.margin()))
+  while at < output.size {
+    piece = output[at..].first_items(rng.below(50))
+    plain.read(piece)
+    tracker.read(piece)
+    at += piece.size
+  }
+
+  quote = plain.excerpt()
+  start = before.size - quote.find_or_end('!')
+  expect tracker.fewest_edits == plain.fewest_edits
+  expect tracker.excerpt(secrets) == written(quote, hidden_in_output(output, values)[start..])
 }

@@ -230,7 +230,8 @@ fn real_outcome(draft: Draft, command: Command, max_held_size: Size) -> Outcome 
   var session = Session.start("setup", [], max_held_size: max_held_size), outcome = Outcome {}
   _ = player.play(checked, inputs_of(draft), edit session) catch failure {
     outcome = Outcome { end: end_of(failure.reason), line: failure.line }
-    outcome.late_line = late_line_in(report.describe("s", failure, session.final_tail()))
+    outcome.late_line =
+      late_line_in(report.describe("s", failure, session.final_tail(), session.secrets))
     for at, case in failure.misses.cases {
       outcome.add_miss(case.line, failure.misses.miss.trackers[at])
     }

@@ -2,21 +2,22 @@
 import time
 import unix
 import ./holder { Ending }
+import ./mask { Secrets }
 import ./near_miss
 import ./player { Failure, Misses, Reason }
 import ./script { Case }
 import ./session
 import ./tail { Tail }
 
-pub fn describe(script_name: Str, failure: Failure, tail: Tail) -> Text {
+pub fn describe(script_name: Str, failure: Failure, tail: Tail, secrets: Secrets) -> Text {
   section = if failure.section is some(label) { " in {label}:" } else { "" }
   var lines: List<Text> = ["{script_name}:{failure.line}:{section} {reason_text(failure.reason)}"]
-  lines.append(miss_lines(failure.misses))
+  lines.append(miss_lines(failure.misses, secrets))
   lines.append(output_lines(tail))
   lines.join("\n")
 }
 
-fn miss_lines(misses: Misses) -> List<Text> {
+fn miss_lines(misses: Misses, secrets: Secrets) -> List<Text> {
   if misses.cases.is_empty() { return [] }
 
   var lines: List<Text> = ["expected:"]
@@ -39,7 +40,7 @@ fn miss_lines(misses: Misses) -> List<Text> {
   tracker = misses.miss.trackers[index]
   lines.push("nearest miss, {tracker.fewest_edits.with_noun("edit", "edits")} away:")
   lines.push("  wanted {phrase_text(misses.cases[index])}")
-  lines.push("  saw    {quoted(tracker.excerpt())}")
+  lines.push("  saw    {quoted(tracker.excerpt(secrets))}")
   lines
 }
 

@@ -112,7 +112,7 @@ pub fn Session.start(
   Session {
     holder: started,
     filter: Filter(),
-    inbox: Inbox(),
+    inbox: Inbox(secrets.margin()),
     max_held_size,
     secrets,
     blotter: Blotter(secrets),
