@@ -9,6 +9,7 @@ type Mistake =
   | empty_wait
   | never_wins
   | undefined_name
+  | misused_secret
   | off_the_end
   | unreachable
   | only_retries
@@ -30,7 +31,7 @@ fn ways_out(line: Line) -> List<Way> {
     })
     :compare(_, _, jump) => [Way { jump }, Way { jump: :next }]
     :jump(jump) => [Way { jump }]
-    :send(_) | :type_keys(_) | :print(_) | :pause(_) => [Way { jump: :next }]
+    :send(_, _) | :type_keys(_, _) | :print(_) | :pause(_) => [Way { jump: :next }]
   }
 }
 
@@ -64,9 +65,9 @@ fn places_from(draft: Draft, start: Place) -> List<Place> {
   places
 }
 
-fn lacks_a_value(line: Line, defined: [u8]) -> Bool {
+fn needed_names(line: Line) -> List<u8> {
   var needed: List<u8> = match line {
-    :send(text) | :type_keys(text) | :print(text) => used_in(text)
+    :send(text, _) | :type_keys(text, _) | :print(text) => used_in(text)
     :compare(name, text, _) => used_in(text) + [name]
     :wait(_, _) | :pause(_) | :jump(_) => []
   }
@@ -78,11 +79,16 @@ fn lacks_a_value(line: Line, defined: [u8]) -> Bool {
     }
   }
 
-  needed.any(name => not defined.has(name))
+  needed
+}
+
+fn misuses(line: Line, secret: u8) -> Bool {
+  if line is :send(_, _) | :type_keys(_, _) { return false }
+  needed_names(line).has(secret) or ways_out(line).any(way => captured_in(way.phrase).has(secret))
 }
 
 fn talks(line: Line) -> Bool {
-  if line is not :wait(_, _) { return line is :send(_) | :type_keys(_) }
+  if line is not :wait(_, _) { return line is :send(_, _) | :type_keys(_, _) }
   ways_out(line).any(way => way.phrase != "") or not ways_out(line).any(way => way.is_exit)
 }
 
@@ -117,6 +123,7 @@ fn with_values(phrase: Str, value: Str, inputs: [u8]) -> Text {
 }
 
 fn mistake_in_step(draft: Draft, at: Int) -> Mistake? {
+  if draft.secrets.any(secret => misuses(draft.steps[at], secret)) { return :misused_secret }
   for way in ways_out(draft.steps[at]) {
     (down, up) = targets(way.jump, at)
     if down.any(to => to <= at or to > draft.steps.size) or up.any(to => to > at) {
@@ -140,7 +147,8 @@ fn mistake_in(draft: Draft) -> Mistake? {
     if mistake_in_step(draft, at) is some(mistake) { return mistake }
   }
 
-  places = places_from(draft, Place { at: 0, defined: draft.inputs, has_exited: false })
+  places =
+    places_from(draft, Place { at: 0, defined: draft.inputs + draft.secrets, has_exited: false })
   if places.any(place => place.at == draft.steps.size) { return :off_the_end }
   for at in 0..draft.steps.size {
     if not places.any(place => place.at == at) { return :unreachable }
@@ -148,7 +156,10 @@ fn mistake_in(draft: Draft) -> Mistake? {
 
   if not [0, 1, 2].any(code => can_succeed(draft, code)) { return :no_done }
   for place in places {
-    if lacks_a_value(draft.steps[place.at], place.defined) { return :undefined_name }
+    if needed_names(draft.steps[place.at]).any(name => not place.defined.has(name)) {
+      return :undefined_name
+    }
+
     if place.has_exited and talks(draft.steps[place.at]) { return :after_exit }
     if not jumps_at(draft, places_from(draft, place)).any(jump => jump is :done | :give_up(_)) {
       return :only_retries
@@ -223,6 +234,11 @@ test "the check agrees with the model on every short wait after an exit" {
   goes_on = Choice { trigger: triggers[each(0..4)], jump: :next }
   gives_up = Choice { trigger: triggers[each(0..4)], jump: :give_up("") }
   choices: List<Choice> = if each(true, false) { [goes_on, gives_up] } else { [gives_up, goes_on] }
-  draft = Draft { inputs: [], steps: [:wait(1, [first]), :wait(1, choices), :jump(:done)] }
+  draft = Draft {
+    inputs: [],
+    secrets: [],
+    steps: [:wait(1, [first]), :wait(1, choices), :jump(:done)],
+  }
+
   expect is_accepted(draft.source()) == (mistake_in(draft) is none)
 }

@@ -18,14 +18,14 @@ pub data Choice { trigger: Trigger, jump: Jump }
 
 pub type Line =
   | wait(ms: Int, choices: List<Choice>)
-  | send(Text)
-  | type_keys(Text)
+  | send(words: Text, is_visible: Bool)
+  | type_keys(words: Text, is_visible: Bool)
   | print(Text)
   | pause(ms: Int)
   | compare(name: u8, words: Text, jump: Jump)
   | jump(Jump)
 
-pub data Draft { inputs: List<u8>, steps: List<Line> }
+pub data Draft { inputs: List<u8>, secrets: List<u8>, steps: List<Line> }
 
 // Each time is just over whole seconds, so it never ends as the command does something.
 pub const default_ms = 4001
@@ -43,25 +43,29 @@ fn pick<T: Copy>(edit rng: Rng, items: [T]) -> T { items[rng.below(items.size)] 
 // Few scripts that are drawn whole are sound. So a test starts from a dull one that is, and keeps
 // each change that leaves it sound.
 pub fn dull(edit rng: Rng) -> Draft {
-  var inputs = List<u8>()
+  var inputs = List<u8>(), secrets = List<u8>()
   for name in names.bytes {
-    if rng.chance(0.4) { inputs.push(name) }
+    if rng.chance(0.4) { inputs.push(name) } else if rng.chance(0.3) { secrets.push(name) }
   }
 
-  Draft { inputs, steps: List.filled(rng.between(1, 7), Line.send("a")) + [Line.jump(:done)] }
+  Draft {
+    inputs,
+    secrets,
+    steps: List.filled(rng.between(1, 7), Line.send("a", false)) + [Line.jump(:done)],
+  }
 }
 
 pub fn Draft.changed(self, edit rng: Rng) -> Draft {
   var steps = copy @steps
   at = rng.below(steps.size)
   steps[at] = draw_line(edit rng, at, steps.size)
-  Draft { inputs: @inputs, steps }
+  Draft { ..self, steps }
 }
 
 fn draw_line(edit rng: Rng, at: Int, count: Int) -> Line {
   match rng.below(12) {
-    0 | 1 => :send(pick(edit rng, words))
-    2 => :type_keys(pick(edit rng, words))
+    0 | 1 => :send(pick(edit rng, words), rng.chance(0.3))
+    2 => :type_keys(pick(edit rng, words), rng.chance(0.3))
     3 => :print(pick(edit rng, words))
     4 => :pause(pick(edit rng, times_ms))
     5 => :compare(
@@ -112,6 +116,7 @@ fn draw_jump(edit rng: Rng, at: Int, count: Int) -> Jump {
 
 pub fn Draft.source(self) -> Text {
   var lines = @inputs.map(name => "input {Char(name)}")
+  lines.append(@secrets.map(name => "secret {Char(name)}"))
   lines.push("deadline {default_ms}ms")
   for at, step in @steps { lines.push("s{at}:\n{line_source(step)}") }
   lines.push("s{@steps.size}:")
@@ -124,8 +129,10 @@ fn line_source(line: Line) -> Text {
       + choices
         .map(choice => "\non {trigger_source(choice.trigger)} {jump_source(choice.jump)}")
         .join("")
-    :send(text) => "send {quoted(text)}"
-    :type_keys(text) => "type {quoted(text)}"
+    :send(text, false) => "send {quoted(text)}"
+    :send(text, true) => "send visible {quoted(text)}"
+    :type_keys(text, false) => "type {quoted(text)}"
+    :type_keys(text, true) => "type visible {quoted(text)}"
     :print(text) => "print {quoted(text)}"
     :pause(ms) => "pause {ms}ms"
     :compare(name, text, jump) => "if {Char(name)} is {quoted(text)} {jump_source(jump)}"
@@ -177,5 +184,5 @@ pub fn with_stars(phrase: Str) -> Text {
 // The line that a step is on. A wait's choices are on the lines below it.
 pub fn Draft.line_of(self, at: Int) -> Int {
   choices_above = @steps[..at].sum(step => if step is :wait(_, choices) { choices.size } else { 0 })
-  @inputs.size + 3 + 2 * at + choices_above
+  @inputs.size + @secrets.size + 3 + 2 * at + choices_above
 }

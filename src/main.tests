@@ -471,3 +471,13 @@ test "a quote is masked even if it has just one byte of the longest value at eac
   result = run_masked(`wait for "Name:"; done`, [value, "{dots}name:{dots}\"", value[1..]], value)
   expect quote_in(result) == "\"[secret]{dots}name:{dots}[secret]\""
 }
+
+test "the values of several secrets are masked together" {
+  script = "secret a\nsecret b\nwait 5s for \"<\{?all}>\"\nprint \"\{all}\"\ndone"
+  with_secret(script, "abcd\n", () => {
+    scenarios.write_file("g", "cdef\n")
+    Exec.register(this_program, Script { steps: [:stdout("<abcdef abcdabcd abc xcdefx>")] })
+    expect run_command("run s --secret a=f --secret b=g setup")
+      == CommandResult { stdout: "[secret] [secret] abc x[secret]x\n" }
+  })
+}

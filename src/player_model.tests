@@ -7,6 +7,8 @@ import tasks
 import ./check
 import ./drafts { Choice, Draft, Jump, captured_in, with_stars }
 import ./holder { this_program }
+import ./mask { Secrets }
+import ./mask_model { hidden_in, hidden_in_output, written }
 import ./near_miss { Tracker }
 import ./pattern { Pattern }
 import ./player { Reason }
@@ -66,6 +68,7 @@ fn Outcome.add_miss(edit self, line: Int, tracker: Tracker) {
 type Model {
   command: Command,
   values: Map<u8, Text>,
+  secrets: List<List<u8>>,
   max_held_size: Size,
   outcome: Outcome = Outcome {},
   used: Int = 0,
@@ -79,6 +82,8 @@ type Model {
 fn Model.fill(self, text: Str) -> Text {
   text.bytes.map(byte => @values.get(byte) else "{Char(byte)}").join("")
 }
+
+fn Model.masked(self, text: Str) -> Text { written(text, hidden_in(text, @secrets)).utf8_lossy() }
 
 fn Model.type_keys(edit self, keys: Str) {
   if @outcome.ms < @command.exit_time { @outcome.typed.add(keys) }
@@ -135,7 +140,7 @@ fn Model.follow(edit self, jump: Jump, at: Int) -> Int {
       if @retries.count(line => line == @outcome.line) <= count { return label }
       otherwise else fail End.out_of_retries
     }
-    :give_up(text) => fail End.gave_up(@fill(text))
+    :give_up(text) => fail End.gave_up(@masked(@fill(text)))
     :done => {
       if not @has_seen_exit {
         _ = @wait(drafts.default_ms, [Choice { trigger: :exit(0), jump: :next }])
@@ -156,9 +161,9 @@ fn Model.step(edit self, draft: Draft, at: Int) -> Int {
       @outcome.line += 1 + index
       next = choices[index].jump
     }
-    :send(text) => @type_keys(@fill(text) + "\r")
-    :type_keys(text) => @type_keys(@fill(text))
-    :print(text) => @outcome.printed.add(@fill(text) + "\n")
+    :send(text, _) => @type_keys(@fill(text) + "\r")
+    :type_keys(text, _) => @type_keys(@fill(text))
+    :print(text) => @outcome.printed.add(@masked(@fill(text)) + "\n")
     :pause(ms) => @outcome.ms += ms
     :compare(name, text, jump) => if @values[name] == @fill(text) { next = jump }
     :jump(jump) => next = jump
@@ -190,9 +195,20 @@ fn Model.first_missed_in(self, text: [u8]) -> Int? {
 
 fn input_value(name: u8) -> Text { "b".repeat(Int(name - 'x')) }
 
+fn secret_value(name: u8) -> Text { "a" + input_value(name) }
+
+fn given_values(draft: Draft) -> List<(u8, Text)> {
+  draft.inputs.map(name => (name, input_value(name)))
+    + draft.secrets.map(name => (name, secret_value(name)))
+}
+
+fn secrets_of(draft: Draft) -> List<List<u8>> {
+  draft.secrets.map(name => secret_value(name).into_bytes())
+}
+
 fn expected_outcome(draft: Draft, command: Command, max_held_size: Size) -> Outcome {
-  values = Map.of(draft.inputs, name => (name, input_value(name)))
-  var model = Model { command, values, max_held_size }
+  values = Map.of_pairs(given_values(draft))
+  var model = Model { command, values, secrets: secrets_of(draft), max_held_size }
   var at = 0
   loop {
     at = model.step(draft, at) catch end {
@@ -215,7 +231,16 @@ fn end_of(reason: Reason) -> End {
 }
 
 fn inputs_of(draft: Draft) -> Values {
-  Map.of(draft.inputs, name => ("{Char(name)}", input_value(name).into_bytes()))
+  Map.of(given_values(draft), ((name, value)) => ("{Char(name)}", copy value.bytes))
+}
+
+fn start_with_echo_off(draft: Draft, max_held_size: Size = 64 << 20) -> Session {
+  var modes = exec.TerminalModes {}
+  modes.set([:echo], false)
+  Exec.terminal = modes
+  Session.start("setup", [], max_held_size: max_held_size, secrets: Secrets {
+    values: secrets_of(draft),
+  })
 }
 
 fn late_line_in(description: Str) -> Int? {
@@ -227,7 +252,7 @@ fn real_outcome(draft: Draft, command: Command, max_held_size: Size) -> Outcome 
   Exec.register_once(this_program, command.script())
   checked = check.load(draft.source())
   (start, printed_before) = (Clock.monotonic(), Stdout.out.size)
-  var session = Session.start("setup", [], max_held_size: max_held_size), outcome = Outcome {}
+  var session = start_with_echo_off(draft, max_held_size), outcome = Outcome {}
   _ = player.play(checked, inputs_of(draft), edit session) catch failure {
     outcome = Outcome { end: end_of(failure.reason), line: failure.line }
     outcome.late_line =
@@ -279,7 +304,7 @@ test "wherever a run is cut off, it has read all that the command printed before
     command = draw_command(edit rng)
     Exec.register_once(this_program, command.script())
     start = Clock.monotonic()
-    var session = Session.start("setup", [])
+    var session = start_with_echo_off(draft)
     tasks.limit_waits(1s * seconds + 250ms, () => {
       _ = player.play(checked, inputs_of(draft), edit session) catch _ {}
     })
@@ -287,7 +312,9 @@ test "wherever a run is cut off, it has read all that the command printed before
     ms = (Clock.monotonic() - start).ms()
     tail = session.final_tail()
     expect tail.output_size >= command.times.count(time => time < ms)
-    lines = command.output[..tail.output_size].lines().filter(line => line != "")
+    output = command.output[..tail.output_size]
+    masked = written(output, hidden_in_output(output, secrets_of(draft))).utf8_lossy()
+    lines = masked.lines().filter(line => line != "")
     expect tail.lines().join("\n") == lines.last_items(5).join("\n")
   }
 }
