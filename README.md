@@ -7,12 +7,12 @@ Build it with `stet build`, which writes tmp/main, or `stet release -o out/parle
 called `parley`.
 
     parley check examples/setup.parley
-    parley run examples/setup.parley --set key=1234 -- examples/setup.sh
+    echo 1234 | parley run examples/setup.parley --secret key=/dev/stdin -- examples/setup.sh
 
 The second command prints `2.4`. Add `--show` before the `--` to watch the command's output on
 standard error. This is the script:
 
-    input key
+    secret key
     deadline 10s
 
     wait for "Accept the license? [y/n] "
@@ -22,7 +22,7 @@ standard error. This is the script:
 
     register:
       wait for "License key: "
-      send "{key}"
+      send visible "{key}"
       wait 5m
         on "server is busy" retry register 3 times
         on "error: {?why}\n" fail "setup said: {why}"
@@ -49,8 +49,8 @@ such as `came too late: "Overwrite? " (line 2)` in place of the nearest miss.
 |-|-|
 | 0 | The script reached `done`, and the command exited as expected. |
 | 1 | The script reached `fail` or ran out of retries, or an answer or a `print` couldn't be delivered. |
-| 2 | Nothing was run: the script or the arguments are wrong, or the command can't be started. |
-| 3 | The command stalled, or a wait timed out with too much output to go on. |
+| 2 | Nothing was run: the script, the arguments or a secret are wrong, or the command can't be started. |
+| 3 | The command stalled, the echo stayed on for a secret, or a wait timed out with too much output to go on. |
 | 4 | The command exited when or how the script didn't expect. |
 
 When a run fails or is interrupted, a command that's still running gets SIGTERM, and two seconds
@@ -68,6 +68,7 @@ Each line is one of these. Indentation is free, and `#` starts a comment.
 | Line | Meaning |
 |-|-|
 | `input NAME` | A value that `--set NAME=VALUE` has to give, with no control character but a tab. It goes above the first step. |
+| `secret NAME` | A password or a key (see Secrets). It goes above the first step. |
 | `deadline TIME` | The deadline wherever none is given, in place of 30s. It goes above the first step. |
 | `LABEL:` | Names the place. |
 | `wait [TIME] for EVENT` | Waits for one event. |
@@ -75,6 +76,7 @@ Each line is one of these. Indentation is free, and `#` starts a comment.
 | `on EVENT [ACTION]` | With no action, the script goes on below the wait. |
 | `send "TEXT"` | Types the text, and Enter. |
 | `type "TEXT"` | Types just the text, such as `"\x03"` for Ctrl-C. |
+| `send visible "TEXT"`, `type visible "TEXT"` | The same, but a secret in the text is typed even with the echo on. |
 | `pause TIME` | Lets the command run for a time, such as `500ms`, `30s` or `1h30m`. |
 | `print "TEXT"` | Prints a line on standard output. |
 | `if NAME is "TEXT" ACTION` | Takes the action if the value is exactly that. |
@@ -97,8 +99,32 @@ Phrases are matched against plain text: colors and other control codes are dropp
 ends with `\n`. The match that ends earliest wins, and a tie goes to the line that's written first.
 It uses up the output as far as its end, and the next wait starts there.
 
-The check refuses an undefined label, a name that some path uses without a value, a loop with no
-count, and the dead ends that NOTES.md lists.
+The check refuses an undefined label, a name that some path uses without a value, a name that's
+declared twice, a secret outside an answer, a loop with no count, and the dead ends that NOTES.md
+lists.
+
+## Secrets
+
+Each `secret NAME` gets its value in one of two ways, and `parley check` needs neither.
+- `--secret NAME=FILE` takes the file's bytes, less one final `\n` or `\r\n`. FILE may be a pipe,
+  such as `/dev/stdin`, which has the script's deadline to finish.
+- `--secret-env NAME=VARIABLE` takes that environment variable, which nothing that parley starts
+  then inherits.
+
+A value has 1 to 4,095 bytes, with no control character but a tab. Only `send` and `type` may name a
+secret. Unless it's `visible`, such an answer is typed only when the terminal's echo is off. Parley
+waits for that up to the script's deadline, reading the output meanwhile, and then the typing's
+deadline starts. If the echo stays on, none of the answer is typed, and the run fails with 3.
+
+Typed or not, each value is written as `[secret]` in `--show`, in a report's quotes of the output,
+and in the text of a `print` or `fail`.
+- Values that overlap or touch become one `[secret]`.
+- A color code or a delay inside a value changes nothing, so `--show` holds back what may still turn
+  out to be one.
+- Where a quote begins or ends inside a value, the part that it has is masked. If the output that
+  was read ends with a value's first four or more bytes, so are those.
+- Phrases, captures, `if`, typing and the count of edits all see the real text. Parley's own words,
+  and the phrases that a report lists, stay as they are.
 
 ## What's proved, and what's tested
 
@@ -118,12 +144,15 @@ filter for control codes. That all of the terminal's output gets there is only t
 - No wait hands the next more searched output than its limit, and none stops holding sooner. That
   the limit is 64 MB, and the memory that a run takes, are only tested.
 - The command is only started after its script has passed the check. In a script that passes, every
-  label exists, and only a `retry` goes back up. On every path, each name is an input or is captured
-  before it's used, the script doesn't run off its end, and nothing is typed or awaited after an
-  `exit`, except the exit again. That the check finds the other dead ends, and that it accepts a
-  sound script, is only tested.
-- A script is never played with a `--set` value that has byte 0x7f, or one below 0x20 other than a
-  tab. That other values are accepted, and typed as they were given, is only tested.
+  label exists, and only a `retry` goes back up. On every path, each name is an input or a secret or
+  is captured before it's used, the script doesn't run off its end, and nothing is typed or awaited
+  after an `exit`, except the exit again. Nothing but `send` and `type` names a secret. That the
+  check finds the other dead ends, and that it accepts a sound script, is only tested.
+- A script is never played with an input or a secret that has byte 0x7f, or one below 0x20 other
+  than a tab. That other values are accepted, and typed as they were given, is only tested.
+- If an answer names a secret and isn't `visible`, no part of it is written unless the terminal's
+  echo was off when parley last looked. That it looks just before each write, and how long it waits,
+  are only tested.
 - A step only goes back up by spending one of its retry's tries. That a whole run comes to an end is
   only tested.
 - `parley run` only exits with 0 if it followed a path through the script to `done`, and the command
@@ -140,6 +169,10 @@ Only tested:
 - What a capture holds, and the nearest miss's count of edits, both against slow models, and that
   the miss's quote is as close as that count.
 - The delay before an answer that would be echoed, and the refusal of a line that's too long.
+- Masking, against a slow model: a finished text, output at any split, how much of that is held
+  back, and a quote that cuts a value. The whole runs above have secrets too, which tests that
+  masking changes nothing that's captured or typed.
+- Reading secrets, refusing wrong ones, and keeping their variables from what parley starts.
 - The parser, which control codes are dropped, the other exit codes and the reports.
 - With real processes: terminals, signals and cleanup, services that outlive the run, deadlines in
   a flood of output and how much of one is taken in, and readers of `print` and `--show` that stall
@@ -147,9 +180,13 @@ Only tested:
 
 ## Limits
 
-- Other users can see a `--set` value in the process list, so keep a password in a private script.
-  A report quotes the command's output, which has any answer that the terminal echoed. If a command
-  may take over 50 ms after its prompt to turn the echo off, put a `pause` before the password.
+- An `input` isn't secret. Other users can see it in the process list, and a report may quote it.
+- A secret isn't recognized if the command alters it, as by encoding it or breaking it over lines.
+  Nor is a piece of one that the script captures.
+- A command can turn the echo back on just after parley has looked, or before the terminal has taken
+  in all that was typed. What's echoed then is masked like any other output.
+- A capture has no size limit. A wait with one holds the lines that it could be in, even past 64 MB,
+  so one endless line keeps growing until the deadline.
 - Output is scanned at a few MB a second. A wait holds only the last lines that it needs, but one
   whose `on timeout` isn't a `fail` or `done` holds all that it has read, since a later wait may
   want it. That wait searches it again, within its own deadline, so after a flood it can time out

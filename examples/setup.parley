@@ -1,4 +1,4 @@
-input key
+secret key
 deadline 10s
 
 wait for "Accept the license? [y/n] "
@@ -8,7 +8,7 @@ send "{folder}-staging"
 
 register:
   wait for "License key: "
-  send "{key}"
+  send visible "{key}"
   wait 5m
     on "server is busy" retry register 3 times
     on "error: {?why}\n" fail "setup said: {why}"

@@ -59,7 +59,10 @@ expect_text err "can't run ./missing"
 
 # The example in README.md.
 examples=$(dirname "$0")/../examples
-expect_exit 0 "$PROGRAM" run "$examples/setup.parley" --set key=1234 -- "$examples/setup.sh"
+echo 1234 > key.txt
+expect_exit 0 "$PROGRAM" run "$examples/setup.parley" --secret key=key.txt -- "$examples/setup.sh"
 [ "$(cat out)" = 2.4 ]
-expect_exit 1 "$PROGRAM" run "$examples/setup.parley" --set key=1 -- "$examples/setup.sh"
+echo 1 > key.txt
+expect_exit 1 "$PROGRAM" run "$examples/setup.parley" --secret key=key.txt -- "$examples/setup.sh"
 expect_text err 'setup.parley:14: in register: failed: setup said: the key is invalid'
+expect_text err '| License key: [secret]'
