@@ -2,8 +2,8 @@
 
 ## Open questions
 - Should an answer wait for the echo if it has a secret's value without naming the secret, as from
-  a capture or an input? Today it doesn't, since the script can't tell what a capture will hold. It's
-  typed as any other answer, and its echo is masked.
+  a capture or an input? Today it doesn't, since the script can't tell what a capture will hold.
+  It's typed as any other answer, and its echo is masked.
 
 ## Rules that must always hold
 1. When several phrases match, the one that ends earliest wins, and a tie goes to the one that I
@@ -29,7 +29,7 @@
 - Inputs aren't secret. One shows in the process list, and in a report if it's echoed.
 - While the echo is on, an answer is typed after 50 ms, so that the command can first turn the echo
   off or flush its input. The typing's deadline starts after that.
-- A refusal names a secret, but not its file or variable, in case the value was put there by mistake.
+- A refusal names a secret, but not its file or variable, in case that's the value by mistake.
 - All names are checked before any secret is read. Each secret's file has a deadline of its own.
 - A variable's value is taken whole, so one that ends with a line break is refused. If the
   variable's name ends with `*`, all others that start the same way are kept from the command too.
@@ -37,8 +37,8 @@
   at counts as on. If it comes back on while a long answer is being typed, the rest waits for it,
   within the typing's deadline.
 - `visible` is allowed in an answer with no secret, and changes nothing there.
-- A report's quote and last output are cut to size before they're masked. A secret's own spaces and
-  tabs don't count as blank.
+- A report's quote and last output are cut to size before they're masked. A secret's own spaces
+  and tabs don't count as blank.
 - The text of a `print` or `fail` is masked as it stands, with any control codes that I wrote in it.
   The name of a command that can't be started is masked too.
 - A carriage return that ends some text counts as a line break, so a progress bar is many lines.

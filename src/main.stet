@@ -22,7 +22,7 @@ type CommandLine = List<Text> where it.size > 0
 
 data RunOptions {
   inputs: List<(Text, Text)>,                   // give one of the script's inputs its value
-  secret_files: List<(Text, cli.File)>,         // read one of its secrets from a file or a pipe
+  secret_files: List<(Text, cli.Setting)>,      // read one of its secrets from a file or a pipe
   secret_variables: List<(Text, cli.Setting)>,  // take one of its secrets from the environment
   show: Bool,                                   // copy the command's output to standard error
 }

@@ -1,11 +1,13 @@
 // Reads a secret's value from where the command line says that it is.
 import cli
 import io
+import system { Setting }
 import tasks
 import time
 import ./script { Deadline }
 
-pub type Source = file(cli.File) | variable(cli.Setting)
+// A file isn't a cli.File, since cli would refuse an empty path without naming the secret.
+pub type Source = file(cli.Setting) | variable(cli.Setting)
 
 // `why` follows the secret's name in a message. It leaves out the file or the variable, since the
 // value may have been put in its place by mistake.
@@ -18,7 +20,7 @@ pub fn Source.read(self, deadline: Deadline) -> List<u8> {
   claim if succeeds { 1 <= result.size <= 4095 }
 
   value = match self {
-    :file(file) => read_file(file.path(), deadline)
+    :file(file) => read_file(file.setting(), deadline)
     :variable(name) => Env.get_any(name.text())?.exact_bytes()
       else fail Unusable { why: "is missing, since its variable isn't set" }
   }
@@ -28,10 +30,12 @@ pub fn Source.read(self, deadline: Deadline) -> List<u8> {
   value
 }
 
-fn read_file(path: Path, deadline: Deadline) -> List<u8> {
+fn read_file(file: Setting, deadline: Deadline) -> List<u8> {
+  // Standard input may be a socket, which can't be opened by its name.
+  path: Path? = if file == "/dev/stdin" { none } else { some("{file}") }
   bytes = tasks.limit_waits(
     deadline,
-    () => io.reader(path).read_all(max_size + "\r\n".size),
+    () => io.reader_or_stdin(path).read_all(max_size + "\r\n".size),
   ) catch e {
     why: Text = match e.reason {
       :too_large => too_long

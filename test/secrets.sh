@@ -4,7 +4,7 @@ set -eu
 
 fail() { echo "$1: $(head -c 2000 err)"; exit 1; }
 
-# Plays the lines $2 with the arguments that follow. The exit code has to be $1, with nothing leaked.
+# Plays the lines $2 with the arguments that follow. It has to exit with $1, and leak nothing.
 play() {
   expected=$1
   printf 'secret pw\n%s\n' "$2" > script
@@ -42,7 +42,7 @@ play 2 "$hurried" --secret pw=/dev/stdin -- touch ran < pipe
 expect_report "the secret pw didn't come in 300ms"
 exec 3>&-
 
-for file in /dev/zero /dev/null . hunter2; do
+for file in /dev/zero /dev/null . '' - hunter2; do
   play 2 done --secret "pw=$file" -- touch ran
   expect_report 'the secret pw'
 done
