@@ -1,9 +1,9 @@
 # Notes
 
 ## Open questions
-- Should an answer wait for the echo if it has a secret's value without naming the secret, as from
-  a capture or an input? Today it doesn't, since the script can't tell what a capture will hold.
-  It's typed as any other answer, and its echo is masked.
+- Should a note go ahead of output that may still turn out to be a secret? Rule 11 keeps such output
+  out of the log until more comes or the run ends, which can take over a second. Today a note waits
+  behind it, so the log stays in order, and the note's place doesn't show how a secret starts.
 
 ## Rules that must always hold
 1. When several phrases match, the one that ends earliest wins, and a tie goes to the one that I
@@ -21,12 +21,15 @@
 11. Parley never gives a secret away in anything that it writes, other than by typing it.
 12. Unless I wrote `visible`, a secret is never typed while the echo is on.
 13. Masking never changes what's matched, captured or typed.
+14. Unless a write to the log fails, each answer that's typed has exactly one note there, which
+    comes before its echo.
+15. Keeping a log never changes what's matched, captured, typed or printed.
 
 ## Other rules
 - The terminal has 80 columns and 24 rows, and TERM is `dumb`. For another, run `env TERM=… COMMAND`.
 - The terminal echoes answers as it would a person's. The echo is new text, so an answer that
   repeats its prompt can trigger that phrase again.
-- Inputs aren't secret. One shows in the process list, and in a report if it's echoed.
+- Inputs aren't secret. One shows in the process list, in the log, and in a report if it's echoed.
 - While the echo is on, an answer is typed after 50 ms, so that the command can first turn the echo
   off or flush its input. The typing's deadline starts after that.
 - A refusal names a secret, but not its file or variable, in case that's the value by mistake.
@@ -81,4 +84,15 @@
   that can't reach `done`, talking to a command that has exited, or a phrase that another in the
   same wait always beats. An `if` counts as going either way, and one branch that needs two exit
   codes is accepted, if another can reach `done`.
+- The log is opened last, just before the command is started. If that can't be started, a log that
+  was missing is left empty. A link to an ordinary file will do, and a refusal masks the log's name.
+- An answer counts as typed once the terminal has taken a byte of it, so an empty one has no note.
+- A note's answer is masked before it's quoted. If a note falls inside a secret in the output, the
+  part on each side is written as `[secret]`.
+- The log also gets what a command prints while it's being stopped, above the report. `--show` and
+  the report don't. A secret's start that they mask at the end of the output is masked there too.
+- Whether the log is in the middle of a line goes by the file's last byte, whoever wrote it. If the
+  file can't be read, it goes by what this run wrote. No line break is added before output.
+- What a failed write left in the log stays. `parley: couldn't write the log`, with the cause, comes
+  after any report.
 - The check reports mistakes in syntax first, then in labels, and then the rest.

@@ -183,6 +183,8 @@ Only tested:
 - An `input` isn't secret. Other users can see it in the process list, and a report may quote it.
 - A secret isn't recognized if the command alters it, as by encoding it or breaking it over lines.
   Nor is a piece of one that the script captures.
+- An answer only waits for the echo to go off if it names a secret. One that has a secret's value
+  some other way, as from a capture or an input, is typed like any other, and its echo is masked.
 - A command can turn the echo back on just after parley has looked, or before the terminal has taken
   in all that was typed. What's echoed then is masked like any other output.
 - A capture has no size limit. A wait with one holds the lines that it could be in, even past 64 MB,
