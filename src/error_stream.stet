@@ -69,7 +69,7 @@ pub fn ErrorStream.print_last(take self, message: Str) {
 }
 
 // A message may quote the command's output, which mustn't be able to control the user's terminal.
-fn safe_to_show(message: Str) -> Text {
+pub fn safe_to_show(message: Str) -> Text {
   var text = "", at = 0
   for char in message.chars {
     if char is '\n' | '\t' or not char.is_unsafe_to_print() or starts_with_color(message[at..]) {

@@ -8,6 +8,7 @@ import ./holder
 import ./mask { Secrets }
 import ./player
 import ./report
+import ./run_log { RunLog }
 import ./script { Deadline }
 import ./secret_source { Source }
 import ./session { Session }
@@ -25,6 +26,7 @@ data RunOptions {
   secret_files: List<(Text, cli.Setting)>,      // read one of its secrets from a file or a pipe
   secret_variables: List<(Text, cli.Setting)>,  // take one of its secrets from the environment
   show: Bool,                                   // copy the command's output to standard error
+  log: cli.File?,                               // add the output and the answers to this file
 }
 
 Command is cli.Cli
@@ -126,7 +128,18 @@ fn secret_values(sources: Map<Text, Source>, deadline: Deadline) -> Values {
   values
 }
 
+fn masked_name(name: Str, secrets: Secrets) -> Text {
+  system.decode_file_name(secrets.mask(system.raw_name_bytes(name)))
+}
+
+fn open_log(file: cli.File, secrets: Secrets) -> RunLog {
+  RunLog.open(file.path(), secrets) catch e {
+    fail refusal("can't open the log {masked_name(file.text(), secrets)}: {e.reason}")
+  }
+}
+
 fn start(words: CommandLine, options: RunOptions, secrets: Secrets) -> Session {
+  log = if options.log is some(file) { some(open_log(file, secrets)) } else { none }
   variables = options.secret_variables.map(((_, variable)) => variable.setting())
   Session.start(
     words[0],
@@ -134,8 +147,9 @@ fn start(words: CommandLine, options: RunOptions, secrets: Secrets) -> Session {
     options.show,
     secrets: secrets,
     withheld_variables: variables,
+    log: log,
   ) catch e {
-    program = system.decode_file_name(secrets.mask(system.raw_name_bytes(words[0])))
+    program = masked_name(words[0], secrets)
     match e {
       :not_runnable => fail refusal("can't run {program}: it isn't a program, and has no #! line")
       :failed(cause) => fail refusal("can't run {program}: {cause}")
@@ -153,15 +167,22 @@ fn play(file: cli.File, words: CommandLine, options: RunOptions) {
   var running = start(words, options, Secrets { values: secrets.values() })
   _ = player.play(checked, values, edit running) catch failure {
     description = report.describe(file.text(), failure, running.final_tail(), running.secrets)
-    running.close()
-
-    // The output may have stopped in the middle of a line.
-    message = if options.show { "\n{description}" } else { description }
+    var message = below_output(description, options)
+    if running.close(description) is some(cause) { message.add("\n{log_warning(cause)}") }
     fail Stop { code: report.exit_code(failure.reason), message }
   }
 
-  running.close()
+  if running.close() is some(cause) {
+    session.open_error_stream().print_last(below_output(log_warning(cause), options))
+  }
 }
+
+// The output that was shown may have stopped in the middle of a line.
+fn below_output(message: Str, options: RunOptions) -> Text {
+  if options.show { "\n{message}" } else { message }
+}
+
+fn log_warning(cause: system.FsError) -> Text { "parley: couldn't write the log: {cause}" }
 
 fn run(command: Command) -> u8 {
   claim if result == 0 { check.load returned _ }

@@ -481,3 +481,120 @@ test "the values of several secrets are masked together" {
       == CommandResult { stdout: "[secret] [secret] abc x[secret]x\n" }
   })
 }
+
+fn logged() -> Text { scenarios.read_file("log") else panic("there's a log") }
+
+test "a log gets the plain text and [done], which starts on a fresh line" {
+  (earlier, output, expected) = each(
+    ("", "\u{1b}[1ma\r\n", "a\n[done]\n"),
+    ("", "", "[done]\n"),
+    ("old\n", "a", "old\na\n[done]\n"),
+    ("old\n", "", "old\n[done]\n"),
+    ("old", "", "old\n[done]\n"),
+    ("old", "a\r\n", "olda\n[done]\n"),
+  )
+  with_script("done", () => {
+    if earlier != "" { scenarios.write_file("log", earlier) }
+    Exec.register(this_program, Script { steps: [:stdout(output)] })
+    expect run_command("run s --log log setup") == CommandResult {} and logged() == expected
+  })
+}
+
+test "a failed run's log ends with the report, as standard error gets it" {
+  (output, show) = (each("Reedy", "Reedy\r\n"), each("", "--show"))
+  with_script("wait\non \"Ready\" done\non exit fail \"no\\e[2J\"", () => {
+    Exec.register(this_program, Script { steps: [:stdout(output)] })
+    expect run_command("run s {show} --log log setup") == run_command("run s {show} setup")
+    expect logged() == "Reedy\n" + run_command("run s setup").stderr
+  })
+}
+
+test "a log is written as the run goes, and gets an interrupted run's report" {
+  output = each("", "unpacking")
+  with_script("done", () => {
+    scenarios.write_file("log", "old")
+    Exec.register(this_program, Script { steps: [:stdout(output), :sleep(1h)] })
+    process = start_command("run s --log log setup")
+    _ = tasks.sleep(1s)
+    expect logged() == "old{output}"
+    process.signal(:term)
+    expect process.wait_for_exit(5s) == 143 and process.stderr().starts_with("s:1: interrupted\n")
+    expect logged() == "old{output}\n{process.stderr()}"
+  })
+}
+
+test "nothing is started if the log can't be opened" {
+  (path, name) = each(
+    ("nowhere/log", "nowhere/log"),
+    (".", "."),
+    ("/dev/null", "/dev/null"),
+    ("hunter2/log", "[secret]/log"),
+  )
+  with_secret(registration, "hunter2", () => {
+    result = run_command("run s --secret key=f --log {path} setup")
+    expect result.exit_code == 2
+      and result.stderr.starts_with("parley: can't open the log {name}: ")
+    expect not Exec.calls.any(call => call[0] == this_program)
+  })
+}
+
+test "a run that exits with 2 adds nothing to the log" {
+  with_script(greeting, () => {
+    scenarios.write_file("log", "old")
+    Exec.register(this_program, Script { runnable: false })
+    for options in ["", "--set user=ann"] {
+      expect run_command("run s {options} --log log setup").exit_code == 2 and logged() == "old"
+    }
+  })
+}
+
+test "a failed write ends the log for good, and only adds a last line to standard error" {
+  code = each(0, 1)
+  with_script(greeting, () => {
+    Exec.register(this_program, Script {
+      code,
+      steps: [
+        :stdout("Setup\r\n"),
+        :sleep(2s),
+        :stdout("Your name: "),
+        :read_until("ann\r"),
+        :sleep(2s),
+        :stdout("Welcome, ann. Your id is 7\r\n"),
+      ],
+    })
+
+    usual = run_command("run s --set user=ann setup")
+    process = start_command("run s --set user=ann --log log setup")
+    _ = tasks.sleep(1s)
+    scenarios.main_host().edit_disk(disk => { disk.free_bytes = 4 })
+    _ = tasks.sleep(2s)
+    scenarios.main_host().edit_disk(disk => { disk.free_bytes = 1 << 20 })
+    expect process.wait_for_exit(5s) == usual.exit_code and process.stdout() == "id=7\n"
+    expect process.stderr() == "{usual.stderr}parley: couldn't write the log: the disk is full\n"
+    expect logged() == "Setup\nYour"
+  })
+}
+
+test "runs that share a log lose nothing of each other's" {
+  with_script("done", () => {
+    Exec.register_once(this_program, Script { steps: [:stdout("a\r\n"), :sleep(2s)] })
+    first = start_command("run s --log log setup")
+    _ = tasks.sleep(1s)
+    Exec.register_once(this_program, Script { steps: [:stdout("b"), :sleep(2s)] })
+    expect run_command("run s --log log setup").exit_code == 0 and first.wait_for_exit(1s) == 0
+    expect logged() == "a\nb\n[done]\n[done]\n"
+  })
+}
+
+test "a log holds back only what may still be a secret, and masks its start at the end" {
+  with_secret("secret pw\ndone", "hunter2", () => {
+    Exec.register(this_program, Script {
+      steps: [:stdout("a hunter2 hun"), :sleep(9s), :stdout("ter2 hunt")],
+    })
+
+    process = start_command("run s --secret pw=f --log log setup")
+    _ = tasks.sleep(5s)
+    expect logged() == "a [secret] "
+    expect process.wait_for_exit(1m) == 0 and logged() == "a [secret] [secret] [secret]\n[done]\n"
+  })
+}

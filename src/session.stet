@@ -1,7 +1,7 @@
 // A command that's running on a pseudo-terminal of its own.
 import exec { TerminalModes }
 import net
-import system { Setting }
+import system { FsError, Setting }
 import tasks
 import ./error_stream { ErrorStream }
 import ./holder { Ending, Holder }
@@ -10,6 +10,7 @@ import ./lookout { Lookout, Miss }
 import ./mask { Blotter, Labeler, Secrets }
 import ./pattern { Pattern }
 import ./plain_text { Filter, plain_text_of }
+import ./run_log { RunLog }
 import ./search { none_ends_before, wins }
 import ./tail { Tail }
 
@@ -64,6 +65,9 @@ pub type Session {
   mirror: ErrorStream?,
   mirror_labeler: Labeler = Labeler(),
 
+  // This gets the real text, and masks it for itself.
+  log: RunLog?,
+
   // How much of an unfinished line has been typed.
   line_size: Size = 0,
 
@@ -106,6 +110,7 @@ pub fn Session.start(
   max_held_size: Size = 64 << 20,
   secrets: Secrets = Secrets {},
   withheld_variables: [Setting] = [],
+  take log: RunLog? = none,
 ) -> Session {
   started = Holder.start([program] + arguments, withheld_variables)
   mirror = if shows_output { some(open_error_stream()) } else { none }
@@ -117,6 +122,7 @@ pub fn Session.start(
     secrets,
     blotter: Blotter(secrets),
     mirror,
+    log,
   }
 }
 
@@ -249,6 +255,7 @@ fn Session.receive(edit self, until: MonotonicTime) -> Bool {
 
   text = @filter.clean(raw)
   @inbox.add(text)
+  if edit @log is some(log) { log.add_output(text) }
   blotted = @blotter.add(text)
   @tail.add(blotted)
   @show(blotted, until)
@@ -393,16 +400,20 @@ fn empties_line(key: u8, modes: TerminalModes) -> Bool {
   }
 }
 
-// Stops the command if it's still running, and shows the last of its output.
-pub fn Session.close(take self) {
+// Stops the command if it's still running, and shows the last of its output. Any log is ended with
+// the `report` of a run that failed. Returns why the log couldn't be written, if it couldn't.
+pub fn Session.close(take self, report: Str? = none) -> FsError? {
   if @ending is none {
     @stop()
   } else if is_in_use(@holder.terminal) {
     as_cleanup(() => @holder.leave_sink())
   }
 
+  // The log comes first, so that the mirror's reader can't hold it up.
+  log_failure = if @log.take() is some(log) { log.finish(report) } else { none }
   if edit @mirror is some(mirror) { mirror.add(@mirror_labeler.add(@blotter.rest())) }
   if take @mirror is some(mirror) { mirror.finish() }
+  log_failure
 }
 
 fn is_in_use(terminal: net.ConnId) -> Bool {

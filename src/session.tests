@@ -35,7 +35,7 @@ test "a silent command is given up on in time, and stopped" {
   start = Clock.monotonic()
   expect receive_for(edit session, 5s) == "" and session.ending is none
   expect Clock.monotonic() - start == 5s
-  session.close()
+  _ = session.close()
   expect Exec.signals.first() == :term and Exec.signals.has(:kill)
 }
 
