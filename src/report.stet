@@ -5,6 +5,7 @@ import ./holder { Ending }
 import ./mask { Secrets }
 import ./near_miss
 import ./player { Failure, Misses, Reason }
+import ./quote { quoted }
 import ./script { Case }
 import ./session
 import ./tail { Tail }
@@ -57,36 +58,6 @@ fn output_lines(tail: Tail) -> List<Text> {
   var lines: List<Text> = ["last output:"]
   for line in shown { lines.push("  | {line}") }
   lines
-}
-
-// Writes output as it would be written in a phrase, so that it can be pasted into the script.
-fn quoted(bytes: [u8]) -> Text {
-  var text = "\"", at = 0
-  while at < bytes.size {
-    if bytes.decode_char(at) is some((char, size)) and is_visible(char) {
-      text.add(escaped(char))
-      at += size
-    } else {
-      text.add("\\x{Int(bytes[at]).hex(2)}")
-      at += 1
-    }
-  }
-
-  text + "\""
-}
-
-// A space that isn't ASCII, such as a no-break space, would look like the one in the phrase.
-fn is_visible(char: Char) -> Bool {
-  char is '\n' | '\t' | ' ' or not (char.is_unsafe_to_print() or char.is_space())
-}
-
-fn escaped(char: Char) -> Text {
-  match char {
-    '\n' => `\n`
-    '\t' => `\t`
-    '\\' | '"' | '{' => "\\{char}"
-    else => "{char}"
-  }
 }
 
 fn reason_text(reason: Reason) -> Text {
