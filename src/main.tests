@@ -598,3 +598,77 @@ test "a log holds back only what may still be a secret, and masks its start at t
     expect process.wait_for_exit(1m) == 0 and logged() == "a [secret] [secret] [secret]\n[done]\n"
   })
 }
+
+// Returns the log of a run of these lines, which start at line 2, below a secret's.
+fn log_of(lines: Str, steps: [exec.ScriptStep], secret: Str = "hunter2", code: Int = 0) -> Text {
+  var log = ""
+  with_secret("secret pw; {lines}".replace("; ", "\n"), secret, () => {
+    Exec.register(this_program, Script { steps })
+    expect run_command("run s --secret pw=f --log log setup").exit_code == code
+    log = logged()
+  })
+
+  log
+}
+
+test "each answer's note has its line and its values, and comes before its echo" {
+  lines = `wait for "Name: "; send "ann"; wait for "Folder [{?dir}]: "; send "{dir}/x"; done`
+  expected = `
+    Setup
+    Name:_
+    [line 3 typed "ann\r"]
+    ann
+    Folder [/opt]:_
+    [line 5 typed "/opt/x\r"]
+    /opt/x
+    ok /opt/x
+    [done]
+    `
+  expect log_of(lines, [
+    :stdout("\u{1b}[1mSetup\u{1b}[0m\r\nName: "),
+    :read_until("\r"),
+    :stdout("ann\r\nFolder [/opt]: "),
+    :read_until("\r"),
+    :stdout("/opt/x\r\nok /opt/x"),
+  ]) == expected.replace("_", " ") + "\n"
+}
+
+test "a note is quoted, and there's none for an empty answer or one that comes after the exit" {
+  lines = `type "a\"\\\{\t"; type ""; send "\x01\xff"; pause 2s; send "late"; done`
+  expected = `
+    [line 2 typed "a\"\\\{\t"]
+    [line 4 typed "\x01\xff\r"]
+    bye
+    [done]
+    `
+  expect log_of(lines, [:read_until("\r"), :stdout("bye\r\n")]) == "{expected}\n"
+}
+
+test "there's no note after an exit that no wait has seen yet" {
+  with_script("send \"late\"\ndone", () => {
+    Exec.register(this_program, Script {})
+    expect run_command("run s --log log setup") == CommandResult {} and logged() == "[done]\n"
+  })
+}
+
+test "there's no note for a secret that the echo kept from being typed" {
+  expect log_of(`send "{pw}"; done`, [:sleep(1h)], code: 3).starts_with("s:2: stalled: a secret")
+}
+
+test "a note masks a secret that quoting would change, even if it was captured" {
+  secret = "a\"\\\{\tb"
+  expected = `
+    <[secret]>
+    [line 3 typed "[secret]"]
+    [line 4 typed "=[secret]\r"]
+    [done]
+    `
+  lines = `wait for "<{?x}>"; type "{x}"; send visible "={pw}"; done`
+  expect log_of(lines, [:stdout("<{secret}>"), :read_until("\r")], secret) == "{expected}\n"
+}
+
+test "a note keeps its place in what may be a secret, and gives none of one away" {
+  (rest, head, tail) = each(("ter2", "[secret]", "[secret]"), ("gry", "hun", "gry"))
+  expect log_of(`wait for "hun"; type "y"; done`, [:stdout("hun"), :read_until("y"), :stdout(rest)])
+    == "{head}\n[line 3 typed \"y\"]\n{tail}\n[done]\n"
+}

@@ -119,7 +119,7 @@ fn Player.perform(edit self, step: Step, script: Script, edit session: Session) 
       case = @wait(wait, edit session)
       return Branch { line: case.line, event: case.event, action: case.action }
     }
-    :type_keys(answer) => type_answer(answer, script, @values, edit session)
+    :type_keys(answer) => type_answer(step.line, answer, script, @values, edit session)
     :pause(time) => session.idle(time)
     :print(text) =>
       print_line(session.secrets.mask(text.fill(@values)), script.deadline, edit session)
@@ -180,11 +180,14 @@ fn Player.retry_target(edit self, retry: Retry) -> Text {
   retry.label
 }
 
-fn type_answer(answer: Answer, script: Script, values: Values, edit session: Session) {
-  claim before Session.type_keys(_, _, _, is_secret) { is_secret == script.needs_echo_off(answer) }
+fn type_answer(line: Int, answer: Answer, script: Script, values: Values, edit session: Session) {
+  claim before Session.type_keys(_, _, _, _, is_secret) {
+    is_secret == script.needs_echo_off(answer)
+  }
 
   deadline = script.deadline
-  session.type_keys(answer.keys.fill(values), deadline, script.needs_echo_off(answer)) catch e {
+  keys = answer.keys.fill(values)
+  session.type_keys(line, keys, deadline, script.needs_echo_off(answer)) catch e {
     fail_if_interrupted()
     match e {
       :not_reading => fail Reason.not_reading(deadline)

@@ -289,11 +289,18 @@ fn drain(terminal: net.ConnId, edit raw: List<u8>) {
 
 // Keys for a command that has ended go nowhere, as a person's would, and the next wait reports the
 // exit. Output is received meanwhile, or a command that echoes a long answer would block us both.
-pub fn Session.type_keys(edit self, keys: [u8], deadline: Duration, is_secret: Bool = false) {
+// `line` is where the script has the answer.
+pub fn Session.type_keys(
+  edit self,
+  line: Int,
+  keys: [u8],
+  deadline: Duration,
+  is_secret: Bool = false,
+) {
   claim @inbox.taken == old @inbox.taken
   claim if old @ending is not none { @ending == old @ending }
 
-  // A secret is only written by `write_unechoed`.
+  // A secret is only written by `write_piece`.
   claim if is_secret { Net.write never called }
 
   if is_secret {
@@ -308,18 +315,7 @@ pub fn Session.type_keys(edit self, keys: [u8], deadline: Duration, is_secret: B
   }
 
   terminal = @holder.terminal
-  until = Clock.monotonic() + deadline
-  (_, is_finished) = tasks.race(
-    () => @keep_receiving(until),
-    () => {
-      if is_secret {
-        write_unechoed(terminal, keys)
-      } else {
-        Net.write(terminal, keys) is :sent | :closed
-      }
-    },
-  )
-
+  is_finished = @write_answer(line, keys, is_secret, Clock.monotonic() + deadline)
   if not is_finished and @ending is none {
     if is_secret and not is_echo_off(terminal) { fail TypingError.echo_stayed_on }
     fail TypingError.not_reading
@@ -327,6 +323,53 @@ pub fn Session.type_keys(edit self, keys: [u8], deadline: Duration, is_secret: B
 
   if Exec.modes(terminal) is :ok(modes) and keys.has(modes.character(:susp)) { @holder.resume() }
 }
+
+// Returns false if the time is up or the task is canceled first.
+fn Session.write_answer(
+  edit self,
+  line: Int,
+  keys: [u8],
+  is_secret: Bool,
+  until: MonotonicTime,
+) -> Bool {
+  claim @inbox.taken == old @inbox.taken
+  claim if old @ending is not none { @ending == old @ending }
+
+  terminal = @holder.terminal
+  var first_size = 0, needs_note = false
+  loop {
+    if tasks.is_canceled() { return false }
+    if keys.is_empty() { return true }
+
+    // This is asked first, since the answer itself may end the command.
+    needs_note = @needs_note()
+    first_size = write_piece(terminal, keys, is_secret) else return true
+    if first_size > 0 { break }
+    if Clock.monotonic() >= until { return false }
+    tasks.limit_waits(write_interval, () => @keep_receiving(until))
+  }
+
+  // Only now is it sure that something is typed, and nothing has been read that could be its echo.
+  if needs_note and edit @log is some(log) { log.add_note(line, keys) }
+  if first_size == keys.size { return true }
+
+  rest = keys[first_size..]
+  (_, is_finished) = tasks.race(
+    () => @keep_receiving(until),
+    () => {
+      if is_secret {
+        write_unechoed(terminal, rest)
+      } else {
+        Net.write(terminal, rest) is :sent | :closed
+      }
+    },
+  )
+
+  is_finished
+}
+
+// A terminal still takes keys after the command has exited, which no wait may have seen yet.
+fn Session.needs_note(self) -> Bool { @log is not none and not @holder.has_ended() }
 
 // It also returns if the command ends.
 fn Session.wait_for_echo_off(edit self, until: MonotonicTime) {
@@ -355,6 +398,14 @@ fn is_echo_off(terminal: net.ConnId) -> Bool {
   Exec.modes(terminal) is :ok(modes) and not modes.has(:echo)
 }
 
+// Returns how many keys the terminal took without a wait, or none if it's closed.
+fn write_piece(terminal: net.ConnId, keys: [u8], is_secret: Bool) -> Size? {
+  claim before Net.write_some(_, _) { not is_secret or last is_echo_off(terminal) returned true }
+
+  if is_secret and not is_echo_off(terminal) { return 0 }
+  if Net.write_some(terminal, keys) is :sent(count) { count } else { none }
+}
+
 // A write that waited for room could go on after the echo had come back, so none of these waits.
 // Returns false if it's canceled first.
 fn write_unechoed(terminal: net.ConnId, keys: [u8]) -> Bool {
@@ -362,12 +413,9 @@ fn write_unechoed(terminal: net.ConnId, keys: [u8]) -> Bool {
 
   var rest = keys[..]
   while not tasks.is_canceled() {
-    if is_echo_off(terminal) {
-      :sent(count) = Net.write_some(terminal, rest) else return true
-      rest = rest[count..]
-      if rest.is_empty() { return true }
-    }
-
+    count = write_piece(terminal, rest, is_secret: true) else return true
+    rest = rest[count..]
+    if rest.is_empty() { return true }
     _ = tasks.sleep(write_interval)
   }
 

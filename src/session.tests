@@ -25,7 +25,7 @@ test "output comes as plain text, and all of it before the exit" {
 test "typed keys reach the command" {
   Exec.register(this_program, Script { steps: [:read_until("y\r"), :stdout("thanks")] })
   var session = Session.start("setup", [])
-  session.type_keys("y\r", 1s)
+  session.type_keys(1, "y\r", 1s)
   expect receive_for(edit session, 1m) == "thanks"
 }
 
@@ -69,9 +69,9 @@ test "an answer is refused just if Linux would drop some of it" (
   for answer in answers.first_items(6) {
     keys = answer.first_items(3).flat_map(run => List.filled(run.count, run.byte))
     if not is_raw and (typed + keys).contains("a".repeat(4096)) {
-      expect session.type_keys(keys, 1s) fails :line_too_long
+      expect session.type_keys(1, keys, 1s) fails :line_too_long
     } else {
-      session.type_keys(keys, 1s)
+      session.type_keys(1, keys, 1s)
       typed.extend(keys)
     }
   }
@@ -85,13 +85,13 @@ test "only a terminal that echoes delays an answer, and that doesn't use up its 
   modes.set([:echo], echoes)
   var session = start_reader(modes)
   start = Clock.monotonic()
-  session.type_keys("y", 1ms)
+  session.type_keys(1, "y", 1ms)
   expect Clock.monotonic() - start == delay and Exec.stdin_of(0) == "y"
 }
 
 test "nothing is typed if the run is interrupted during that delay" {
   var session = start_reader(exec.TerminalModes {})
-  expect tasks.limit_waits(10ms, () => session.type_keys("y", 1s)) fails :not_reading
+  expect tasks.limit_waits(10ms, () => session.type_keys(1, "y", 1s)) fails :not_reading
   expect Exec.stdin_of(0) == ""
 }
 
@@ -104,7 +104,7 @@ fn start_reader(modes: exec.TerminalModes) -> Session {
 test "a secret isn't typed if the echo can't be looked at" {
   var session = start_reader(exec.TerminalModes {})
   Exec.terminal = none
-  expect session.type_keys("y", 1s, is_secret: true) fails :echo_stayed_on
+  expect session.type_keys(1, "y", 1s, is_secret: true) fails :echo_stayed_on
   expect Exec.stdin_of(0) == ""
 }
 
@@ -113,7 +113,7 @@ test "an interruption ends the wait for the echo" {
   start = Clock.monotonic()
   expect tasks.limit_waits(
     1s,
-    () => session.type_keys("y", 1h, is_secret: true),
+    () => session.type_keys(1, "y", 1h, is_secret: true),
   ) fails :echo_stayed_on
   expect Clock.monotonic() - start == 1s and Exec.stdin_of(0) == ""
 }

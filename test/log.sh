@@ -1,0 +1,81 @@
+#!/bin/sh
+# Tests --log with real files and terminals.
+set -eu
+
+fail() { echo "$1: $(head -c 2000 err) $(head -c 2000 log)"; exit 1; }
+
+# Plays the lines $2 against the shell commands $3, with a new log. It has to exit with $1.
+play() {
+  expected=$1
+  printf '%s\n' "$2" > script
+  installer=$3
+  shift 3
+  rm -f log
+  code=0
+  "$PROGRAM" run script --log log "$@" -- sh -c "$installer" > out 2> err || code=$?
+  [ "$code" = "$expected" ] || fail "$installer: expected exit code $expected, but got $code"
+}
+
+expect_log() { printf '%s\n' "$@" | cmp -s - log || fail "the log is wrong"; }
+expect_notes() { [ "$(grep -c '^\[line ' log)" = "$1" ] || fail "expected $1 notes"; }
+letters() { head -c "$1" /dev/zero | tr '\0' a; }
+
+# The log can be followed, and the command doesn't inherit it.
+play 0 'wait for "go? "
+  send "y"
+  done' 'printf "go? "; read -r line; until grep -qx y log; do sleep 0.1; done
+  ! ls -l /proc/$$/fd | grep "/log$"'
+expect_log 'go? ' '[line 2 typed "y\r"]' y '[done]'
+
+# Only an ordinary file will do, or a link to one.
+echo done > script
+mkfifo pipe
+mkdir folder
+for file in pipe folder /dev/null /dev/full nowhere/log script/log; do
+  code=0
+  timeout 20 "$PROGRAM" run script --log "$file" -- touch ran 2> err || code=$?
+  [ "$code" = 2 ] && grep -qF "the log $file:" err && [ ! -e ran ] || fail "$file wasn't refused"
+done
+ln -s folder/log link
+"$PROGRAM" run script --log link -- true --log
+[ "$(cat folder/log)" = '[done]' ] || fail "the link wasn't followed"
+
+# An answer that's refused has no note, and nor has one that a full terminal takes nothing of.
+play 1 "send \"$(letters 4096)\"
+  done" 'read -r line'
+expect_notes 0
+play 3 'deadline 1s
+  wait 1m for "ready"
+  top:
+  type "a"
+  print "typed"
+  retry top 1000000 times else goto end
+  end:
+  done' 'stty raw -echo; echo ready; sleep 60'
+expect_notes "$(wc -l < out)"
+
+# A long answer has one whole note, as soon as its typing begins.
+long_text=$(letters 300000)
+play 0 "wait for \"ready\\n\"
+  type \"$long_text\"
+  done" 'stty raw -echo; echo ready; until grep -q typed log; do sleep 0.1; done; head -c 300000'
+expect_log ready "[line 2 typed \"$long_text\"]" "$long_text" '[done]'
+
+# A secret's note comes after what was printed while it waited for the echo.
+echo hunter2 > pw
+play 0 'secret pw
+  send "{pw}"
+  done' 'sleep 0.2; echo Password:; until grep -q Password log; do sleep 0.1; done
+  stty -echo; read -r line; echo "got $line"' --secret pw=pw
+expect_log Password: '[line 2 typed "[secret]\r"]' 'got [secret]' '[done]'
+
+# A flood is logged whole.
+seq 3000000 > flood
+play 0 done 'cat flood'
+(cat flood; echo '[done]') | cmp - log
+
+# The run goes on when the log can't grow.
+(ulimit -f 8; play 0 'wait for "Name: "
+  send "ann"
+  done' 'seq 30000; printf "Name: "; read -r name')
+[ "$(grep -c "couldn't write the log" err)" = 1 ] || fail "the failed write wasn't reported once"
