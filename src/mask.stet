@@ -71,6 +71,9 @@ pub fn Blotter.rest(self) -> List<u8> {
   if @started_size() >= min_start_size { List.filled(@held.size, blot) } else { @held }
 }
 
+// Blots as if the output ended here, but still finds a value that goes on in the next piece.
+pub fn Blotter.mark_cut(edit self) { @held = @rest() }
+
 // The size of the longest unfinished value that the text ends with.
 fn Blotter.started_size(self) -> Size { @finders.map(finder => finder.started_size).max() else 0 }
 

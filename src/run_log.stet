@@ -55,6 +55,9 @@ pub fn RunLog.add_note(edit self, line: Int, keys: [u8]) {
   @write_output([])
 }
 
+// Stopping the command may cut a secret short, and what it prints next mustn't uncover that start.
+pub fn RunLog.mark_cut(edit self) { @blotter.mark_cut() }
+
 // `report` is none if the run succeeded. Returns why a write failed, if any did.
 pub fn RunLog.finish(take self, report: Str?) -> FsError? {
   @write_output(@blotter.rest())

@@ -470,18 +470,29 @@ fn is_in_use(terminal: net.ConnId) -> Bool {
 }
 
 // Asks the command and all that it started to exit, and kills what's left after the grace period.
-fn Session.stop(self) {
-  // What it prints as it cleans up has to be read, or it would block.
+fn Session.stop(edit self) {
+  // What it prints as it cleans up has to be read, or it would block. Only a log gets that.
   terminal = @holder.terminal
   _ = tasks.uncanceled(2 * grace_period, () => {
-    tasks.cancel_when(() => @holder.stop(grace_period), () => discard_output(terminal))
+    tasks.race(
+      () => read_last_output(terminal, @filter, edit @log),
+      () => @holder.stop(grace_period),
+    )
   })
 }
 
-fn discard_output(terminal: net.ConnId) {
-  var raw = List<u8>()
+// Reads until the task is canceled.
+fn read_last_output(terminal: net.ConnId, run_filter: Filter, edit run_log: RunLog?) {
+  if edit run_log is some(log) { log.mark_cut() }
+  var raw = List<u8>(), filter = copy run_filter
   while not tasks.is_canceled() {
     read_once(terminal, edit raw)
+    if edit run_log is some(log) { log.add_output(filter.clean(raw)) }
     raw.clear()
+  }
+
+  if edit run_log is some(log) {
+    drain(terminal, edit raw)
+    log.add_output(filter.clean(raw))
   }
 }

@@ -69,6 +69,19 @@ play 0 'secret pw
   stty -echo; read -r line; echo "got $line"' --secret pw=pw
 expect_log Password: '[line 2 typed "[secret]\r"]' 'got [secret]' '[done]'
 
+# What a command prints as it's stopped is logged, though it's neither shown nor reported. A secret
+# stays masked, whether or not the rest of it comes.
+give_up='secret pw
+  wait
+    on "key=hunt" fail "stop"
+    on exit done'
+for rest in '' er2; do
+  cleaner="trap 'echo $rest; seq 30000; exit' TERM; sleep 60 & printf key=hunt; wait"
+  play 1 "$give_up" "$cleaner" --secret pw=pw --show
+  (echo 'key=[secret]'; seq 30000; tail -n +2 err) | cmp - log
+  "$PROGRAM" run script --secret pw=pw --show -- sh -c "$cleaner" 2>&1 | cmp - err
+done
+
 # A flood is logged whole.
 seq 3000000 > flood
 play 0 done 'cat flood'
