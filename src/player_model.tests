@@ -1,23 +1,27 @@
 // Compares whole runs with a slow model of README.md, which knows all the output in advance.
 import exec { FakeExec, FakeStreams, ScriptStep, Scripts }
+import io
 import random { Rng }
 import sim
-import system { FakeStdout }
+import system { FakeDisk, FakeStdout }
 import tasks
 import ./check
 import ./drafts { Choice, Draft, Jump, captured_in, with_stars }
 import ./holder { this_program }
+import ./log_model { Answer, expected_log }
 import ./mask { Secrets }
 import ./mask_model { hidden_in, hidden_in_output, written }
 import ./near_miss { Tracker }
 import ./pattern { Pattern }
 import ./player { Reason }
 import ./report
+import ./run_log { RunLog }
 import ./samples { match_start, model_gaps, starred }
 import ./session { Session }
 import ./template { Values }
 
 with Exec, Scripts = FakeExec.new(), Net = FakeStreams.new(), Stdout, Console = FakeStdout.new()
+with Fs, Disk, FileInfo, FileControl = FakeDisk.new()
 
 // What a command prints and when, in milliseconds, and when and how it exits.
 data Command { output: Text, times: List<Int>, exit_time: Int, code: Int }
@@ -72,6 +76,8 @@ type Model {
   max_held_size: Size,
   outcome: Outcome = Outcome {},
   used: Int = 0,
+  read_size: Int = 0,
+  answers: List<Answer> = [],
   retries: List<Int> = [],
   has_seen_exit: Bool = false,
 
@@ -86,7 +92,11 @@ fn Model.fill(self, text: Str) -> Text {
 fn Model.masked(self, text: Str) -> Text { written(text, hidden_in(text, @secrets)).utf8_lossy() }
 
 fn Model.type_keys(edit self, keys: Str) {
-  if @outcome.ms < @command.exit_time { @outcome.typed.add(keys) }
+  if @outcome.ms >= @command.exit_time { return }
+  @outcome.typed.add(keys)
+  if keys != "" {
+    @answers.push(Answer { offset: @read_size, line: @outcome.line, keys: keys.bytes })
+  }
 }
 
 // Returns the choice that's taken.
@@ -169,6 +179,10 @@ fn Model.step(edit self, draft: Draft, at: Int) -> Int {
     :jump(jump) => next = jump
   }
 
+  if draft.steps[at] is :wait(_, _) | :pause(_) {
+    @read_size = @command.times.count(time => time <= @outcome.ms)
+  }
+
   @follow(next, at)
 }
 
@@ -206,15 +220,15 @@ fn secrets_of(draft: Draft) -> List<List<u8>> {
   draft.secrets.map(name => secret_value(name).into_bytes())
 }
 
-fn expected_outcome(draft: Draft, command: Command, max_held_size: Size) -> Outcome {
+fn finished_model(draft: Draft, command: Command, max_held_size: Size = 64 << 20) -> Model {
   values = Map.of_pairs(given_values(draft))
   var model = Model { command, values, secrets: secrets_of(draft), max_held_size }
   var at = 0
   loop {
     at = model.step(draft, at) catch end {
-      if end is :done { return Outcome { ..model.outcome, line: 0 } }
-      model.compare_misses()
-      return Outcome { ..model.outcome, end }
+      if end is :done { model.outcome.line = 0 } else { model.compare_misses() }
+      model.outcome.end = end
+      return model
     }
   }
 }
@@ -234,13 +248,16 @@ fn inputs_of(draft: Draft) -> Values {
   Map.of(given_values(draft), ((name, value)) => ("{Char(name)}", copy value.bytes))
 }
 
-fn start_with_echo_off(draft: Draft, max_held_size: Size = 64 << 20) -> Session {
+fn start_with_echo_off(
+  draft: Draft,
+  max_held_size: Size = 64 << 20,
+  take log: RunLog? = none,
+) -> Session {
   var modes = exec.TerminalModes {}
   modes.set([:echo], false)
   Exec.terminal = modes
-  Session.start("setup", [], max_held_size: max_held_size, secrets: Secrets {
-    values: secrets_of(draft),
-  })
+  secrets = Secrets { values: secrets_of(draft) }
+  Session.start("setup", [], max_held_size: max_held_size, secrets: secrets, log: log)
 }
 
 fn late_line_in(description: Str) -> Int? {
@@ -248,11 +265,16 @@ fn late_line_in(description: Str) -> Int? {
   (try rest.cut_text("(line ").1).cut(')').0.to_int()
 }
 
-fn real_outcome(draft: Draft, command: Command, max_held_size: Size) -> Outcome {
+fn real_outcome(
+  draft: Draft,
+  command: Command,
+  max_held_size: Size = 64 << 20,
+  take log: RunLog? = none,
+) -> Outcome {
   Exec.register_once(this_program, command.script())
   checked = check.load(draft.source())
   (start, printed_before) = (Clock.monotonic(), Stdout.out.size)
-  var session = start_with_echo_off(draft, max_held_size), outcome = Outcome {}
+  var session = start_with_echo_off(draft, max_held_size, log), outcome = Outcome {}
   _ = player.play(checked, inputs_of(draft), edit session) catch failure {
     outcome = Outcome { end: end_of(failure.reason), line: failure.line }
     outcome.late_line =
@@ -262,12 +284,15 @@ fn real_outcome(draft: Draft, command: Command, max_held_size: Size) -> Outcome 
     }
   }
 
-  Outcome {
+  outcome = Outcome {
     ..outcome,
     ms: (Clock.monotonic() - start).ms(),
     typed: Exec.stdin_of(Exec.calls.size - 1),
     printed: Stdout.out[printed_before..].utf8_lossy(),
   }
+
+  expect session.close(if outcome.end is :done { none } else { some("report") }) is none
+  outcome
 }
 
 fn draw_sound_script(edit rng: Rng) -> Draft {
@@ -290,8 +315,28 @@ test "a run types, prints, lasts and ends as the model says" (seed: u64) {
     for limit in [Size(rng.below(12)), 64 << 20] {
       case = "{draft.source()}\n{command}\nlimit {limit}"
       expect (real_outcome(draft, command, limit), case)
-        == (expected_outcome(draft, command, limit), case)
+        == (finished_model(draft, command, limit).outcome, case)
     }
+  }
+}
+
+test "a log has what the model says, and changes nothing else about a run" (seed: u64) {
+  sim.set_max_delay(0ms)
+  var rng = random.new(seed)
+  draft = draw_sound_script(edit rng)
+  for _ in 0..8 {
+    command = draw_command(edit rng)
+    case = "{draft.source()}\n{command}"
+    model = finished_model(draft, command)
+    io.remove("log")
+    log = RunLog.open("log", Secrets { values: model.secrets })
+    expect (real_outcome(draft, command, log: log), case) == (model.outcome, case)
+
+    output = command.output[..command.times.count(time => time <= model.outcome.ms)]
+    hidden = hidden_in_output(output, model.secrets)
+    ending = if model.outcome.end is :done { "[done]" } else { "report" }
+    expected = expected_log(output, hidden, model.answers, model.secrets, ending)
+    expect (io.read_text("log"), case) == (expected.utf8_lossy(), case)
   }
 }
 
