@@ -300,8 +300,9 @@ pub fn Session.type_keys(
   claim @inbox.taken == old @inbox.taken
   claim if old @ending is not none { @ending == old @ending }
 
-  // A secret is only written by `write_piece`.
+  // A secret is only written by `begin_answer` and `write_unechoed`, which look at the echo.
   claim if is_secret { Net.write never called }
+  claim before Session.begin_answer(_, _, _, as_secret) { as_secret == is_secret }
 
   if is_secret {
     @wait_for_echo_off(Clock.monotonic() + deadline)
@@ -335,24 +336,26 @@ fn Session.write_answer(
   claim @inbox.taken == old @inbox.taken
   claim if old @ending is not none { @ending == old @ending }
 
-  terminal = @holder.terminal
-  var first_size = 0, needs_note = false
-  loop {
-    if tasks.is_canceled() { return false }
-    if keys.is_empty() { return true }
+  // An answer is only begun once, and no more of it is written until then.
+  claim before Session.begin_answer(_, _, _, _) { not has_begun() }
+  claim before write_unechoed(_, _) { has_begun() }
+  claim before Net.write(_, _) { has_begun() }
 
-    // This is asked first, since the answer itself may end the command.
-    needs_note = @needs_note()
-    first_size = write_piece(terminal, keys, is_secret) else return true
+  var first_size = 0
+  loop {
+    invariant not has_begun()
+
+    if tasks.is_canceled() { return false }
+    if keys.is_empty() or @ending is not none { return true }
+    first_size = @begin_answer(line, keys, is_secret) else return true
     if first_size > 0 { break }
     if Clock.monotonic() >= until { return false }
     tasks.limit_waits(write_interval, () => @keep_receiving(until))
   }
 
-  // Only now is it sure that something is typed, and nothing has been read that could be its echo.
-  if needs_note and edit @log is some(log) { log.add_note(line, keys) }
   if first_size == keys.size { return true }
 
+  terminal = @holder.terminal
   rest = keys[first_size..]
   (_, is_finished) = tasks.race(
     () => @keep_receiving(until),
@@ -368,8 +371,37 @@ fn Session.write_answer(
   is_finished
 }
 
-// A terminal still takes keys after the command has exited, which no wait may have seen yet.
-fn Session.needs_note(self) -> Bool { @log is not none and not @holder.has_ended() }
+spec fn has_begun() -> Bool {
+  any Session.begin_answer(_, _, _, _) returned some(count) { count > 0 }
+}
+
+// Writes an answer's first piece, as `write_piece` does, and logs its note if that typed anything.
+fn Session.begin_answer(edit self, line: Int, keys: [u8], is_secret: Bool) -> Size? {
+  claim before write_piece(_, _, as_secret) { as_secret == is_secret }
+  claim write_piece returned result
+
+  // There's one note, of the whole answer, just if a command that was running got some of it.
+  claim before RunLog.add_note(_, noted_line, noted_keys) {
+    noted_line == line and noted_keys == keys
+  }
+
+  claim RunLog.add_note.calls.size == Int(
+    result is some(count)
+      and count > 0
+      and old @log is not none
+      and not Holder.has_ended returned true
+  )
+
+  // The echo can't be read ahead of the note.
+  claim never uses Net.read
+
+  // The terminal still takes keys after an exit that no wait has seen yet. This comes before the
+  // write, since the answer itself may end the command.
+  needs_note = @log is not none and not @holder.has_ended()
+  size = try write_piece(@holder.terminal, keys, is_secret)
+  if size > 0 and needs_note and edit @log is some(log) { log.add_note(line, keys) }
+  size
+}
 
 // It also returns if the command ends.
 fn Session.wait_for_echo_off(edit self, until: MonotonicTime) {
