@@ -49,7 +49,7 @@ such as `came too late: "Overwrite? " (line 2)` in place of the nearest miss.
 |-|-|
 | 0 | The script reached `done`, and the command exited as expected. |
 | 1 | The script reached `fail` or ran out of retries, or an answer or a `print` couldn't be delivered. |
-| 2 | Nothing was run: the script, the arguments or a secret are wrong, or the command can't be started. |
+| 2 | Nothing was run: the script, the arguments or a secret are wrong, the log can't be opened, or the command can't be started. |
 | 3 | The command stalled, the echo stayed on for a secret, or a wait timed out with too much output to go on. |
 | 4 | The command exited when or how the script didn't expect. |
 
@@ -116,8 +116,8 @@ secret. Unless it's `visible`, such an answer is typed only when the terminal's 
 waits for that up to the script's deadline, reading the output meanwhile, and then the typing's
 deadline starts. If the echo stays on, none of the answer is typed, and the run fails with 3.
 
-Typed or not, each value is written as `[secret]` in `--show`, in a report's quotes of the output,
-and in the text of a `print` or `fail`.
+Typed or not, each value is written as `[secret]` in `--show`, in the log, in a report's quotes of
+the output, and in the text of a `print` or `fail`.
 - Values that overlap or touch become one `[secret]`.
 - A color code or a delay inside a value changes nothing, so `--show` holds back what may still turn
   out to be one.
@@ -125,6 +125,34 @@ and in the text of a `print` or `fail`.
   was read ends with a value's first four or more bytes, so are those.
 - Phrases, captures, `if`, typing and the count of edits all see the real text. Parley's own words,
   and the phrases that a report lists, stay as they are.
+
+## Keeping a log
+
+`parley run --log FILE` records both sides of the run, with or without `--show`. FILE is created if
+it's missing, and otherwise added to. It's written as the run goes, so `tail -f` can follow it.
+
+    Folder [/opt]:
+    [line 5 typed "/opt/x\r"]
+    /opt/x
+    Password:
+    [line 7 typed "[secret]\r"]
+    Installed
+    [done]
+
+It gets these, in the order that they happen:
+- All the plain text that parley reads from the command, even while that's being stopped.
+- A note for each answer, as its typing begins. It has the script's line and the whole answer,
+  quoted as in a script, with Enter as `\r`. There's none if nothing of the answer is typed, as when
+  it's empty or the command has exited.
+- `[done]` if the run succeeded, or the report if it failed or was interrupted.
+
+A note, `[done]` and a report each start on a fresh line. Secrets are masked, so output that may
+still turn out to be one is held back until more comes or the run ends, along with any note after
+it.
+
+If FILE isn't an ordinary file or can't be opened, parley exits with 2. No run that exits with 2
+adds to the log. If a write fails later, the logging stops and the run goes on. At its end parley
+says `couldn't write the log` on standard error, and the exit code is the same.
 
 ## What's proved, and what's tested
 
@@ -153,6 +181,10 @@ filter for control codes. That all of the terminal's output gets there is only t
 - If an answer names a secret and isn't `visible`, no part of it is written unless the terminal's
   echo was off when parley last looked. That it looks just before each write, and how long it waits,
   are only tested.
+- An answer's typing begins at most once. The log is then given exactly one note, with the whole
+  answer, before any more output is read. It's given none if the terminal took nothing, or if parley
+  found that the command had exited. The note's line and wording, and that it reaches the file in
+  that order, are only tested.
 - A step only goes back up by spending one of its retry's tries. That a whole run comes to an end is
   only tested.
 - `parley run` only exits with 0 if it followed a path through the script to `done`, and the command
@@ -172,6 +204,9 @@ Only tested:
 - Masking, against a slow model: a finished text, output at any split, how much of that is held
   back, and a quote that cuts a value. The whole runs above have secrets too, which tests that
   masking changes nothing that's captured or typed.
+- The log, against a slow model: its order, line breaks and masking at any split, how much is held
+  back, and whole runs, which have to go just as they do without one. Examples cover refusals, a
+  full disk, signals, and runs that share a log.
 - Reading secrets, refusing wrong ones, and keeping their variables from what parley starts.
 - The parser, which control codes are dropped, the other exit codes and the reports.
 - With real processes: terminals, signals and cleanup, services that outlive the run, deadlines in
@@ -181,6 +216,9 @@ Only tested:
 ## Limits
 
 - An `input` isn't secret. Other users can see it in the process list, and a report may quote it.
+- The log has every answer, echoed or not, and only masks secrets. So a password that's an `input`
+  or is written in the script is there to read. A new log gets the usual permissions, by the umask.
+- Writes to the log aren't synced, and have no deadline, so a disk that hangs holds up the run.
 - A secret isn't recognized if the command alters it, as by encoding it or breaking it over lines.
   Nor is a piece of one that the script captures.
 - An answer only waits for the echo to go off if it names a secret. One that has a secret's value

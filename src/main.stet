@@ -34,7 +34,8 @@ Command is cli.Cli
 RunOptions is cli.Cli {
   inputs as "--set NAME=VALUE",
   secret_files as "--secret NAME=FILE",
-  secret_variables as "--secret-env NAME=VARIABLE"
+  secret_variables as "--secret-env NAME=VARIABLE",
+  log as "--log FILE"
 }
 
 // The command is only started once its script has passed the check.

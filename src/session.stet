@@ -57,7 +57,7 @@ pub type Session {
   // This is for the last wait that had phrases, unless one of them matched.
   lookout: Lookout? = none,
 
-  // Only the mirror and the tail get the text that the blotter has been over.
+  // Only the mirror and the tail get the text that this blotter has been over.
   pub readonly secrets: Secrets,
   blotter: Blotter,
 
