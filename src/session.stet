@@ -343,8 +343,6 @@ fn Session.write_answer(
 
   var first_size = 0
   loop {
-    invariant not has_begun()
-
     if tasks.is_canceled() { return false }
     if keys.is_empty() or @ending is not none { return true }
     first_size = @begin_answer(line, keys, is_secret) else return true
