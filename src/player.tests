@@ -216,6 +216,9 @@ fn drawn_script(waits: [DrawnWait]) -> CheckedScript? {
 fn outcome(script: CheckedScript, reads: [List<u8>], exits: Bool) -> (Text, Text) {
   var steps = List<ScriptStep>()
   for bytes in reads { steps.append([:stdout(bytes.utf8_lossy()), :sleep(100ms)]) }
+
+  // However its output is split, the command is still there for the answers that follow it.
+  if reads.is_empty() { steps.push(:sleep(100ms)) }
   if not exits { steps.push(:read_to_end) }
   Exec.register_once(this_program, exec.Script { steps })
   var session = Session.start("setup", []), ending = "done"

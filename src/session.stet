@@ -310,7 +310,7 @@ pub fn Session.type_keys(
     @idle(reaction_time)
   }
 
-  if @ending is not none { return }
+  if @has_ended() { return }
   if Exec.modes(@holder.terminal) is :ok(modes) {
     @line_size = line_size_after(@line_size, keys, modes) else fail TypingError.line_too_long
   }
@@ -325,6 +325,9 @@ pub fn Session.type_keys(
   if Exec.modes(terminal) is :ok(modes) and keys.has(modes.character(:susp)) { @holder.resume() }
 }
 
+// This counts an exit that no wait has seen yet. A service could still read what's typed after one.
+fn Session.has_ended(self) -> Bool { @ending is not none or @holder.has_ended() }
+
 // Returns false if the time is up or the task is canceled first.
 fn Session.write_answer(
   edit self,
@@ -336,6 +339,8 @@ fn Session.write_answer(
   claim @inbox.taken == old @inbox.taken
   claim if old @ending is not none { @ending == old @ending }
 
+  claim before Session.begin_answer(_, _, _, _) { last Holder.has_ended returned false }
+
   // An answer is only begun once, and no more of it is written until then.
   claim before Session.begin_answer(_, _, _, _) { not has_begun() }
   claim before write_unechoed(_, _) { has_begun() }
@@ -344,7 +349,7 @@ fn Session.write_answer(
   var first_size = 0
   loop {
     if tasks.is_canceled() { return false }
-    if keys.is_empty() or @ending is not none { return true }
+    if keys.is_empty() or @has_ended() { return true }
     first_size = @begin_answer(line, keys, is_secret) else return true
     if first_size > 0 { break }
     if Clock.monotonic() >= until { return false }
@@ -378,26 +383,19 @@ fn Session.begin_answer(edit self, line: Int, keys: [u8], is_secret: Bool) -> Si
   claim before write_piece(_, _, as_secret) { as_secret == is_secret }
   claim write_piece returned result
 
-  // There's one note, of the whole answer, just if a command that was running got some of it.
+  // There's one note, of the whole answer, just if the terminal took some of it.
   claim before RunLog.add_note(_, noted_line, noted_keys) {
     noted_line == line and noted_keys == keys
   }
 
-  claim RunLog.add_note.calls.size == Int(
-    result is some(count)
-      and count > 0
-      and old @log is not none
-      and not Holder.has_ended returned true
-  )
+  claim RunLog.add_note.calls.size
+    == Int(result is some(count) and count > 0 and old @log is not none)
 
   // The echo can't be read ahead of the note.
   claim never uses Net.read
 
-  // The terminal still takes keys after an exit that no wait has seen yet. This comes before the
-  // write, since the answer itself may end the command.
-  needs_note = @log is not none and not @holder.has_ended()
   size = try write_piece(@holder.terminal, keys, is_secret)
-  if size > 0 and needs_note and edit @log is some(log) { log.add_note(line, keys) }
+  if size > 0 and edit @log is some(log) { log.add_note(line, keys) }
   size
 }
 

@@ -95,6 +95,21 @@ test "nothing is typed if the run is interrupted during that delay" {
   expect Exec.stdin_of(0) == ""
 }
 
+test "an answer goes nowhere after an exit that no wait has seen yet, and isn't refused" {
+  (size, is_secret) = (each(1, max_line_size + 1), each(false, true))
+  Exec.register(this_program, Script {})
+  turn_echo_off()
+  var session = Session.start("setup", [])
+  session.type_keys(1, "a".repeat(size), 1s, is_secret)
+  expect Exec.stdin_of(0) == ""
+}
+
+fn turn_echo_off() {
+  var modes = exec.TerminalModes {}
+  modes.set([:echo], false)
+  Exec.terminal = modes
+}
+
 fn start_reader(modes: exec.TerminalModes) -> Session {
   Exec.register(this_program, Script { steps: [:read_to_end] })
   Exec.terminal = modes

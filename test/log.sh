@@ -54,6 +54,24 @@ play 3 'deadline 1s
   done' 'stty raw -echo; echo ready; sleep 60'
 expect_notes "$(wc -l < out)"
 
+# A service that reads on after the command's exit gets no answer without a note. In this mode,
+# `cat` ends whenever the terminal is quiet.
+cat > service <<'END'
+for _ in $(seq 600); do [ -e over ] || cat; done
+cat
+touch stopped
+END
+play 0 'wait for "ready"
+  top:
+  type "a"
+  retry top 300000 times else goto end
+  end:
+  done' 'stty raw -echo min 0 time 1; exec 3<&0; setsid sh service <&3 > got &
+  echo ready; until [ -s got ]; do sleep 0.01; done'
+touch over
+for _ in $(seq 600); do [ -e stopped ] || sleep 0.05; done
+expect_notes "$(wc -c < got)"
+
 # A long answer has one whole note, as soon as its typing begins.
 long_text=$(letters 300000)
 play 0 "wait for \"ready\\n\"
