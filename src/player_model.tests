@@ -76,7 +76,6 @@ type Model {
   max_held_size: Size,
   outcome: Outcome = Outcome {},
   used: Int = 0,
-  read_size: Int = 0,
   answers: List<Answer> = [],
   retries: List<Int> = [],
   has_seen_exit: Bool = false,
@@ -94,8 +93,11 @@ fn Model.masked(self, text: Str) -> Text { written(text, hidden_in(text, @secret
 fn Model.type_keys(edit self, keys: Str) {
   if @outcome.ms >= @command.exit_time { return }
   @outcome.typed.add(keys)
+
+  // All that the command has printed so far is read before an answer.
+  offset = @command.times.count(time => time <= @outcome.ms)
   if keys != "" {
-    @answers.push(Answer { offset: @read_size, line: @outcome.line, keys: keys.bytes })
+    @answers.push(Answer { offset, line: @outcome.line, keys: keys.bytes })
   }
 }
 
@@ -177,10 +179,6 @@ fn Model.step(edit self, draft: Draft, at: Int) -> Int {
     :pause(ms) => @outcome.ms += ms
     :compare(name, text, jump) => if @values[name] == @fill(text) { next = jump }
     :jump(jump) => next = jump
-  }
-
-  if draft.steps[at] is :wait(_, _) | :pause(_) {
-    @read_size = @command.times.count(time => time <= @outcome.ms)
   }
 
   @follow(next, at)

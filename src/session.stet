@@ -310,6 +310,8 @@ pub fn Session.type_keys(
     @idle(reaction_time)
   }
 
+  // An answer that's taken at once never waits, so a run of them would leave the output unread.
+  if @ending is none { _ = @receive(Clock.monotonic()) }
   if @has_ended() { return }
   if Exec.modes(@holder.terminal) is :ok(modes) {
     @line_size = line_size_after(@line_size, keys, modes) else fail TypingError.line_too_long

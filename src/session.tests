@@ -104,6 +104,17 @@ test "an answer goes nowhere after an exit that no wait has seen yet, and isn't 
   expect Exec.stdin_of(0) == ""
 }
 
+test "the output is received between answers, even if none of them has to wait" {
+  is_secret = each(false, true)
+  Exec.register(this_program, Script { steps: [:read_until("a"), :stdout("ok"), :read_to_end] })
+  turn_echo_off()
+  var session = Session.start("setup", [])
+  session.type_keys(1, "a", 1s, is_secret)
+  _ = tasks.sleep(1s)
+  session.type_keys(2, "b", 1s, is_secret)
+  expect session.inbox.unread() == "ok" and Exec.stdin_of(0) == "ab"
+}
+
 fn turn_echo_off() {
   var modes = exec.TerminalModes {}
   modes.set([:echo], false)
