@@ -87,6 +87,7 @@
 - The log is opened last, just before the command is started. If that can't be started, a log that
   was missing is left empty. A link to an ordinary file will do, and a refusal masks the log's name.
 - An answer counts as typed once the terminal has taken a byte of it, so an empty one has no note.
+  Output that's already waiting is read first, so it comes above the note.
 - A note's answer is masked before it's quoted. If a note falls inside a secret in the output, the
   part on each side is written as `[secret]`.
 - The log also gets what a command prints while it's being stopped, above the report. `--show` and

@@ -181,10 +181,11 @@ filter for control codes. That all of the terminal's output gets there is only t
 - If an answer names a secret and isn't `visible`, no part of it is written unless the terminal's
   echo was off when parley last looked. That it looks just before each write, and how long it waits,
   are only tested.
-- An answer's typing begins at most once. The log is then given exactly one note, with the whole
-  answer, before any more output is read. It's given none if the terminal took nothing, or if parley
-  found that the command had exited. The note's line and wording, and that it reaches the file in
-  that order, are only tested.
+- An answer's typing begins at most once, and only if the command was still running when parley last
+  looked. The log is given exactly one note if the terminal took any of it, and none otherwise. The
+  note has the whole answer, and comes before any more output is read. That parley looks just before
+  it types, the note's line and wording, and that it reaches the file in that order, are only
+  tested.
 - A step only goes back up by spending one of its retry's tries. That a whole run comes to an end is
   only tested.
 - `parley run` only exits with 0 if it followed a path through the script to `done`, and the command

@@ -304,6 +304,10 @@ pub fn Session.type_keys(
   claim if is_secret { Net.write never called }
   claim before Session.begin_answer(_, _, _, as_secret) { as_secret == is_secret }
 
+  // It's the whole answer that's begun, and so noted.
+  claim Session.write_answer.calls.size <= 1
+  claim before Session.begin_answer(_, _, begun_keys, _) { begun_keys == keys }
+
   if is_secret {
     @wait_for_echo_off(Clock.monotonic() + deadline)
   } else if Exec.modes(@holder.terminal) is :ok(modes) and modes.has(:echo) {
@@ -341,6 +345,7 @@ fn Session.write_answer(
   claim @inbox.taken == old @inbox.taken
   claim if old @ending is not none { @ending == old @ending }
 
+  // An answer is only begun if the command was still running at the last look.
   claim before Session.begin_answer(_, _, _, _) { last Holder.has_ended returned false }
 
   // An answer is only begun once, and no more of it is written until then.
