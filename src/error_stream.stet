@@ -15,6 +15,10 @@ pub type ErrorStream {
   unsent: List<u8> = [],
   skipped_size: Int = 0,
 
+  // A write that was refused is tried again as it was. A full pipe may take a few bytes from one
+  // of another size, which would pass for the reader's progress.
+  refused_size: Size? = none,
+
   // When the reader last took something, or last had nothing to take.
   last_progress: MonotonicTime,
 }
@@ -31,7 +35,9 @@ pub fn ErrorStream.add(edit self, text: [u8]) {
 // Whatever isn't written by then is kept for the next flush.
 pub fn ErrorStream.flush(edit self, until: MonotonicTime) {
   while not @unsent.is_empty() {
-    count = @write_some()
+    piece = @unsent.first_items(@refused_size else @unsent.size)
+    count = @write_some(piece)
+    @refused_size = if count == 0 { some(piece.size) } else { none }
     if count == 0 {
       is_late = Clock.monotonic() >= min(until, @last_progress + patience)
       if is_late or tasks.sleep(poll_interval) is not :woke { return }
@@ -48,13 +54,13 @@ pub fn ErrorStream.flush(edit self, until: MonotonicTime) {
 }
 
 // A failed write counts as done, since it's no reason to stop an installer halfway.
-fn ErrorStream.write_some(self) -> Size {
+fn ErrorStream.write_some(self, piece: [u8]) -> Size {
   connection = @connection else {
-    _ = Stderr.write(@unsent)
-    return @unsent.size
+    _ = Stderr.write(piece)
+    return piece.size
   }
 
-  if Net.write_some(connection, @unsent) is :sent(count) { count } else { @unsent.size }
+  if Net.write_some(connection, piece) is :sent(count) { count } else { piece.size }
 }
 
 // Gives the reader a last chance, even after a signal.

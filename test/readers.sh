@@ -47,6 +47,14 @@ expect_exit 0 --show -- sh -c "$installer" 2>&3
 "$PROGRAM" run script --show -- sh -c "$installer" 2>&1 | (sleep 0.5; cat) > shown
 (seq 300000; echo 'Name: ann') | cmp - shown
 
+# A stalled reader is waited for once, though a pipe's 16th page has room for each of these prompts.
+mkfifo nearly_full
+exec 5<> nearly_full
+dd if=/dev/zero of=nearly_full bs=64536 count=1 oflag=nonblock 2> /dev/null
+printf 'top:\nwait\non "? "\non exit 0 done\nsend ""\nretry top 20 times\n' > script
+installer='printf %04096d 0; for _ in $(seq 20); do printf "? "; read -r _; done'
+expect_exit 0 --show -- sh -c "$installer" 2>&5
+
 # A `print` that can't be delivered fails the run, and the script goes no further.
 printf 'deadline 500ms\nwait 10s for "ready"\nprint "x"\nsend "y"\ndone\n' > script
 installer='until [ -e closed ]; do sleep 0.1; done; echo ready; read -r answer && touch answered'
