@@ -156,42 +156,44 @@ says `couldn't write the log` on standard error, and the exit code is the same.
 
 ## What's proved, and what's tested
 
-Proved, for all inputs. Each proof starts from the parsed script, and from the bytes that reach the
-filter for control codes. That all of the terminal's output gets there is only tested.
+These are proved, for all inputs. The proofs start from the parsed script, and from the output that
+parley has read. Parsing, and that no output is lost in reading the terminal, are only tested.
 - A wait takes the phrase whose match ends earliest, and the first one written in a tie. It finds no
   match that isn't there, and misses none in the output that it had time to search. It only takes an
-  `exit` if no phrase is in the rest of the output. Turning a phrase and its values into a pattern
-  is only tested, as are that a wait doesn't give up early, and that it's the winner's action that's
-  taken.
-- Neither the plain text, nor a search's winner, nor where its match ends, nor what it captures
-  depends on how the output was split into reads. The lines that a long wait forgets are never ones
-  that a capture needs. That a capture holds the right text, under the right name, is only tested.
+  `exit` if no phrase is in the rest of the output. It's only tested that a phrase's values are
+  filled in correctly, that a wait doesn't give up early, and that the winner's action is taken.
+- How the output was split into reads never changes the plain text, which phrase wins, where its
+  match ends or what it captures. A long wait never forgets a line that a capture needs. That a
+  capture holds the right text, under the right name, is only tested.
 - Text that one match has used up is never offered to another, and the next wait starts just after
   it. No output is lost or repeated by a retry, a `pause`, a `print`, typing, or an `on timeout`
   that the script goes on from.
-- No wait hands the next more searched output than its limit, and none stops holding sooner. That
+- A wait that goes on from a timeout keeps the output that it has searched for the next wait, up to
+  a limit. It never passes on more, and never drops that output while it's within the limit. That
   the limit is 64 MB, and the memory that a run takes, are only tested.
 - The command is only started after its script has passed the check. In a script that passes, every
   label exists, and only a `retry` goes back up. On every path, each name is an input or a secret or
   is captured before it's used, the script doesn't run off its end, and nothing is typed or awaited
   after an `exit`, except the exit again. Nothing but `send` and `type` names a secret. That the
   check finds the other dead ends, and that it accepts a sound script, is only tested.
-- A script is never played with an input or a secret that has byte 0x7f, or one below 0x20 other
-  than a tab. That other values are accepted, and typed as they were given, is only tested.
+- A script is never played with an input or a secret that has a line break, or any other ASCII
+  control character but a tab. That other values are accepted is only tested.
 - If an answer names a secret and isn't `visible`, no part of it is written unless the terminal's
   echo was off when parley last looked. That it looks just before each write, and how long it waits,
   are only tested.
-- An answer's typing begins at most once, and only if the command was still running when parley last
-  looked. The log is given exactly one note if the terminal took any of it, and none otherwise. The
-  note has the whole answer, and comes before any more output is read. That parley looks just before
-  it types, the note's line and wording, and that it reaches the file in that order, are only
-  tested.
-- A step only goes back up by spending one of its retry's tries. That a whole run comes to an end is
-  only tested.
+- An answer is only begun if the command was still running when parley last looked. That it looks
+  just before it types, and that the answer is typed once, whole and as given, are only tested.
+- Each answer that's typed has exactly one note in the log, before its echo. Only part of that is
+  proved: when parley counts an answer as begun, it makes a note of the whole answer before it reads
+  any more output. It's only tested that this count agrees with what the terminal took, that no
+  second note is made later, and that the note reaches the file, in order and rightly worded.
+- The script only goes back up by spending one of a `retry`'s tries. That a whole run comes to an
+  end is only tested.
 - `parley run` only exits with 0 if it followed a path through the script to `done`, and the command
   has exited and wasn't killed. The command's code is one that each `exit` case on that path
-  accepts, or 0 if there was none. `--help` exits with 0 too. That it's refused after a command is
-  only tested, as is that the holder ends just as the command did.
+  accepts, or 0 if there was none. It's only tested that each `if` goes the right way, and that the
+  code which parley sees is the command's own. `--help` exits with 0 too, and that it's refused
+  after a command is only tested.
 
 Only tested:
 - What the check accepts, against a slow model that follows every path. The generated scripts have
