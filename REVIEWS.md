@@ -97,3 +97,91 @@ other three, so README.md now says less about notes:
 - `write_piece` gives a count that's one too low, so a one-byte answer is repeated with no note.
 - `write_answer` adds a second note.
 - `write_answer` types the answer again from its start, after the first piece.
+
+## 2027-01-07, at 36f654b
+
+The code is the same as above, so those bugs are still open. This review looked elsewhere.
+
+### Bugs, worst first
+
+**1. If an installer prints through `tee`, its last output is lost, and a run with an error can
+succeed.**
+
+    printf '%s\n' wait 'on "ERROR: {?why}\n" fail "{why}"' 'on exit 0 done' > s.parley
+    parley run s.parley --log run.log -- bash -c 'exec > >(tee install.log) 2>&1
+      seq -f "unpacking file %g" 5000; echo "ERROR: the database was not migrated"'
+
+- Right: exit 1, with `failed: the database was not migrated`. The installer printed that before it
+  exited, a person at the terminal sees it, and NOTES.md says that "a phrase that was printed before
+  the command exited wins over the exit". `exec > >(tee …)` is a common way to begin an installer.
+- Seen: exit 0 with no warning, in 85 of 100 runs, and exit 1 in the rest. In one, run.log ended with
+  `unpacking file 2513` and `[done]`, while install.log ended with the error. With 1,000 lines, all
+  100 runs gave 1, so a script that passes a small trial can still miss an error.
+- A good install fails in the same way. With `Installed version 2.4` as the last line, a wait for it
+  gave exit 4 in 46 of 50 runs. It took no flood where a `while read` loop put the time on each line:
+  two lines of output gave exit 4 in 50 of 50.
+- README.md says that what the command started "doesn't hold up the run", and that has to stay true
+  of a service. But no limit there says that the installer's own output can be lost.
+
+**2. An installer that's started by a wrapper doesn't get its two seconds to clean up.**
+
+    printf '%s\n' "trap 'sleep 0.3; rm lock; exit 1' TERM" 'touch lock; sleep 20 & wait' > install.sh
+    printf '%s\n' 'wait 500ms for "never"' done > s.parley
+    parley run s.parley -- sh -c 'sh install.sh; echo finished'; sleep 3; ls lock
+
+- Right: `lock` is gone. README.md says that the command gets SIGTERM, "and two seconds later it's
+  killed with all that it started". It is gone with `-- sh install.sh`, and if `timeout 0.5` stops
+  the same wrapper.
+- Seen: the installer starts to clean up and is ended by a SIGHUP within milliseconds, so `lock` is
+  left, every time. The report doesn't say so. It's the same under `flock`, Python's `subprocess.run`
+  or `| cat`, for an installer in Python, and when parley is stopped by SIGINT or SIGTERM.
+- test/process.sh has this case, but its child begins with `trap "" HUP`.
+
+**3. A service can lose its terminal, although the command exited by itself.** This one is minor,
+since it takes a failed run that's behind with its output.
+
+    printf '%s\n' 'pause 3s' wait \
+      'on "WARNING: the licence has expired, and has to be renewed" fail "renew it"' \
+      'on exit 0 done' > s.parley
+    parley run s.parley -- bash -c '(sleep 10; echo tick && touch alive) &
+      sleep 3.3 & seq -f "compiling module %g" 500000
+      echo "WARNING: the licence has expired, and has to be renewed"; wait $!'
+    sleep 6; ls alive
+
+- Right: exit 1, and `alive` is made. The command exits at 3.3 s, and the run fails at about 6 s.
+  README.md says that what it started then lives on, and that a sink takes what a service prints.
+- Seen: there's no sink, the service's `echo` fails, and `alive` isn't made, in 3 of 3 runs. With
+  `sleep 2.5`, so that the command exits during the pause, all is well.
+
+### For the owner to decide
+- **Rule 12 only covers parley's own terminal.** `script -c` keeps that one's echo off, and passes
+  the keys to a second terminal, as `ssh -t` would. So a secret without `visible` was typed at a
+  prompt that echoes. Parley masked its own copy, but `script`'s record had `hunter2` in the clear.
+  A prompt that turns the echo off 10 ms late, with a flush, lost the secret and stalled. Without
+  `script`, the first was refused and the second worked. README.md's limits don't name this.
+- **`came too late` can blame a prompt that came early.** After 12 MB of output, a prompt came at
+  1.4 s, during `pause 5s`. Then `wait 100ms` timed out before it had searched that far, and went on
+  to `pause 5s` and `fail`. The report said `came too late`, with nothing about the time to search.
+  An earlier ticket asks for those words whenever the phrase is there whole, but README.md says that
+  after a flood "the report then says so".
+- **A readline prompt that's wider than the terminal loses its start,** since TERM is `dumb`. With
+  97 characters, bash and Python printed only the last 51, so a wait for the first words stalled.
+  `env TERM=xterm` cured it for bash.
+- **A tab in a value, which rule 9 allows, completes a file name at a readline prompt.** In a folder
+  with the file `pw`, the value `p`, tab, `z` reached `read -e` as `pw z`, and the run exited with 0.
+- A byte order mark at the start of a secret's file is typed as part of the password. Of two `--log`
+  options, the first is silently ignored. The command gets no variable that starts with `STET_`.
+
+### Tried, with nothing wrong
+- 2,291 random scripts that pass the check, on real terminals, against a model in Python: winners,
+  captures over several lines, and masking in `print`, `--show` and the log. The output had UTF-8,
+  colors, titles and links, and was written a byte at a time, in threes or whole.
+- Real commands: the Python, Node and SQLite prompts, openssl, gpg, `more`, `rm -i` on 100 files, a
+  job of an interactive bash, and a command that closes its streams and opens `/dev/tty`.
+- Secrets from a named pipe with a late writer or none, `<(…)`, links and odd paths. Scripts from a
+  pipe, with CRLF, replaced during the run, and with 31 odd or wrong forms.
+- Parley with signals ignored or blocked, low limits, no PATH, a deleted folder, 100,000 arguments,
+  and its output on a socket, a terminal or a pipe that doesn't block. It leaves standard input unread.
+- Three queued answers of 4,095 bytes, 200 runs at once, and a million captures and prints in 8 s.
+- The check takes 0.3 s for 500 prompts with a capture each, 5 s for 2,000 and 71 s for 8,000. That's
+  quadratic, but far past a real script.
