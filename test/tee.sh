@@ -1,0 +1,40 @@
+#!/bin/sh
+# Tests output that reaches the terminal after the command's exit, as through `tee`.
+set -eu
+
+fail() { echo "$1: $(head -c 2000 err)"; exit 1; }
+
+# Plays the lines $2 against the bash code $3, and checks that the exit code is $1.
+play() {
+  expected=$1
+  printf '%s\n' "$2" > script
+  installer=$3
+  shift 3
+  code=0
+  "$PROGRAM" run script "$@" -- bash -c "$installer" > out 2> err || code=$?
+  [ "$code" = "$expected" ] || fail "$installer: expected exit code $expected, but got $code"
+}
+
+expect_report() { grep -qF -- "$1" err || fail "expected '$1'"; }
+
+watchful='wait 1m
+  on "ERROR: {?why}\n" fail "{why}"
+  on exit 0 done'
+unpack() { echo "seq -f 'unpacking file %g' $1; echo 'ERROR: not migrated'"; }
+
+# An error that's still on its way wins over the exit.
+for _ in $(seq 20); do
+  play 1 "$watchful" "exec > >(tee install.log) 2>&1; $(unpack 5000)"
+  expect_report 'failed: not migrated'
+done
+play 1 "$watchful" "exec > >(sleep 0.1; tee install.log) 2>&1; $(unpack 50)"
+expect_report 'failed: not migrated'
+
+# A service that keeps printing isn't waited for.
+play 0 'wait 8s
+  on "LATE" fail "the service held up the run"
+  on exit 0
+  print "ok"
+  done' '(for i in $(seq 50); do echo tick; sleep 0.1; done; echo LATE) & echo $! > pid'
+kill "$(cat pid)" || fail "the service didn't live on"
+[ "$(cat out)" = ok ] || fail "the script didn't go on"
