@@ -7,7 +7,7 @@ import system { FakeDisk, FakeStdout }
 import tasks
 import ./check
 import ./drafts { Choice, Draft, Jump, captured_in, with_stars }
-import ./holder { this_program }
+import ./fake_command { prepare_command }
 import ./log_model { Answer, expected_log }
 import ./mask { Secrets }
 import ./mask_model { hidden_in, hidden_in_output, written }
@@ -23,22 +23,51 @@ import ./template { Values }
 with Exec, Scripts = FakeExec.new(), Net = FakeStreams.new(), Stdout, Console = FakeStdout.new()
 with Fs, Disk, FileInfo, FileControl = FakeDisk.new()
 
-// What a command prints and when, in milliseconds, and when and how it exits.
-data Command { output: Text, times: List<Int>, exit_time: Int, code: Int }
+// What a command prints and when, in milliseconds, and when and how it exits. Something that it has
+// started may go on printing after that, and keep the terminal open until `close_time`.
+data Command { output: Text, times: List<Int>, exit_time: Int, close_time: Int, code: Int }
 
 fn draw_command(edit rng: Rng) -> Command {
   var output = "", times = List<Int>(), now = 0
   for _ in 0..rng.below(30) {
     if rng.chance(0.3) { now += 1000 * rng.between(1, 3) }
-    output.push("aaabbb\n\nc".bytes[rng.below(9)])
+    output.push(draw_byte(edit rng))
     times.push(now)
   }
 
   exit_time = now + 500 + if rng.chance(0.2) { 3_600_000 } else { 1000 * rng.below(4) }
-  Command { output, times, exit_time, code: Int(rng.chance(0.3)) }
+  var close_time = exit_time
+  if rng.chance(0.6) {
+    // No sum of these steps is just at one of the limits.
+    now = exit_time + 300
+    for _ in 0..rng.below(20) {
+      output.push(draw_byte(edit rng))
+      times.push(now)
+      if rng.chance(0.6) {
+        now += if rng.chance(0.1) { 600 } else { 300 }
+      }
+    }
+
+    close_time = now + if rng.chance(0.5) { 3_600_000 } else { 100 }
+  }
+
+  Command { output, times, exit_time, close_time, code: Int(rng.chance(0.3)) }
 }
 
-fn Command.script(self) -> exec.Script {
+fn draw_byte(edit rng: Rng) -> u8 { "aaabbb\n\nc".bytes[rng.below(9)] }
+
+// When the reading is over, unless a wait's deadline comes first.
+fn Command.reading_end(self) -> Int {
+  var quiet_since = @exit_time
+  for time in @times {
+    if quiet_since < time < quiet_since + 500 { quiet_since = time }
+  }
+
+  min(@close_time, min(quiet_since + 500, @exit_time + 2000))
+}
+
+// Sets up the next session's command. The result is what has its terminal open.
+fn Command.prepare(self) -> exec.Child {
   var steps = List<ScriptStep>(), now = 0, start = 0
   for times in @times.chunks_by(time => time) {
     text = @output[start..start + times.size].replace("\n", "\r\n")
@@ -47,8 +76,8 @@ fn Command.script(self) -> exec.Script {
     start += times.size
   }
 
-  steps.push(:sleep(Duration.from_ms(@exit_time - now)))
-  exec.Script { steps, code: @code }
+  steps.push(:sleep(Duration.from_ms(@close_time - now)))
+  prepare_command(Duration.from_ms(@exit_time), steps, @code)
 }
 
 type End = done | stalled | too_much_output | exited(Int) | out_of_retries | gave_up(Text)
@@ -74,6 +103,7 @@ type Model {
   values: Map<u8, Text>,
   secrets: List<List<u8>>,
   max_held_size: Size,
+  reading_end: Int,
   outcome: Outcome = Outcome {},
   used: Int = 0,
   answers: List<Answer> = [],
@@ -90,12 +120,17 @@ fn Model.fill(self, text: Str) -> Text {
 
 fn Model.masked(self, text: Str) -> Text { written(text, hidden_in(text, @secrets)).utf8_lossy() }
 
+// How much output has been read by that time.
+fn Model.size_at(self, ms: Int) -> Int {
+  @command.times.count(time => time <= min(ms, @reading_end))
+}
+
 fn Model.type_keys(edit self, keys: Str) {
   if @outcome.ms >= @command.exit_time { return }
   @outcome.typed.add(keys)
 
   // All that the command has printed so far is read before an answer.
-  offset = @command.times.count(time => time <= @outcome.ms)
+  offset = @size_at(@outcome.ms)
   if keys != "" {
     @answers.push(Answer { offset, line: @outcome.line, keys: keys.bytes })
   }
@@ -104,7 +139,7 @@ fn Model.type_keys(edit self, keys: Str) {
 // Returns the choice that's taken.
 fn Model.wait(edit self, ms: Int, choices: [Choice]) -> Int {
   until = @outcome.ms + ms
-  arrived = @command.times.count(time => time <= until)
+  arrived = @size_at(until)
   var missed = List<(Int, Pattern)>()
   for end in @used..=arrived {
     text = @command.output.bytes[@used..end]
@@ -135,7 +170,8 @@ fn Model.wait(edit self, ms: Int, choices: [Choice]) -> Int {
     return index
   }
 
-  @outcome.ms = max(@outcome.ms, @command.exit_time)
+  @reading_end = min(@reading_end, until)
+  @outcome.ms = max(@outcome.ms, @reading_end)
   @has_seen_exit = true
   code = @command.code
   choices.find_where(choice => choice.trigger == :exit(none) or choice.trigger == :exit(code))
@@ -186,7 +222,7 @@ fn Model.step(edit self, draft: Draft, at: Int) -> Int {
 
 // Compares the missed phrases with all the output from the last match to the failure.
 fn Model.compare_misses(edit self) {
-  text = @command.output.bytes[@used..@command.times.count(time => time <= @outcome.ms)]
+  text = @command.output.bytes[@used..@size_at(@outcome.ms)]
   @outcome.late_line = @first_missed_in(text)
   for (line, pattern) in @missed {
     var tracker = Tracker(pattern)
@@ -220,7 +256,14 @@ fn secrets_of(draft: Draft) -> List<List<u8>> {
 
 fn finished_model(draft: Draft, command: Command, max_held_size: Size = 64 << 20) -> Model {
   values = Map.of_pairs(given_values(draft))
-  var model = Model { command, values, secrets: secrets_of(draft), max_held_size }
+  var model = Model {
+    command,
+    values,
+    secrets: secrets_of(draft),
+    max_held_size,
+    reading_end: command.reading_end(),
+  }
+
   var at = 0
   loop {
     at = model.step(draft, at) catch end {
@@ -269,7 +312,8 @@ fn real_outcome(
   max_held_size: Size = 64 << 20,
   take log: RunLog? = none,
 ) -> Outcome {
-  Exec.register_once(this_program, command.script())
+  writer_index = Exec.calls.size
+  _writer = command.prepare()
   checked = check.load(draft.source())
   (start, printed_before) = (Clock.monotonic(), Stdout.out.size)
   var session = start_with_echo_off(draft, max_held_size, log), outcome = Outcome {}
@@ -285,7 +329,7 @@ fn real_outcome(
   outcome = Outcome {
     ..outcome,
     ms: (Clock.monotonic() - start).ms(),
-    typed: Exec.stdin_of(Exec.calls.size - 1),
+    typed: Exec.stdin_of(writer_index),
     printed: Stdout.out[printed_before..].utf8_lossy(),
   }
 
@@ -330,8 +374,15 @@ test "a log has what the model says, and changes nothing else about a run" (seed
     log = RunLog.open("log", Secrets { values: model.secrets })
     expect (real_outcome(draft, command, log: log), case) == (model.outcome, case)
 
-    output = command.output[..command.times.count(time => time <= model.outcome.ms)]
-    hidden = hidden_in_output(output, model.secrets)
+    // After an exit, the log gets the rest of the output even if the run has failed.
+    ms = model.outcome.ms
+    output =
+      command.output[..model.size_at(if ms < command.exit_time { ms } else { model.reading_end })]
+    var hidden = hidden_in_output(output, model.secrets)
+    for at, is_hidden in hidden_in_output(output[..model.size_at(ms)], model.secrets) {
+      if is_hidden { hidden[at] = true }
+    }
+
     ending = if model.outcome.end is :done { "[done]" } else { "report" }
     expected = expected_log(output, hidden, model.answers, model.secrets, ending)
     expect (io.read_text("log"), case) == (expected.utf8_lossy(), case)
@@ -345,7 +396,7 @@ test "wherever a run is cut off, it has read all that the command printed before
   checked = check.load(draft.source())
   for seconds in 0..8 {
     command = draw_command(edit rng)
-    Exec.register_once(this_program, command.script())
+    _writer = command.prepare()
     start = Clock.monotonic()
     var session = start_with_echo_off(draft)
     tasks.limit_waits(1s * seconds + 250ms, () => {
@@ -354,7 +405,7 @@ test "wherever a run is cut off, it has read all that the command printed before
 
     ms = (Clock.monotonic() - start).ms()
     tail = session.final_tail()
-    expect tail.output_size >= command.times.count(time => time < ms)
+    expect tail.output_size >= finished_model(draft, command).size_at(ms - 1)
     output = command.output[..tail.output_size]
     masked = written(output, hidden_in_output(output, secrets_of(draft))).utf8_lossy()
     lines = masked.lines().filter(line => line != "")

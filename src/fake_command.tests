@@ -1,0 +1,16 @@
+// A fake command whose terminal can outlast it, as one does if a `tee` or a service has it open.
+import exec { FakeExec, Script, ScriptStep, Scripts }
+import ./holder { this_program }
+
+with Exec, Scripts = FakeExec.new()
+
+// The next session's command exits after `lifetime`. Its terminal belongs to the child that's
+// returned, which takes the `steps` and then closes it.
+pub fn prepare_command(lifetime: Duration, steps: [ScriptStep], code: Int = 0) -> exec.Child {
+  Exec.register_once("writer", Script { steps })
+  streams = exec.Start { input: :terminal, output: :terminal, error: :terminal }
+  :started(writer) = exec.start(exec.any_program("writer"), streams) else panic("it has a script")
+  Exec.stream.answer_next(Exec.stream(writer, :input))
+  Exec.register_once(this_program, Script { steps: [:sleep(lifetime)], code })
+  writer
+}
