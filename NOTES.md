@@ -24,6 +24,8 @@
 14. Unless a write to the log fails, each answer that's typed has exactly one note there, which
     comes before its echo.
 15. Keeping a log never changes what's matched, captured, typed or printed.
+16. Output that comes within README.md's limits after the exit wins over the exit, and a service
+    delays a run by two seconds at most.
 
 ## Other rules
 - The terminal has 80 columns and 24 rows, and TERM is `dumb`. For another, run `env TERM=… COMMAND`.
@@ -59,6 +61,10 @@
   `on timeout fail` and `on timeout done` don't go on, so they hold nothing and have no such limit.
 - The output is also read during a `pause`, a `print` or typing. Once 16 MB is waiting to be
   searched, the command is held up until the next wait.
+- The times after an exit count from when parley notices it. The first 256 KB are then read however
+  far behind the search or `--show` is, and any more is held up like the command's own output.
+- Only a wait's deadline or a signal cuts that reading short. If the run fails meanwhile, the rest
+  goes to `--show` and the log, but isn't in the report.
 - No `exit` case accepts a command that was killed by a signal, and all that it started is killed.
 - What the terminal suspends, as by Ctrl-Z, gets SIGCONT after 50 ms, since nobody can type `fg`.
 - An answer for a command that has already exited goes nowhere, and the next wait sees the exit.

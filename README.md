@@ -54,8 +54,13 @@ such as `came too late: "Overwrite? " (line 2)` in place of the nearest miss.
 | 4 | The command exited when or how the script didn't expect. |
 
 When a run fails or is interrupted, a command that's still running gets SIGTERM, and two seconds
-later it's killed with all that it started. If the command exits by itself, what it started lives
-on, as it would from an interactive shell, and doesn't hold up the run.
+later it's killed with all that it started.
+
+If the command exits by itself, what it started lives on, as it would from an interactive shell.
+That may be a `tee` with the last of the output, so parley goes on reading until nothing has the
+terminal open, it has been quiet for half a second, or two seconds have passed since the exit. That
+output counts as printed before the exit, but nothing is typed in answer to it. A wait's deadline
+cuts the reading short, and the wait then sees the exit.
 
 You may see two helpers in the process list. `parley: holder` is the command's parent, and stands in
 for the shell. If a service still has the terminal open after the run, `parley: sink` throws away
@@ -200,7 +205,7 @@ Only tested:
   every kind of line, three names and up to nine labels.
 - Whole runs of those scripts, against a slow model: what's typed and printed, how long the run
   takes, how and on which line it ends, which phrases it missed, and which came too late. That
-  covers `if`, retries and deadlines on a simulated clock, with the echo off.
+  covers `if`, retries, deadlines and output after the exit, on a simulated clock with the echo off.
 - What a capture holds, and the nearest miss's count of edits, both against slow models, and that
   the miss's quote is as close as that count.
 - The delay before an answer that would be echoed, and the refusal of a line that's too long.
@@ -228,6 +233,9 @@ Only tested:
   some other way, as from a capture or an input, is typed like any other, and its echo is masked.
 - A command can turn the echo back on just after parley has looked, or before the terminal has taken
   in all that was typed. What's echoed then is masked like any other output.
+- Output that comes over two seconds after the exit, or after half a second of quiet since it, is
+  never seen, even if it's an error. A service that keeps the terminal open delays the run by that
+  half second, or by up to the two seconds if it prints, and its output can match a phrase.
 - A capture has no size limit. A wait with one holds the lines that it could be in, even past 64 MB,
   so one endless line keeps growing until the deadline.
 - Output is scanned at a few MB a second. A wait holds only the last lines that it needs, but one

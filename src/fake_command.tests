@@ -12,5 +12,8 @@ pub fn prepare_command(lifetime: Duration, steps: [ScriptStep], code: Int = 0) -
   :started(writer) = exec.start(exec.any_program("writer"), streams) else panic("it has a script")
   Exec.stream.answer_next(Exec.stream(writer, :input))
   Exec.register_once(this_program, Script { steps: [:sleep(lifetime)], code })
+
+  // This plays the sink, so that each call of `Exec` has a child.
+  Exec.register(this_program, Script {})
   writer
 }

@@ -6,6 +6,7 @@ import tasks
 import ./error_stream { ErrorStream }
 import ./holder { Ending, Holder }
 import ./inbox { Inbox }
+import ./linger { Linger }
 import ./lookout { Lookout, Miss }
 import ./mask { Blotter, Labeler, Secrets }
 import ./pattern { Pattern }
@@ -74,7 +75,10 @@ pub type Session {
   // The last of the plain text, for a report.
   tail: Tail = Tail(),
 
-  // Once this is set, all that the command wrote has been received.
+  // This is set from the command's exit until the terminal is no longer read.
+  linger: Linger? = none,
+
+  // Once this is set, all the output that counts as the command's has been received.
   pub readonly ending: Ending? = none,
 }
   // All that has gone through the filter is in the inbox once, even if it came between waits.
@@ -169,7 +173,9 @@ pub fn Session.wait_for(
     // An earlier wait may have left more than this one has time for.
     if @inbox.unread_size() > 0 {
       if Clock.monotonic() - until >= overtime { break }
+      if @ending is none and @reads_ahead() { _ = @receive(Clock.monotonic()) }
     } else {
+      if @ending is none and not is_in_time { @stop_lingering() }
       if @ending is not none or not is_in_time { break }
       is_in_time = @receive(until)
     }
@@ -212,8 +218,16 @@ pub fn Session.idle(edit self, time: Duration) {
   claim if old @ending is not none { @ending == old @ending }
 
   until = Clock.monotonic() + time
-  @keep_receiving(until)
+  @receive_to_end(until)
   if @ending is not none { _ = tasks.sleep(max(until - Clock.monotonic(), 0s)) }
+}
+
+// Returns once all the output has been received, the time is up or the task is canceled.
+fn Session.receive_to_end(edit self, until: MonotonicTime) {
+  claim @inbox.taken == old @inbox.taken
+  claim if old @ending is not none { @ending == old @ending }
+
+  while @ending is none and tasks.yield_now() and @receive(until) {}
 }
 
 // Returns once the command ends, the time is up or the task is canceled.
@@ -221,7 +235,7 @@ fn Session.keep_receiving(edit self, until: MonotonicTime) {
   claim @inbox.taken == old @inbox.taken
   claim if old @ending is not none { @ending == old @ending }
 
-  while @ending is none and tasks.yield_now() and @receive(until) {}
+  while not @has_ended() and tasks.yield_now() and @receive(until) {}
 }
 
 // Waits until there's output, the command ends or the time is up, and adds any output to the inbox
@@ -235,22 +249,33 @@ fn Session.receive(edit self, until: MonotonicTime) -> Bool {
   // The last call may have been canceled before it had shown everything.
   @show([], until)
 
-  // The exit is watched by itself, since a daemon can keep the terminal open long after it.
   var raw = List<u8>()
-  has_room = @inbox.unread_size() < max_unread_size
-  time_left = max(until - Clock.monotonic(), 0s)
+  has_room = @inbox.unread_size() < max_unread_size or @reads_ahead()
+  has_lingered = @linger is not none
 
   // On a busy machine, the quiet time may be over before the wait has even looked for the exit.
-  has_work = (@lookout?.has_work() else false) and not @holder.has_ended()
-  @ending = tasks.limit_waits(if has_work { min(time_left, quiet_time) } else { time_left }, () => {
-    if not has_room { return @holder.wait_for_end() }
-    tasks.race(() => read_once(@holder.terminal, edit raw), () => @holder.wait_for_end()).1
-  })
+  has_work = (@lookout?.has_work() else false) and (has_lingered or not @holder.has_ended())
+  var is_closed = @wait_for_output(
+    if has_work { min(until, Clock.monotonic() + quiet_time) } else { until },
+    has_room,
+    edit raw,
+  )
 
-  is_in_time = Clock.monotonic() < until
+  now = Clock.monotonic()
+  is_in_time = now < until
   is_quiet = has_work and raw.is_empty()
-  if @ending is not none or (has_room and (is_quiet or not is_in_time)) {
-    drain(@holder.terminal, edit raw)
+  may_be_over = @linger is some(linger) and (not has_lingered or now >= linger.end())
+  if may_be_over or (has_room and (is_quiet or not is_in_time)) {
+    is_closed = drain(@holder.terminal, edit raw)
+  }
+
+  var show_until = until
+  if edit @linger is some(linger) {
+    linger.count_output(raw.size, now)
+
+    // A service mustn't delay the run any longer by what it has left for the mirror's reader.
+    if now >= linger.limit() { show_until = now }
+    if is_closed or now >= linger.end() { @stop_lingering() }
   }
 
   text = @filter.clean(raw)
@@ -258,7 +283,7 @@ fn Session.receive(edit self, until: MonotonicTime) -> Bool {
   if edit @log is some(log) { log.add_output(text) }
   blotted = @blotter.add(text)
   @tail.add(blotted)
-  @show(blotted, until)
+  @show(blotted, show_until)
   if edit @lookout is some(lookout) {
     lookout.add(text)
     if is_quiet and is_in_time { lookout.compare_batch() }
@@ -267,10 +292,47 @@ fn Session.receive(edit self, until: MonotonicTime) -> Bool {
   is_in_time
 }
 
+// Waits for one read if there's room for it, and notes an exit. Returns true if it finds the
+// terminal closed for good.
+fn Session.wait_for_output(
+  edit self,
+  until: MonotonicTime,
+  has_room: Bool,
+  edit raw: List<u8>,
+) -> Bool {
+  time_left = max(min(until, @linger?.end() else until) - Clock.monotonic(), 0s)
+  if @linger is none {
+    // The exit is watched by itself, since a daemon can keep the terminal open long after it.
+    ending = tasks.limit_waits(time_left, () => {
+      if not has_room { return @holder.wait_for_end() }
+      tasks.race(() => read_once(@holder.terminal, edit raw), () => @holder.wait_for_end()).1
+    })
+
+    @linger = ending.map(how => Linger(how, Clock.monotonic()))
+  } else if has_room {
+    return tasks.limit_waits(
+      time_left,
+      () => Net.read(@holder.terminal, edit raw, read_size),
+    ) is :closed | :malformed
+  } else {
+    _ = tasks.sleep(time_left)
+  }
+
+  false
+}
+
+fn Session.reads_ahead(self) -> Bool { @linger?.reads_ahead() else false }
+
+fn Session.stop_lingering(edit self) { @ending = @linger.take()?.ending }
+
 fn Session.show(edit self, blotted: [u8], until: MonotonicTime) {
   edit mirror = @mirror else return
   mirror.add(@mirror_labeler.add(blotted))
-  mirror.flush(until)
+  mirror.flush(match @linger {
+    some(linger) if linger.reads_ahead() => Clock.monotonic()
+    some(linger) => min(until, linger.limit())
+    none => until
+  })
 }
 
 // A terminal reads as closed while nobody has it open, but the command may open /dev/tty again.
@@ -280,11 +342,14 @@ fn read_once(terminal: net.ConnId, edit raw: List<u8>) {
   }
 }
 
-fn drain(terminal: net.ConnId, edit raw: List<u8>) {
+// Returns true if nothing has the terminal open.
+fn drain(terminal: net.ConnId, edit raw: List<u8>) -> Bool {
   while raw.size < max_drain_size {
-    :ok(count) = Net.read_some(terminal, edit raw, read_size) else return
-    if count == 0 { return }
+    :ok(count) = Net.read_some(terminal, edit raw, read_size) else return true
+    if count == 0 { break }
   }
+
+  false
 }
 
 // Keys for a command that has ended go nowhere, as a person's would, and the next wait reports the
@@ -323,7 +388,7 @@ pub fn Session.type_keys(
 
   terminal = @holder.terminal
   is_finished = @write_answer(line, keys, is_secret, Clock.monotonic() + deadline)
-  if not is_finished and @ending is none {
+  if not is_finished and not @has_ended() {
     if is_secret and not is_echo_off(terminal) { fail TypingError.echo_stayed_on }
     fail TypingError.not_reading
   }
@@ -412,7 +477,7 @@ fn Session.wait_for_echo_off(edit self, until: MonotonicTime) {
   claim if old @ending is not none { @ending == old @ending }
 
   terminal = @holder.terminal
-  while @ending is none and not is_echo_off(terminal) {
+  while not @has_ended() and not is_echo_off(terminal) {
     if Clock.monotonic() >= until or tasks.is_canceled() { fail TypingError.echo_stayed_on }
 
     // Nothing says when a terminal's modes change.
@@ -486,17 +551,28 @@ fn empties_line(key: u8, modes: TerminalModes) -> Bool {
 // Stops the command if it's still running, and shows the last of its output. Any log is ended with
 // the `report` of a run that failed. Returns why the log couldn't be written, if it couldn't.
 pub fn Session.close(take self, report: Str? = none) -> FsError? {
-  if @ending is none {
-    @stop()
-  } else if is_in_use(@holder.terminal) {
-    as_cleanup(() => @holder.leave_sink())
-  }
+  if @has_ended() { @leave() } else { @stop() }
 
   // The log comes first, so that the mirror's reader can't hold it up.
   log_failure = if @log.take() is some(log) { log.finish(report) } else { none }
   if edit @mirror is some(mirror) { mirror.add(@mirror_labeler.add(@blotter.rest())) }
   if take @mirror is some(mirror) { mirror.finish() }
   log_failure
+}
+
+// Takes the rest of an ended command's output, and leaves its services a terminal to write to.
+fn Session.leave(edit self) {
+  if @ending is none {
+    // A report has been made without this output, which mustn't uncover what that masked.
+    @blotter.mark_cut()
+    if edit @log is some(log) { log.mark_cut() }
+
+    // After a signal, this gets just what's already there.
+    _ = @receive(Clock.monotonic())
+    @receive_to_end(Clock.monotonic() + linger.max_time)
+  }
+
+  if is_in_use(@holder.terminal) { as_cleanup(() => @holder.leave_sink()) }
 }
 
 fn is_in_use(terminal: net.ConnId) -> Bool {
@@ -527,7 +603,7 @@ fn read_last_output(terminal: net.ConnId, run_filter: Filter, edit run_log: RunL
   }
 
   if edit run_log is some(log) {
-    drain(terminal, edit raw)
+    _ = drain(terminal, edit raw)
     log.add_output(filter.clean(raw))
   }
 }

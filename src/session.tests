@@ -1,4 +1,6 @@
 import exec { FakeExec, FakeStreams, Script, Scripts }
+import sim
+import ./fake_command { prepare_command }
 import ./holder { this_program }
 import ./samples { starred }
 
@@ -142,4 +144,40 @@ test "an interruption ends the wait for the echo" {
     () => session.type_keys(1, "y", 1h, is_secret: true),
   ) fails :echo_stayed_on
   expect Clock.monotonic() - start == 1s and Exec.stdin_of(0) == ""
+}
+
+test "what comes after the exit is read in time, however far behind the search is" {
+  sim.set_max_delay(0ms)
+  backlog = "x".repeat(max_unread_size)
+  late: List<exec.ScriptStep> = [:stdout("y".repeat(100_000)), :sleep(400ms), :stdout("END")]
+  _writer = prepare_command(1s, [:stdout(backlog), :sleep(1200ms)] + late + [:sleep(1h)])
+  var session = Session.start("setup", [])
+  session.idle(1m)
+  expect session.ending == :exited(0) and session.inbox.unread().ends_with("yEND")
+}
+
+test "a long answer is broken off at the exit, though a service goes on reading" {
+  sim.set_max_delay(0ms)
+  _writer = prepare_command(1s, [:sleep(1200ms), :read_until("!"), :sleep(1h)])
+  var session = Session.start("setup", [])
+  session.type_keys(1, "a".repeat(200_000) + "!", 1m)
+  session.idle(1m)
+  expect Exec.stdin_of(0).starts_with("a") and not Exec.stdin_of(0).contains("!")
+}
+
+test "a secret doesn't wait for the echo after the exit, and isn't typed" {
+  sim.set_max_delay(0ms)
+  _writer = prepare_command(1s, [:read_to_end])
+  Exec.terminal = exec.TerminalModes {}
+  var session = Session.start("setup", [])
+  session.type_keys(1, "y", 1200ms, is_secret: true)
+  expect Exec.stdin_of(0) == ""
+}
+
+test "services get a sink and no signal, even if no wait has seen the exit" {
+  _writer = prepare_command(1s, [:sleep(1h)])
+  session = Session.start("setup", [])
+  _ = tasks.sleep(2s)
+  _ = session.close("report")
+  expect Exec.signals.is_empty() and Exec.start_settings.last()?.argv0 == "parley: sink"
 }

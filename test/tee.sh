@@ -38,3 +38,34 @@ play 0 'wait 8s
   done' '(for i in $(seq 50); do echo tick; sleep 0.1; done; echo LATE) & echo $! > pid'
 kill "$(cat pid)" || fail "the service didn't live on"
 [ "$(cat out)" = ok ] || fail "the script didn't go on"
+
+milliseconds() { echo $(($(date +%s%N) / 1000000)); }
+
+# As `play`, for a run that has to take less than $1 milliseconds.
+play_within() {
+  limit=$1
+  shift
+  started=$(milliseconds)
+  play "$@"
+  [ $(($(milliseconds) - started)) -lt "$limit" ] || fail "$3: took over $limit ms"
+}
+
+# Nor is one that floods the terminal, or a silent one. A deadline cuts the reading short.
+play_within 3500 0 "$watchful" 'timeout 6 yes & echo $! > pid'
+kill "$(cat pid)" || fail "the service didn't live on"
+play_within 1900 0 "$watchful" 'sleep 6 & echo $! > pid'
+kill "$(cat pid)"
+play_within 1900 0 'wait 700ms
+  on timeout fail "timed out"
+  on exit 0 done' '(for _ in $(seq 50); do echo tick; sleep 0.1; done) & echo $! > pid'
+kill "$(cat pid)"
+
+# Nothing is lost to a slow reader of --show, which takes 20 KB a second here.
+printf '%s\n' "$watchful" > script
+slow_tee='exec > >(sleep 0.1; seq 30000; cat)'
+"$PROGRAM" run script --show --log log -- bash -c "$slow_tee; $(unpack 1)" 2>&1 |
+  while [ "$(head -c 2000 | wc -c)" != 0 ]; do [ -e over ] || sleep 0.1; done &
+for _ in $(seq 300); do grep -qsE 'failed: |^\[done' log || sleep 0.1; done
+touch over
+wait
+grep -q 'failed: not migrated' log || fail "a slow reader hid the error"
