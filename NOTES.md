@@ -1,10 +1,5 @@
 # Notes
 
-## Open questions
-- Should a note go ahead of output that may still turn out to be a secret? Rule 11 keeps such output
-  out of the log until more comes or the run ends, which can take over a second. Today a note waits
-  behind it, so the log stays in order, and the note's place doesn't show how a secret starts.
-
 ## Rules that must always hold
 1. When several phrases match, the one that ends earliest wins, and a tie goes to the one that I
    wrote first.
