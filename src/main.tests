@@ -482,6 +482,16 @@ test "the values of several secrets are masked together" {
   })
 }
 
+test "twelve bytes in a row of a secret are masked, despite a delay and a color, but not eleven" {
+  pieces: [Str] = [
+    "<0123456789ab 123456789ab 456789a",
+    "\u{1b}[1mbcdefXYZ! ghp_0123456789abcdefXYZ>",
+  ]
+  lines = `wait for "<{?all}>"; print "{all}"; wait for exit; done`
+  expect run_masked(lines, pieces, "ghp_0123456789abcdefXYZ")
+    == CommandResult { stdout: "[secret] 123456789ab [secret]! [secret]\n" }
+}
+
 fn logged() -> Text { scenarios.read_file("log") else panic("there's a log") }
 
 test "a log gets the plain text and [done], which starts on a fresh line" {

@@ -123,3 +123,15 @@ play 0 done --secret pw=always --show -- cat flood
 [ "$(cat err)" = '[secret]' ] || fail "the flood wasn't masked"
 play 0 done --secret pw=almost --show -- cat flood
 (letters $((30000000 - 4094)); printf '[secret]') | cmp - err
+
+# Readline scrolls a long line, and prints the end of the token by itself.
+token=ghp_0123456789abcdefghijklmnopqrstuvwxyzABCDEFGHIJKLMNOP
+echo "$token" > token
+play 0 'wait for "token: "
+  send "{pw}"
+  done' --secret pw=token --show --log log -- \
+  bash -c 'read -e -p "Please paste your personal access token: " k'
+for start in $(seq 45); do
+  piece=$(echo "$token" | cut -c "$start-$((start + 11))")
+  ! grep -qF "$piece" log err || fail "$piece was given away"
+done
