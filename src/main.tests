@@ -1,6 +1,7 @@
 // These tests run the real main on a simulated machine. Here, as in the other modules' tests, one
 // fake child plays both the holder and its command.
 import exec { Script }
+import random
 import shlex
 import tasks
 import server/scenarios { CommandResult, run_command, start_command }
@@ -681,4 +682,33 @@ test "a note keeps its place in what may be a secret, and gives none of one away
   (rest, head, tail) = each(("ter2", "[secret]", "[secret]"), ("gry", "hun", "gry"))
   expect log_of(`wait for "hun"; type "y"; done`, [:stdout("hun"), :read_until("y"), :stdout(rest)])
     == "{head}\n[line 3 typed \"y\"]\n{tail}\n[done]\n"
+}
+
+test "no twelve bytes in a row of a secret are in anything that a run writes" (seed: u64) {
+  var rng = random.new(seed)
+  var letters = copy "bcdfghjklmnpqrstvwxzBCDFGHJKLMNPQRSTVWXZ0123456789".bytes
+  rng.shuffle(edit letters)
+  secret = letters[..rng.between(12, letters.size)].utf8_lossy()
+
+  // The dots move the pieces to where a report cuts its quotes.
+  var text = "", steps = List<exec.ScriptStep>()
+  for _ in 0..rng.between(1, 8) {
+    start = rng.below(secret.size - 10)
+    text.add(secret[start..rng.between(start, secret.size)])
+    text.add(["", " name: ", ".".repeat(rng.below(90))][rng.below(3)])
+  }
+
+  for char in "<{text}>{text}".chars {
+    if rng.chance(0.05) { steps.push(:sleep(10ms)) }
+    steps.push(:stdout(if rng.chance(0.05) { "\u{1b}[1m{char}" } else { "{char}" }))
+  }
+
+  lines = `secret pw; wait for "<{?x}>"; print "{x}"; send "{x}"; wait; on "Name:" done; on timeout fail "{x}"`
+  with_secret(lines.replace("; ", "\n"), secret, () => {
+    Exec.register(this_program, Script { steps: steps + [:read_to_end] })
+    result = run_command("run s --secret pw=f --show --log log setup")
+    expect result.exit_code == 1
+    written = [result.stdout, result.stderr, logged()].join("\n")
+    for start in 0..=secret.size - 12 { expect not written.contains(secret[start..start + 12]) }
+  })
 }

@@ -1,5 +1,5 @@
 import random
-import ./mask_model { draw_output, draw_values, hidden_in, hidden_in_output, written }
+import ./mask_model { draw_output, draw_values, hidden_in, hidden_in_output, settled_size, written }
 
 fn masked(values: [Str], text: Str) -> Text {
   Secrets { values: values.map(value => copy value.bytes) }.mask(text).utf8_lossy()
@@ -37,8 +37,7 @@ test "at any split, only what may still be a value is held back, and the end is 
     shown.append(labeler.add(blotter.add(piece)))
 
     text = output[..size]
-    (sure, possible) = (hidden_in(text, values), hidden_in_output(text, values, 1))
-    settled = List.filled_by(size, at => possible[at] and not sure[at]).find(true) else size
+    (sure, settled) = (hidden_in(text, values), settled_size(text, values))
     expect shown == written(text[..settled], sure[..settled])
 
     var last_labeler = copy labeler

@@ -1,7 +1,7 @@
 import random
 import system { FakeDisk }
 import ./log_model { expected_log }
-import ./mask_model { draw_output, draw_values, hidden_in, hidden_in_output }
+import ./mask_model { draw_output, draw_values, hidden_in, hidden_in_output, settled_size }
 
 with Fs, Disk, FileInfo, FileControl = FakeDisk.new()
 
@@ -27,8 +27,7 @@ test "at any split, the log is up to date as far as what may still be a secret" 
     }
 
     text = output[..size]
-    (sure, possible) = (hidden_in(text, values), hidden_in_output(text, values, 1))
-    settled = List.filled_by(size, at => possible[at] and not sure[at]).find(true) else size
+    (sure, settled) = (hidden_in(text, values), settled_size(text, values))
     expect io.read("log") == expected_log(text[..settled], sure[..settled], answers, values)
   }
 
