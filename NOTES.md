@@ -21,6 +21,7 @@
 15. Keeping a log never changes what's matched, captured, typed or printed.
 16. Output that comes within README.md's limits after the exit wins over the exit, and a service
     delays a run by two seconds at most.
+17. No 12 bytes in a row of a secret appear wherever it's masked.
 
 ## Other rules
 - The terminal has 80 columns and 24 rows, and TERM is `dumb`. For another, run `env TERM=… COMMAND`.
@@ -39,6 +40,8 @@
 - `visible` is allowed in an answer with no secret, and changes nothing there.
 - A report's quote and last output are cut to size before they're masked. A secret's own spaces
   and tabs don't count as blank.
+- Output that ends with under 12 bytes from the middle of a secret isn't masked, though they were
+  held back. Only a value's start is masked there.
 - The text of a `print` or `fail` is masked as it stands, with any control codes that I wrote in it.
   The name of a command that can't be started is masked too.
 - A carriage return that ends some text counts as a line break, so a progress bar is many lines.

@@ -122,12 +122,13 @@ waits for that up to the script's deadline, reading the output meanwhile, and th
 deadline starts. If the echo stays on, none of the answer is typed, and the run fails with 3.
 
 Typed or not, each value is written as `[secret]` in `--show`, in the log, in a report's quotes of
-the output, and in the text of a `print` or `fail`.
-- Values that overlap or touch become one `[secret]`.
-- A color code or a delay inside a value changes nothing, so `--show` holds back what may still turn
-  out to be one.
-- Where a quote begins or ends inside a value, the part that it has is masked. If the output that
-  was read ends with a value's first four or more bytes, so are those.
+the output, and in the text of a `print` or `fail`. So is a *piece* of one, which is any 12 or more
+of its bytes in a row.
+- Values and pieces that overlap or touch become one `[secret]`.
+- A color code or a delay inside one changes nothing, so `--show` holds back what may still turn out
+  to be one.
+- Where a quote begins or ends inside one, the part that it has is masked. If the output that was
+  read ends with a value's first four or more bytes, so are those.
 - Phrases, captures, `if`, typing and the count of edits all see the real text. Parley's own words,
   and the phrases that a report lists, stay as they are.
 
@@ -211,7 +212,8 @@ Only tested:
 - The delay before an answer that would be echoed, and the refusal of a line that's too long.
 - Masking, against a slow model: a finished text, output at any split, how much of that is held
   back, and a quote that cuts a value. The whole runs above have secrets too, which tests that
-  masking changes nothing that's captured or typed.
+  masking changes nothing that's captured or typed. Runs that print random pieces are searched for
+  any 12 bytes in a row of the secret.
 - The log, against a slow model: its order, line breaks and masking at any split, how much is held
   back, and whole runs, which have to go just as they do without one. Examples cover refusals, a
   full disk, signals, and runs that share a log.
@@ -227,8 +229,9 @@ Only tested:
 - The log has every answer, echoed or not, and only masks secrets. So a password that's an `input`
   or is written in the script is there to read. A new log gets the usual permissions, by the umask.
 - Writes to the log aren't synced, and have no deadline, so a disk that hangs holds up the run.
-- A secret isn't recognized if the command alters it, as by encoding it or breaking it over lines.
-  Nor is a piece of one that the script captures.
+- Up to 11 bytes in a row of a longer secret are written in the clear, apart from its start at the
+  end of the output. So a command that breaks one over lines, or a capture that takes part of one,
+  can give that much away at a time. A secret isn't recognized at all if the command encodes it.
 - An answer only waits for the echo to go off if it names a secret. One that has a secret's value
   some other way, as from a capture or an input, is typed like any other, and its echo is masked.
 - A command can turn the echo back on just after parley has looked, or before the terminal has taken

@@ -165,7 +165,7 @@ fn play(file: cli.File, words: CommandLine, options: RunOptions) {
   secrets = secret_values(sources, checked.script.deadline)
   for name, value in secrets { values[name] = value }
 
-  var running = start(words, options, Secrets { values: secrets.values() })
+  var running = start(words, options, Secrets(secrets.values()))
   _ = player.play(checked, values, edit running) catch failure {
     description = report.describe(file.text(), failure, running.final_tail(), running.secrets)
     var message = below_output(description, options)

@@ -1,26 +1,31 @@
 // Hides the secrets' values in what parley writes. That takes two steps, so that text can be cut to
-// size between them: each byte of a value is *blotted* out, and each run of blots gets one *label*.
+// size between them: each byte of a *piece* is *blotted* out, and each run of blots gets
+// one *label*. A piece is any twelve bytes in a row of a value, or all of a shorter value.
 
 // This byte is never in a secret, or in plain text.
 const blot: u8 = 0
 const label = "[secret]"
 
+const max_piece_size = 12
+
 // Output that ends with this much of a value may have been cut off in the middle of it.
 const min_start_size = 4
 
-pub data Secrets { values: List<List<u8>> = [] }
+pub type Secrets { finders: List<Finder> }
 
-// How much text on each side of a quote is enough to recognize a value that the quote cuts.
-pub fn Secrets.margin(self) -> Size { @values.map(value => value.size).max() else 0 }
+pub fn Secrets.new(values: [List<u8>] = []) -> Secrets {
+  Secrets { finders: values.map(value => Finder(value)) }
+}
+
+// How much text on each side of a quote is enough to recognize a piece that the quote cuts.
+pub fn Secrets.margin(self) -> Size { @finders.map(finder => finder.piece_size).max() else 0 }
 
 // Masks a finished text, which may have any bytes.
 pub fn Secrets.mask(self, text: [u8]) -> List<u8> {
-  if not @values.any(value => text.contains(value)) { return text }
-
   parts = text.split(blot).map(part => {
-    var blotter = Blotter(self)
-    settled = blotter.add(part)
-    labeled(settled + blotter.held)
+    var blotted = copy part
+    for finder in @finders { finder.blot_pieces(part, edit blotted) }
+    labeled(blotted)
   })
 
   parts.join([blot])
@@ -34,50 +39,56 @@ pub fn Secrets.mask_quote(self, before: [u8], quote: [u8], after: [u8]) -> List<
   labeled((settled + blotter.rest())[before.size..before.size + quote.size])
 }
 
-// Blots the values out of plain text that comes in pieces.
+// Blots the pieces out of plain text that comes in several reads.
 pub type Blotter {
-  finders: List<Finder>,
+  secrets: Secrets,
 
-  // The end of the text, which may still turn out to be in a value.
-  held: List<u8> = [],
+  // The last `margin` bytes of the text, as they came and as they've been blotted so far.
+  recent: List<u8> = [],
+  recent_blotted: List<u8> = [],
+
+  // How many of those are held back, since they may still turn out to be in a piece.
+  held_size: Size = 0,
 }
 
-pub fn Blotter.new(secrets: Secrets) -> Blotter {
-  Blotter { finders: secrets.values.map(value => Finder(value)) }
-}
+pub fn Blotter.new(secrets: Secrets) -> Blotter { Blotter { secrets } }
 
-// Returns the next of the blotted text, as far as no later piece can change it.
+// Returns the next of the blotted text, as far as no later read can change it.
 pub fn Blotter.add(edit self, text: [u8]) -> List<u8> {
-  var blotted = @held + text
-  for edit finder in @finders {
-    // A value may start before what was held, but only if that part was blotted already.
-    var last_end = 0
-    for at, byte in text {
-      if not finder.push(byte) { continue }
-      end = @held.size + at + 1
-      blotted[max(end - finder.value.size, last_end)..end].fill(blot)
-      last_end = end
-    }
-  }
+  if @secrets.finders.is_empty() { return text }
 
-  var settled_size = max(blotted.size - @started_size(), 0)
-  while blotted.get(settled_size) == blot { settled_size += 1 }
-  @held = blotted.split_off(settled_size)
-  blotted
+  real = @recent + text
+  var blotted = @recent_blotted + text
+  for finder in @secrets.finders { finder.blot_pieces(real, edit blotted) }
+
+  start = @recent.size - @held_size
+  started_size = @secrets.finders.map(finder => finder.piece_start_size(real)).max() else 0
+  var end = max(real.size - started_size, start)
+  while blotted.get(end) == blot { end += 1 }
+  @held_size = real.size - end
+  @recent = real.last_items(@secrets.margin())
+  @recent_blotted = blotted.last_items(@secrets.margin())
+  blotted[start..end]
 }
 
 // The rest of the blotted text, if the output ends here.
-pub fn Blotter.rest(self) -> List<u8> {
-  if @started_size() >= min_start_size { List.filled(@held.size, blot) } else { @held }
+pub fn Blotter.rest(self) -> List<u8> { @blotted_to_cut().last_items(@held_size) }
+
+// Blots as if the output ended here, but still finds a piece that goes on in the next read.
+pub fn Blotter.mark_cut(edit self) { @recent_blotted = @blotted_to_cut() }
+
+fn Blotter.blotted_to_cut(self) -> List<u8> {
+  var blotted = copy @recent_blotted
+  for size in min_start_size..=@recent.size {
+    if @secrets.finders.any(finder => finder.value.starts_with(@recent.last_items(size))) {
+      blotted[@recent.size - size..].fill(blot)
+    }
+  }
+
+  blotted
 }
 
-// Blots as if the output ended here, but still finds a value that goes on in the next piece.
-pub fn Blotter.mark_cut(edit self) { @held = @rest() }
-
-// The size of the longest unfinished value that the text ends with.
-fn Blotter.started_size(self) -> Size { @finders.map(finder => finder.started_size).max() else 0 }
-
-// Labels blotted text that comes in pieces.
+// Labels blotted text that comes in several reads.
 pub type Labeler { follows_blot: Bool = false }
 
 pub fn Labeler.new() -> Labeler { Labeler {} }
@@ -101,39 +112,36 @@ pub fn labeled(blotted: [u8]) -> List<u8> {
   labeler.add(blotted)
 }
 
-// Finds each occurrence of one value, even those that overlap, by Knuth, Morris and Pratt's
-// algorithm. Unlike a Recognizer, it takes no longer for a long value.
-type Finder {
-  value: List<u8>,
-
-  // `overlaps[n]` is the size of the longest shorter start that the value's first n bytes end with.
-  overlaps: List<Size>,
-
-  // The size of the longest start that the text ends with, short of the whole value.
-  started_size: Size = 0,
-}
+// Finds the pieces of one value. It takes no longer for a long value.
+type Finder { value: List<u8>, piece_size: Size, pieces: Set<List<u8>>, has_byte: [Bool; 256] }
 
 fn Finder.new(value: [u8]) -> Finder {
   require not value.is_empty()
 
-  var finder = Finder { value, overlaps: [0, 0] }
-  for byte in value[1..] {
-    finder.overlaps.push(finder.size_after(finder.overlaps[finder.overlaps.size - 1], byte))
-  }
-
+  piece_size = min(value.size, max_piece_size)
+  var finder = Finder { value, piece_size, pieces: Set(), has_byte: [false; 256] }
+  for end in piece_size..=value.size { finder.pieces.add(value[end - piece_size..end]) }
+  for byte in value { finder.has_byte[byte] = true }
   finder
 }
 
-// Returns whether an occurrence ends with this byte.
-fn Finder.push(edit self, byte: u8) -> Bool {
-  size = @size_after(@started_size, byte)
-  is_whole = size == @value.size
-  @started_size = if is_whole { @overlaps[size] } else { size }
-  is_whole
+// `blotted` is a copy of the text, which may have blots already.
+fn Finder.blot_pieces(self, text: [u8], edit blotted: [u8]) {
+  // Only a run of the value's own bytes is worth looking up.
+  var run_size = 0
+  for at, byte in text {
+    run_size = if @has_byte[byte] { run_size + 1 } else { 0 }
+    start = at + 1 - @piece_size
+    if run_size >= @piece_size and @pieces.has(text[start..=at]) { blotted[start..=at].fill(blot) }
+  }
 }
 
-fn Finder.size_after(self, started_size: Size, byte: u8) -> Size {
-  var size = started_size
-  while size > 0 and @value[size] != byte { size = @overlaps[size] }
-  size + Int(@value[size] == byte)
+// The size of the longest unfinished piece that the text ends with.
+fn Finder.piece_start_size(self, text: [u8]) -> Size {
+  for size in reverse 1..min(@piece_size, text.size + 1) {
+    room = @piece_size - size
+    if @value[..@value.size - room].contains(text.last_items(size)) { return size }
+  }
+
+  0
 }

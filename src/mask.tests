@@ -2,7 +2,7 @@ import random
 import ./mask_model { draw_output, draw_values, hidden_in, hidden_in_output, settled_size, written }
 
 fn masked(values: [Str], text: Str) -> Text {
-  Secrets { values: values.map(value => copy value.bytes) }.mask(text).utf8_lossy()
+  Secrets(values.map(value => copy value.bytes)).mask(text).utf8_lossy()
 }
 
 test "values that overlap or touch get one label" {
@@ -21,7 +21,7 @@ test "a finished text is masked as the model says" (seed: u64) {
   var rng = random.new(seed)
   values = draw_values(edit rng)
   text = draw_output(edit rng, values)
-  expect Secrets { values }.mask(text) == written(text, hidden_in(text, values))
+  expect Secrets(values).mask(text) == written(text, hidden_in(text, values))
 }
 
 test "at any split, only what may still be a value is held back, and the end is masked" (
@@ -30,7 +30,7 @@ test "at any split, only what may still be a value is held back, and the end is 
   var rng = random.new(seed)
   values = draw_values(edit rng)
   output = draw_output(edit rng, values)
-  var blotter = Blotter(Secrets { values }), labeler = Labeler(), shown = List<u8>(), size = 0
+  var blotter = Blotter(Secrets(values)), labeler = Labeler(), shown = List<u8>(), size = 0
   while size < output.size {
     piece = output[size..].first_items(rng.below(6))
     size += piece.size

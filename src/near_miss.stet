@@ -115,7 +115,7 @@ pub fn Tracker.finish_line(edit self, bytes: [u8]) {
 }
 
 // The lines that the closest stretch is in, and at least as many as the pattern has, masked.
-pub fn Tracker.excerpt(self, secrets: Secrets = Secrets {}) -> List<u8> {
+pub fn Tracker.excerpt(self, secrets: Secrets = Secrets()) -> List<u8> {
   // A stretch that ends with a line feed is followed by an empty line, which isn't counted.
   count = line_count(@pattern) - Int(@pattern.last() == :byte('\n')) + Int(@before.last() == '\n')
   lines_touched = @before.last_items(@closest_size).count(byte => byte == '\n') + 1

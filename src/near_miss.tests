@@ -94,7 +94,7 @@ test "the quote is as close as the report says, at any split" (
 test "a quote is masked just as that part of the whole output would be" (seed: u64) {
   var rng = random.new(seed)
   values = draw_values(edit rng).map(value => concat(List.filled(rng.between(1, 9), value[..])))
-  secrets = Secrets { values }
+  secrets = Secrets(values)
   before = draw_output(edit rng, values)
   output = concat([before, "!", draw_output(edit rng, values)])
 

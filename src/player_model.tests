@@ -297,7 +297,7 @@ fn start_with_echo_off(
   var modes = exec.TerminalModes {}
   modes.set([:echo], false)
   Exec.terminal = modes
-  secrets = Secrets { values: secrets_of(draft) }
+  secrets = Secrets(secrets_of(draft))
   Session.start("setup", [], max_held_size: max_held_size, secrets: secrets, log: log)
 }
 
@@ -371,7 +371,7 @@ test "a log has what the model says, and changes nothing else about a run" (seed
     case = "{draft.source()}\n{command}"
     model = finished_model(draft, command)
     io.remove("log")
-    log = RunLog.open("log", Secrets { values: model.secrets })
+    log = RunLog.open("log", Secrets(model.secrets))
     expect (real_outcome(draft, command, log: log), case) == (model.outcome, case)
 
     // After an exit, the log gets the rest of the output even if the run has failed.

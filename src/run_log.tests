@@ -9,7 +9,7 @@ test "at any split, the log is up to date as far as what may still be a secret" 
   var rng = random.new(seed)
   values = draw_values(edit rng)
   output = draw_output(edit rng, values)
-  var log = RunLog.open("log", Secrets { values }), answers = List<log_model.Answer>(), size = 0
+  var log = RunLog.open("log", Secrets(values)), answers = List<log_model.Answer>(), size = 0
   while size < output.size {
     if rng.chance(0.3) {
       answer = log_model.Answer {
@@ -37,7 +37,7 @@ test "at any split, the log is up to date as far as what may still be a secret" 
 }
 
 test "a log that can't be read still starts its notes on fresh lines" {
-  var log = RunLog.open("log", Secrets {})
+  var log = RunLog.open("log", Secrets())
   log.reader = none
   log.add_note(1, "a")
   log.add_output("b")
@@ -46,7 +46,7 @@ test "a log that can't be read still starts its notes on fresh lines" {
 }
 
 test "a write that only fails as the file is closed is reported" {
-  log = RunLog.open("log", Secrets {})
+  log = RunLog.open("log", Secrets())
   Disk.close.answer_next(:failed(:full))
   expect log.finish(none) == :full
 }

@@ -112,7 +112,7 @@ pub fn Session.start(
   arguments: [Text],
   shows_output: Bool = false,
   max_held_size: Size = 64 << 20,
-  secrets: Secrets = Secrets {},
+  secrets: Secrets = Secrets(),
   withheld_variables: [Setting] = [],
   take log: RunLog? = none,
 ) -> Session {

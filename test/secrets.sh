@@ -118,11 +118,11 @@ done
 letters() { head -c "$1" /dev/zero | tr '\0' a; }
 letters 30000000 > flood
 letters 4095 > always
-(letters 4094; echo b) > almost
+yes "$(letters 11)b" | tr -d '\n' | head -c 4095 > almost
 play 0 done --secret pw=always --show -- cat flood
 [ "$(cat err)" = '[secret]' ] || fail "the flood wasn't masked"
 play 0 done --secret pw=almost --show -- cat flood
-(letters $((30000000 - 4094)); printf '[secret]') | cmp - err
+(letters $((30000000 - 11)); printf '[secret]') | cmp - err
 
 # Readline scrolls a long line, and prints the end of the token by itself.
 token=ghp_0123456789abcdefghijklmnopqrstuvwxyzABCDEFGHIJKLMNOP
