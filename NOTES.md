@@ -22,6 +22,7 @@
 16. Output that comes within README.md's limits after the exit wins over the exit, and a service
     delays a run by two seconds at most.
 17. No 12 bytes in a row of a secret appear wherever it's masked.
+18. Whatever gets parley's SIGTERM has two seconds to clean up.
 
 ## Other rules
 - The terminal has 80 columns and 24 rows, and TERM is `dumb`. For another, run `env TERM=… COMMAND`.

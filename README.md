@@ -53,8 +53,9 @@ such as `came too late: "Overwrite? " (line 2)` in place of the nearest miss.
 | 3 | The command stalled, the echo stayed on for a secret, or a wait timed out with too much output to go on. |
 | 4 | The command exited when or how the script didn't expect. |
 
-When a run fails or is interrupted, a command that's still running gets SIGTERM, and two seconds
-later it's killed with all that it started.
+When a run fails or is interrupted, a command that's still running gets SIGTERM, and so does all
+that it started. They have two seconds to clean up, even if a wrapper such as `sh -c` ends at once,
+and then what's left is killed. If they all end sooner, parley doesn't wait on.
 
 If the command exits by itself, what it started lives on, as it would from an interactive shell.
 That may be a `tee` with the last of the output, so parley goes on reading until nothing has the
@@ -219,9 +220,9 @@ Only tested:
   full disk, signals, and runs that share a log.
 - Reading secrets, refusing wrong ones, and keeping their variables from what parley starts.
 - The parser, which control codes are dropped, the other exit codes and the reports.
-- With real processes: terminals, signals and cleanup, services that outlive the run, deadlines in
-  a flood of output and how much of one is taken in, and readers of `print` and `--show` that stall
-  or go away.
+- With real processes: terminals, signals, cleanup under wrappers, output through `tee`, services
+  that outlive the run, deadlines in a flood of output and how much of one is taken in, and readers
+  of `print` and `--show` that stall or go away.
 
 ## Limits
 

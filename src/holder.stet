@@ -31,6 +31,9 @@ pub const this_program = "/proc/self/exe"
 // This is as long as `exec.start` waits.
 const start_timeout = 30s
 
+// How long whatever gets a stop's SIGTERM has to clean up.
+pub const grace_period = 2s
+
 // How long a process gets to handle Ctrl-Z, before it's continued.
 const suspension_time = 50ms
 
@@ -114,8 +117,12 @@ pub fn Holder.has_ended(self) -> Bool { Exec.has_ended(@child) }
 // Undoes a Ctrl-Z. The holder sees for itself if the command is suspended, but not if its child is.
 pub fn Holder.resume(self) { _ = Exec.signal(@child, :cont, group: false) }
 
-// Asks the command's group to exit, and kills all that it started after the grace period.
-pub fn Holder.stop(self, grace_period: Duration) { _ = exec.stop(@child, :term, grace_period) }
+// Asks the command and all that it started to exit, and kills what's left after the grace period.
+pub fn Holder.stop(self) {
+  // The holder is told first, or it could take the job's end for one that came by itself.
+  _ = Exec.signal(@child, :term, group: false)
+  _ = exec.stop(@child, :term, grace_period)
+}
 
 // Keeps the terminal open for as long as a service has it, or that service's writes would fail.
 pub fn Holder.leave_sink(self) {
@@ -151,8 +158,10 @@ pub fn play_role(role: Role) -> u8 {
 fn hold(words: [Text], start_error: net.Conn) -> u8 {
   terminal = own_terminal()
 
-  // A stop sends SIGTERM to the job too, and the holder has to stay while that cleans up.
-  sockets.receive_signals([:term], stops => sockets.receive_signals([:cont], resumes => {
+  // This is how the holder knows what's left of a job whose first process has gone.
+  if Exec.adopt_orphans() is :failed(cause) { fail StartError.failed(cause) }
+
+  sockets.receive_signals([:term], stops => sockets.receive_signals([:cont, :chld], events => {
     job = start_helper(:launcher, words, exec.Start {
       input: :inherit,
       output: :inherit,
@@ -165,19 +174,46 @@ fn hold(words: [Text], start_error: net.Conn) -> u8 {
     ending = tasks.cancel_when(
       () => wait_for_job(job, terminal),
       () => {
-        while resumes.next() is not none { continue_job(job) }
+        while events.next() is some(signal) {
+          if signal is :cont { continue_job(job) } else { _ = reap_orphans() }
+        }
       },
     )
+
+    // A stop sends SIGTERM to all that the job started too. The holder has to stay while they clean
+    // up, since its exit would take their terminal away, and send them SIGHUP. The stop kills it
+    // in time, so the limit is only for a SIGTERM from elsewhere.
+    is_stopping = stops.next(wait: 0s) is not none
+    if is_stopping {
+      tasks.limit_waits(2 * grace_period, () => {
+        while has_orphans() and events.next() is not none {}
+      })
+    }
 
     match ending {
       :exited(code) => {
         // This is what spares the job's services: SIGHUP now goes to the holder's own group.
-        if stops.next(wait: 0s) is none { _ = Exec.reclaim_foreground(terminal) }
+        if not is_stopping { _ = Exec.reclaim_foreground(terminal) }
         u8(code)
       }
       :killed(signal) => die_with_job(signal)
     }
   }))
+}
+
+// Returns whether there were any that had exited.
+fn reap_orphans() -> Bool {
+  var has_reaped = false
+  while Exec.reap() is :exited(_, _) | :killed(_, _) { has_reaped = true }
+  has_reaped
+}
+
+// One that exits during the look may leave another, so that takes a second look.
+fn has_orphans() -> Bool {
+  loop {
+    if Exec.adopted() is not :ok([]) { return true }
+    if not reap_orphans() { return false }
+  }
 }
 
 fn own_terminal() -> net.ConnId {

@@ -45,7 +45,6 @@ const reaction_time = 50ms
 
 const reopen_interval = 20ms
 const write_interval = 1ms
-const grace_period = 2s
 
 pub type Session {
   holder: Holder,
@@ -584,11 +583,8 @@ fn is_in_use(terminal: net.ConnId) -> Bool {
 fn Session.stop(edit self) {
   // What it prints as it cleans up has to be read, or it would block. Only a log gets that.
   terminal = @holder.terminal
-  _ = tasks.uncanceled(2 * grace_period, () => {
-    tasks.race(
-      () => read_last_output(terminal, @filter, edit @log),
-      () => @holder.stop(grace_period),
-    )
+  _ = tasks.uncanceled(2 * holder.grace_period, () => {
+    tasks.race(() => read_last_output(terminal, @filter, edit @log), () => @holder.stop())
   })
 }
 

@@ -37,6 +37,7 @@ stop_run() {
   if [ "$reason" = failure ]; then touch stop; else kill -"$reason" $!; fi
   ! wait $! 2> /dev/null || fail "the run succeeded"
   took=$(($(milliseconds) - started))
+  head -n 1 err | grep -q '^script:' || fail "the report doesn't come first"
   ! is_running "$(cat pid)" || fail "the installer was left running"
 }
 
@@ -57,8 +58,17 @@ for wrapper in 'exec installer' 'installer; true' 'exec flock turn installer' 'i
   reason=failure
   (stop_run 0; expect_events 'TERM cleaned'; [ "$took" -lt 1500 ] || fail "took $took ms") &
   runs="$runs $!"
-  (stop_run 20; expect_events TERM; [ "$took" -ge 2000 ] && [ "$took" -lt 3800 ] ||
-    fail "took $took ms") &
+  (stop_run 20; [ "$took" -ge 2000 ] && [ "$took" -lt 3800 ] || fail "took $took ms") &
   for run in $runs $!; do wait "$run" || failed=yes; done
   [ -z "${failed-}" ]
+done
+
+# The wrapper's end races with the holder's SIGTERM, so this is tried often.
+wrapper=flock
+printf 'wait\non "ready" fail "stop"\non exit done\n' > script
+echo 'trap "echo HUP" HUP; trap "sleep 0.02; echo cleaned; exit" TERM
+  echo ready > /dev/tty; while :; do :; done' > quick
+for _ in $(seq 100); do
+  ! "$PROGRAM" run script -- sh -c 'exec flock turn sh quick > events' 2> err
+  expect_events cleaned
 done

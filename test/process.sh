@@ -81,7 +81,7 @@ play 3 'wait 500ms for exit
 give_up='wait
   on "ready" fail "stop"
   on exit done'
-echo 'trap "" HUP; trap "echo term >> signals" TERM; sleep 60 & echo ready; wait
+echo 'trap "echo term >> signals" TERM; sleep 60 & echo ready; wait
   sleep 0.3; echo cleaned >> signals' > child
 play 1 "$give_up" sh -c 'sh child; true'
 [ "$(echo $(cat signals))" = 'term cleaned' ] || fail "the child got as far as $(cat signals)"
@@ -104,3 +104,6 @@ for wrapper in 'sh install.sh; echo finished' 'exec flock turn sh install.sh' 's
   play 1 "$give_up" sh -c "$wrapper"
   [ ! -e lock ] || fail "$wrapper: the lock was left"
 done
+
+# An orphan that exits doesn't stay as a zombie, which would look alive to an installer that polls.
+play 0 done sh -c '(sleep 0.1 & echo $! > pid); while kill -0 "$(cat pid)"; do sleep 0.05; done'
