@@ -113,3 +113,50 @@ test "a quote is masked just as that part of the whole output would be" (seed: u
   expect tracker.fewest_edits == plain.fewest_edits
   expect tracker.excerpt(secrets) == written(quote, hidden_in_output(output, values)[start..])
 }
+
+// A model that's quick enough for long patterns: the fewest edits of a stretch that ends at each
+// offset, from the whole table.
+fn edits_by_end(text: [u8], tokens: [Token]) -> List<Int> {
+  var row = List.filled(text.size + 1, 0)
+  for token in tokens {
+    var next: List<Int> = [row[0] + Int(token is :byte(_))]
+    for at, byte in text {
+      next.push(match token {
+        :gap => min(row[at + 1], next[at] + Int(byte == '\n'))
+        :byte(wanted) => min(min(row[at + 1], next[at]) + 1, row[at] + Int(byte != wanted))
+      })
+    }
+
+    row = next
+  }
+
+  row
+}
+
+test "a long pattern's edits, quote and first match are exact, at any split" (seed: u64) {
+  var rng = random.new(seed), phrase = "", output = ""
+  for _ in 0..rng.between(1, 4) {
+    if rng.chance(0.6) { phrase.add("*") }
+    size = [1, 2, 30, 63, 64, 65, 128, 129][rng.below(8)]
+    for _ in 0..size { phrase.push("aaabbbc\n".bytes[rng.below(8)]) }
+  }
+
+  // The output has a few copies of the phrase, with slips.
+  for _ in 0..rng.between(1, 3) {
+    slip_chance = [0.0, 0.02, 0.3][rng.below(3)]
+    for byte in "*{phrase}*".bytes {
+      if byte != '*' and not rng.chance(slip_chance) {
+        output.push(byte)
+        continue
+      }
+
+      for _ in 0..rng.below(3) { output.push("abcd\n".bytes[rng.below(5)]) }
+    }
+  }
+
+  pattern = starred(phrase)
+  tracker = tracked(pattern, output.bytes.chunks(rng.between(1, 300)).list())
+  edits = edits_by_end(output, pattern)
+  expect tracker.fewest_edits == edits.min() and tracker.match_end == edits.find(0)
+  expect edits_by_end(tracker.excerpt(), pattern).min() == edits.min()
+}

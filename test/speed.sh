@@ -16,3 +16,18 @@ expect_answer() {
 }
 
 expect_answer 'error E%g: the installer could not go on'
+
+# It doesn't matter where the captures are, or how much of a phrase each line matches.
+expect_answer '{?file}: error E%g: the installer could not go on: {?why}\n'
+expect_answer 'compiling src/module_{?name}.c into build/objects failed with E%g'
+
+# The report is exact about a miss in the middle of it all, and comes in time.
+(echo 'wait 10s'; seq -f 'on "error E%g: the installer could not go on" done' 10 38) > script
+code=0
+"$PROGRAM" run script -- sh -c "($compile) | sed '100000a Error E23: the installer could not go on.'" \
+  2> err || code=$?
+[ "$code" = 4 ] || fail "got $code"
+sed -n '/^nearest/,/saw/p; /no time/p' err > miss
+printf '%s\n' 'nearest miss, 1 edit away:' \
+  '  wanted "error E23: the installer could not go on" (line 15)' \
+  '  saw    "Error E23: the installer could not go on.\n"' | cmp -s - miss || fail "$(cat miss)"
