@@ -1,5 +1,5 @@
-// Finds the stretch of output that came closest to a pattern, by Sellers' algorithm. An edit adds,
-// drops or changes one byte.
+// Finds the stretch of output that came closest to a pattern.
+import ./distance { Meter }
 import ./mask { Secrets }
 import ./pattern { Pattern, last_lines, line_count }
 
@@ -9,8 +9,8 @@ const context_size = 80
 // A stretch is quoted whole, unless it's this much longer than its pattern.
 const max_extra_size = 4096
 
-// The output from the offset `start` on, and the edits that make it fit.
-data Stretch { edits: Int = 0, start: Int = 0 }
+// For a longer pattern, finding where a stretch starts would hold the report up for seconds.
+const max_traced_size = 16 << 10
 
 pub type Tracker {
   pub readonly pattern: Pattern,
@@ -21,12 +21,13 @@ pub type Tracker {
   // How many bytes have been read.
   offset: Int = 0,
 
-  // `stretches[n]` is the end of the output so far that's closest to the first n tokens.
-  stretches: List<Stretch>,
+  meter: Meter,
 
-  // The fewest edits of any stretch so far, and that stretch's size and end.
+  // The fewest edits of a stretch that ends with the last byte.
+  last_edits: Int,
+
+  // The fewest edits of any stretch so far, and where that stretch ends.
   pub readonly fewest_edits: Int,
-  closest_size: Int = 0,
   closest_end: Int = 0,
 
   // The offset at which the first stretch that needs no edits ended.
@@ -43,29 +44,34 @@ pub type Tracker {
 
 // `lead` is the output just before the first read. It's never compared or quoted.
 pub fn Tracker.new(pattern: Pattern, margin: Size = 0, lead: [u8] = []) -> Tracker {
-  var stretches: List<Stretch> = [Stretch {}]
-  for at, token in pattern { stretches.push(stretches[at].plus(Int(token is :byte(_)))) }
-
-  Tracker { pattern, margin, stretches, fewest_edits: stretches[pattern.size].edits, recent: lead }
+  edits = fixed_size(pattern)
+  Tracker {
+    pattern,
+    margin,
+    meter: Meter(pattern),
+    last_edits: edits,
+    fewest_edits: edits,
+    recent: lead,
+  }
 }
 
 pub fn Tracker.read(edit self, bytes: [u8]) {
-  var best_end: Size? = none
-  for at, byte in bytes {
-    previous = @stretches[@pattern.size]
-    current = @advance(byte)
+  var best_end: Size? = none, edits = @last_edits
+  for at, change in @meter.read(bytes) {
+    edits += change
 
     // Of equally close stretches the latest is the likeliest prompt, so it takes over. One that
     // merely runs on from the last doesn't.
-    if current.edits < previous.edits and current.edits <= @fewest_edits {
-      @fewest_edits = current.edits
-      @closest_size = @offset - current.start
-      @closest_end = @offset
+    if edits <= @fewest_edits and change < 0 {
+      @fewest_edits = edits
+      @closest_end = @offset + at + 1
       best_end = at + 1
-      if current.edits == 0 and @match_end is none { @match_end = @offset }
+      if edits == 0 and @match_end is none { @match_end = @closest_end }
     }
   }
 
+  @last_edits = edits
+  @offset += bytes.size
   kept_size = @pattern.size + max_extra_size + @margin
   if best_end is some(end) {
     @before = (@recent + bytes[..end]).last_items(kept_size)
@@ -75,31 +81,6 @@ pub fn Tracker.read(edit self, bytes: [u8]) {
 
   @finish_line(bytes[(best_end else 0)..])
   @recent = (@recent + bytes.last_items(kept_size)).last_items(kept_size)
-}
-
-// Returns the closest stretch that ends with this byte.
-fn Tracker.advance(edit self, byte: u8) -> Stretch {
-  var diagonal = Stretch { start: @offset }
-  @offset += 1
-  var shorter = Stretch { start: @offset }
-  for at, token in @pattern {
-    earlier = @stretches[at + 1]
-    shorter = match token {
-      :byte(wanted) => closer(closer(shorter, earlier).plus(1), diagonal.plus(Int(byte != wanted)))
-      :gap => closer(shorter, earlier.plus(Int(byte == '\n')))
-    }
-
-    @stretches[at + 1] = shorter
-    diagonal = earlier
-  }
-
-  shorter
-}
-
-fn Stretch.plus(self, edits: Int) -> Stretch { Stretch { ..self, edits: @edits + edits } }
-
-fn closer(a: Stretch, b: Stretch) -> Stretch {
-  if a.edits <= b.edits { a } else { b }
 }
 
 // The most that `finish_line` can use.
@@ -118,22 +99,32 @@ pub fn Tracker.finish_line(edit self, bytes: [u8]) {
 pub fn Tracker.excerpt(self, secrets: Secrets = Secrets()) -> List<u8> {
   // A stretch that ends with a line feed is followed by an empty line, which isn't counted.
   count = line_count(@pattern) - Int(@pattern.last() == :byte('\n')) + Int(@before.last() == '\n')
-  lines_touched = @before.last_items(@closest_size).count(byte => byte == '\n') + 1
-  quoted_size = max(@closest_size, @pattern.size) + context_size
   quotable = @before.last_items(min(@closest_end, @pattern.size + max_extra_size))
+  stretch = @closest_stretch(quotable)
+  lines_touched = stretch.count(byte => byte == '\n') + 1
+  quoted_size = max(stretch.size, @pattern.size) + context_size
   head = last_lines(quotable, max(count, lines_touched)).last_items(quoted_size)
   rest = @after.first_items(min(context_size, @offset - @closest_end))
   secrets.mask_quote(@before[..@before.size - head.size], head + rest, @after[rest.size..])
 }
 
+// The end of `quotable` that has the closest stretch, or all of it if that may start earlier.
+fn Tracker.closest_stretch(self, quotable: [u8]) -> [u8] {
+  if @pattern.size > max_traced_size { return quotable }
+  closest = distance.closest_end(quotable, @pattern)
+  if closest.edits == @fewest_edits { quotable[closest.start..] } else { quotable }
+}
+
 // The edits that it takes to write the pattern out of nothing.
-pub fn Tracker.fixed_size(self) -> Int { @pattern.count(token => token is :byte(_)) }
+fn fixed_size(pattern: Pattern) -> Int { pattern.count(token => token is :byte(_)) }
 
 // The pattern that needs the smallest share of its fixed bytes edited, so that a short one isn't
 // favored. A tie goes to the first. There's none if the output has nothing in common with any.
 pub fn nearest(trackers: [Tracker]) -> Size? {
-  index = try trackers.find_min_by(tracker => F64(tracker.fewest_edits) / F64(tracker.fixed_size()))
-  if trackers[index].fewest_edits < trackers[index].fixed_size() { index } else { none }
+  index = try trackers.find_min_by(
+    tracker => F64(tracker.fewest_edits) / F64(fixed_size(tracker.pattern))
+  )
+  if trackers[index].fewest_edits < fixed_size(trackers[index].pattern) { index } else { none }
 }
 
 // Of the patterns that are there whole, the one whose match ends earliest. A tie goes to the first.

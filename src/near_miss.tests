@@ -160,3 +160,17 @@ test "a long pattern's edits, quote and first match are exact, at any split" (se
   expect tracker.fewest_edits == edits.min() and tracker.match_end == edits.find(0)
   expect edits_by_end(tracker.excerpt(), pattern).min() == edits.min()
 }
+
+test "a stretch is quoted whole, even if its pattern is too long to trace" {
+  phrase = "x".repeat(max_traced_size) + "Name:"
+  output = "a\n" + phrase.lower_ascii()
+  tracker = tracked(starred(phrase), [output.bytes])
+  expect (tracker.fewest_edits, tracker.excerpt().utf8_lossy()) == (1, output)
+}
+
+test "a stretch that's too long to keep is quoted as far back as it's kept" {
+  output = "Key:" + "\u{e9}".repeat(max_extra_size) + "!"
+  tracker = tracked(starred("Key:*!?"), [output.bytes])
+  expect tracker.fewest_edits == 1
+    and tracker.excerpt() == output.bytes.last_items(7 + max_extra_size)
+}
