@@ -210,6 +210,7 @@ Only tested:
   covers `if`, retries, deadlines and output after the exit, on a simulated clock with the echo off.
 - What a capture holds, and the nearest miss's count of edits, both against slow models, and that
   the miss's quote is as close as that count.
+- That a wait with 30 phrases gets through 10 MB in ten seconds.
 - The delay before an answer that would be echoed, and the refusal of a line that's too long.
 - Masking, against a slow model: a finished text, output at any split, how much of that is held
   back, and a quote that cuts a value. The whole runs above have secrets too, which tests that
@@ -242,11 +243,15 @@ Only tested:
   half second, or by up to the two seconds if it prints, and its output can match a phrase.
 - A capture has no size limit. A wait with one holds the lines that it could be in, even past 64 MB,
   so one endless line keeps growing until the deadline.
-- Output is scanned at a few MB a second. A wait holds only the last lines that it needs, but one
-  whose `on timeout` isn't a `fail` or `done` holds all that it has read, since a later wait may
-  want it. That wait searches it again, within its own deadline, so after a flood it can time out
-  before it gets to its phrase. The report then says so. Handing the output over can make a wait
-  late by about two milliseconds for each MB.
+- A wait's speed depends on how many phrases it has. One machine scanned about 15 MB a second with
+  one phrase, 3 MB with 30 and 1 MB with 100. A phrase counts again for each further 64 bytes, and
+  for each capture but one at its start. It costs more where the output matches its start, and most
+  if both repeat themselves, as a row of dots does. The command is held up meanwhile, and that time
+  counts toward the deadline.
+- A wait holds only the last lines that it needs, but one whose `on timeout` isn't a `fail` or
+  `done` holds all that it has read, since a later wait may want it. That wait searches it again,
+  within its own deadline, so after a flood it can time out before it gets to its phrase. The report
+  then says so. Handing the output over can make a wait late by about two milliseconds for each MB.
 - Once such a wait holds over 64 MB, it stops holding and goes on searching. A phrase or an exit
   still works, but a timeout then fails the run with 3, as `too much output to go on`.
 - A reader of standard error that stalls for two seconds may miss some of `--show`, or the report.

@@ -3,7 +3,7 @@ import ./near_miss { Tracker }
 import ./pattern { Pattern }
 import ./search { Search }
 
-// A byte is compared with every token of every pattern. This many comparisons take a few
+// At worst, a byte is compared with every token of every pattern. This many comparisons take a few
 // milliseconds, so a wait that looks at the clock between batches can't overrun by much.
 const batch_comparisons = 1 << 20
 

@@ -73,14 +73,17 @@ pub fn Tracker.read(edit self, bytes: [u8]) {
   @last_edits = edits
   @offset += bytes.size
   kept_size = @pattern.size + max_extra_size + @margin
+  @recent.extend(bytes)
   if best_end is some(end) {
-    @before = (@recent + bytes[..end]).last_items(kept_size)
+    @before = @recent[..@recent.size - bytes.size + end].last_items(kept_size)
     @after.clear()
     @wants_more = bytes[end - 1] != '\n'
   }
 
   @finish_line(bytes[(best_end else 0)..])
-  @recent = (@recent + bytes.last_items(kept_size)).last_items(kept_size)
+
+  // With many patterns the reads are short, so it would be slow to move this after each.
+  if @recent.size > 2 * kept_size { @recent.remove_range(0, @recent.size - kept_size) }
 }
 
 // The most that `finish_line` can use.

@@ -17,21 +17,34 @@ pub spec fn ends_with(text: [u8], tokens: [Token]) -> Bool {
   }
 }
 
-// `fits[n]` says whether the bytes so far end with the pattern's first n tokens.
+// `fits` lists each n for which the bytes so far end with the pattern's first n tokens. Those are
+// usually few, however long the pattern is, and a byte only takes a step for each.
 pub type Recognizer {
   pub readonly pattern: Pattern,
   pub readonly seen: ProofOnly<List<u8>>,
-  fits: List<Bool>,
+  fits: List<Size>,
+
+  // This is only kept for its room.
+  spare: List<Size> = [],
 }
-  claim @fits.size == @pattern.size + 1
-  claim every n, fit in @fits { fit == ends_with(@seen, @pattern[..n]) }
+  claim lists_fits(@fits, @seen, @pattern, @pattern.size)
+
+// `fits` has just those n up to `limit` for which the text ends with n tokens, in order.
+spec fn lists_fits(fits: [Size], text: [u8], tokens: [Token], limit: Int) -> Bool {
+  limit <= tokens.size
+    and (every i in 0..fits.size {
+      every j in 0..i { fits[j] < fits[i] }
+    })
+    and (every n in fits { n <= limit })
+    and (every n in 0..=limit { fits.has(n) == ends_with(text, tokens[..n]) })
+}
 
 pub fn Recognizer.new(pattern: Pattern) -> Recognizer {
   claim result.pattern == pattern and result.seen.is_empty()
 
-  var fits: List<Bool> = [true]
-  for at, token in pattern { fits.push(token is :gap and fits[at]) }
-
+  var fits = List<Size>()
+  last = add_fit(edit fits, proof_only([]), pattern, 0)
+  proof nothing_fits_the_empty_text(pattern, last, pattern.size)
   Recognizer { pattern, seen: proof_only([]), fits }
 }
 
@@ -40,23 +53,107 @@ pub fn Recognizer.push(edit self, byte: u8) -> Bool {
   claim @pattern == old @pattern and @seen == old @seen + [byte]
   claim result == ends_with(@seen, @pattern)
 
-  var shorter_fitted = true
-  for at, token in @pattern {
-    // The row is updated in place: up to `at` it includes the new byte, and beyond that it doesn't.
-    invariant every n in 0..=at { @fits[n] == ends_with(@seen + [byte], @pattern[..n]) }
-    invariant shorter_fitted == ends_with(@seen, @pattern[..at])
+  spec before = @seen
+  @seen = proof_only(@seen + [byte])
 
-    fitted = @fits[at + 1]
-    @fits[at + 1] = match token {
-      :byte(wanted) => shorter_fitted and byte == wanted
-      :gap => @fits[at] or (fitted and byte != '\n')
-    }
-
-    shorter_fitted = fitted
+  // Most bytes neither start a match, nor come in the middle of one.
+  if @fits.size == 1 and @pattern[0] != :byte(byte) {
+    prove @fits.has(0) and @fits[0] == 0
+    prove every n in 1..=@pattern.size { not @fits.has(n) }
+    prove every n in 1..=@pattern.size { not ends_with(before, @pattern[..n]) }
+    prove not ends_with(before, @pattern[..1])
+    proof nothing_else_fits(before, byte, @pattern, 0, @pattern.size)
+    return false
   }
 
-  @seen = proof_only(@seen + [byte])
-  @fits[@pattern.size]
+  swap(edit @fits, edit @spare)
+  @fits.clear()
+  var last = add_fit(edit @fits, @seen, @pattern, 0)
+  for at, n in @spare {
+    invariant last < @pattern.size + 1 and @pattern.get(last) != :gap
+    invariant lists_fits(@fits, @seen, @pattern, last)
+    invariant at == @spare.size or every k in @spare[at]..last { @pattern[k] is :gap }
+
+    // Each fit that the byte carries on is listed, unless it's from one that's still to come.
+    invariant every k in last + 1..=@pattern.size {
+      if is_carried(before, byte, @pattern, k) {
+        at < @spare.size and @spare[at] <= carried_from(@pattern, k)
+      }
+    }
+
+    prove ends_with(before, @pattern[..n])
+    prove every m in n + 1..=@pattern.size {
+      if ends_with(before, @pattern[..m]) { at + 1 < @spare.size and @spare[at + 1] <= m }
+    }
+
+    if n > last and @pattern[n - 1] is :gap and byte != '\n' {
+      proof nothing_else_fits(before, byte, @pattern, last, n - 1)
+      last = add_fit(edit @fits, @seen, @pattern, n)
+    }
+
+    if @pattern.get(n) == :byte(byte) {
+      proof nothing_else_fits(before, byte, @pattern, last, n)
+      last = add_fit(edit @fits, @seen, @pattern, n + 1)
+    }
+  }
+
+  proof nothing_else_fits(before, byte, @pattern, last, @pattern.size)
+  last == @pattern.size
+}
+
+// A gap may be empty, so this also adds the gaps that come next. Returns the last that it adds.
+fn add_fit(edit fits: List<Size>, text: ProofOnly<List<u8>>, pattern: Pattern, n: Size) -> Size {
+  proved require n <= pattern.size and ends_with(text, pattern[..n])
+  proved require lists_fits(fits, text, pattern, n - 1)
+  claim n <= result <= pattern.size and pattern.get(result) != :gap
+  claim every k in n..result { pattern[k] is :gap }
+  claim lists_fits(fits, text, pattern, result) and ends_with(text, pattern[..result])
+
+  var last = n
+  fits.push(last)
+  while pattern.get(last) == :gap {
+    invariant n <= last <= pattern.size and every k in n..last { pattern[k] is :gap }
+    invariant lists_fits(fits, text, pattern, last) and ends_with(text, pattern[..last])
+
+    last += 1
+    fits.push(last)
+  }
+
+  last
+}
+
+// Whether the first n tokens fit the text and the byte, with the last of them taking the byte.
+spec fn is_carried(text: [u8], byte: u8, tokens: [Token], n: Int) -> Bool {
+  0 < n <= tokens.size
+    and ends_with(text, tokens[..carried_from(tokens, n)])
+    and if tokens[n - 1] is :byte(wanted) { byte == wanted } else { byte != '\n' }
+}
+
+spec fn carried_from(tokens: [Token], n: Int) -> Int {
+  if tokens.get(n - 1) == :gap { n } else { n - 1 }
+}
+
+// Tokens can only fit by taking the byte, or by empty gaps after some that fit.
+proof fn nothing_else_fits(text: [u8], byte: u8, tokens: [Token], last: Int, limit: Int) {
+  require 0 <= last <= limit <= tokens.size, tokens.get(last) != :gap
+  require every n in last + 1..=limit { not is_carried(text, byte, tokens, n) }
+  claim every n in last + 1..=limit { not ends_with(text + [byte], tokens[..n]) }
+  decreases limit
+
+  if limit == last { return }
+  nothing_else_fits(text, byte, tokens, last, limit - 1)
+  prove not is_carried(text, byte, tokens, limit)
+  prove not ends_with(text + [byte], tokens[..limit])
+}
+
+proof fn nothing_fits_the_empty_text(tokens: [Token], last: Int, limit: Int) {
+  require 0 <= last <= limit <= tokens.size, tokens.get(last) != :gap
+  claim every n in last + 1..=limit { not ends_with([], tokens[..n]) }
+  decreases limit
+
+  if limit == last { return }
+  nothing_fits_the_empty_text(tokens, last, limit - 1)
+  prove not ends_with([], tokens[..limit])
 }
 
 // The number of lines that a match touches.

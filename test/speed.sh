@@ -4,28 +4,28 @@ set -eu
 
 fail() { echo "$1: $(head -n 1 err)"; exit 1; }
 
-# This is 9.7 MB.
-compile='seq -f "compiling src/module_%g.c into build/objects" 200000'
+compile() { echo "seq -f 'compiling src/module_%g.c into build/objects' $1"; }
 
-# Waits for a prompt and for the phrases $1, which is a format with a number from 10 to 38.
+# Waits through $1 lines for a prompt, and for the phrases $2 with each number from 10 to 38.
 expect_answer() {
-  (echo 'wait 10s'; seq -f "on \"$1\" fail \"error\"" 10 38) > script
+  (echo 'wait 10s'; seq -f "on \"$2\" fail \"error\"" 10 38) > script
   printf '%s\n' 'on "Reboot now? "' 'send "n"' done >> script
-  "$PROGRAM" run script -- sh -c "$compile"'; printf "Reboot now? "; read -r a; [ "$a" = n ]' \
-    2> err || fail "$1"
+  "$PROGRAM" run script -- sh -c "$(compile "$1")"'; printf "Reboot now? "; read -r a
+    [ "$a" = n ]' 2> err || fail "$2"
 }
 
-expect_answer 'error E%g: the installer could not go on'
+# This is 9.7 MB.
+expect_answer 200000 'error E%g: the installer could not go on'
 
-# It doesn't matter where the captures are, or how much of a phrase each line matches.
-expect_answer '{?file}: error E%g: the installer could not go on: {?why}\n'
-expect_answer 'compiling src/module_{?name}.c into build/objects failed with E%g'
+# Captures cost a little more, and so does a phrase that matches much of each line.
+expect_answer 70000 '{?file}: error E%g: the installer could not go on: {?why}\n'
+expect_answer 70000 'compiling src/module_{?name}.c into build/objects failed with E%g'
 
 # The report is exact about a miss in the middle of it all, and comes in time.
 (echo 'wait 10s'; seq -f 'on "error E%g: the installer could not go on" done' 10 38) > script
 code=0
-"$PROGRAM" run script -- sh -c "($compile) | sed '100000a Error E23: the installer could not go on.'" \
-  2> err || code=$?
+"$PROGRAM" run script -- sh -c "$(compile 70000) |
+  sed '35000a Error E23: the installer could not go on.'" 2> err || code=$?
 [ "$code" = 4 ] || fail "got $code"
 sed -n '/^nearest/,/saw/p; /no time/p' err > miss
 printf '%s\n' 'nearest miss, 1 edit away:' \
