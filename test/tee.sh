@@ -69,3 +69,11 @@ for _ in $(seq 300); do grep -qsE 'failed: |^\[done' log || sleep 0.1; done
 touch over
 wait
 grep -q 'failed: not migrated' log || fail "a slow reader hid the error"
+
+# Nor is it lost while a wait spends seconds on the output that came during a pause.
+slow_tee='for _ in 1 2 3 4 5 6; do echo tick; sleep 0.1; done; seq 15000; sleep 0.1; cat'
+play 1 "pause 400ms
+  $watchful
+  $(seq -f 'on "this is phrase %g, which is about fifty bytes long" done' 1000)" \
+  "seq 50000; exec > >($slow_tee); $(unpack 1)"
+expect_report 'failed: not migrated'
