@@ -108,6 +108,12 @@ test "a phrase with a value can be one that never wins" {
     == ["4: this can never win, because line 3 always matches first"]
 }
 
+test "a capture above an input always beats it" {
+  cases = `on "Erase {?disk}? " goto erase; on "Erase {keep}? " fail "that disk has to be kept"`
+  expect problems_in("input keep; wait; {cases}; erase:; send \"y\"; done")
+    == ["4: this can never win, because line 3 always matches first"]
+}
+
 test "a phrase that wins for some values is accepted" {
   (first, second) =
     each((`"user {a}."`, `"user {b}.!"`), (`"user {a}"`, `"user "`), (`"[{?c}]"`, `"[{a}]!"`))
