@@ -100,23 +100,23 @@ fn first_end(phrase: Str, text: [u8]) -> Int {
   text.size + 1
 }
 
-fn always_beats(rival: Choice, choice: Choice, wins_ties: Bool, inputs: [u8]) -> Bool {
+fn always_beats(rival: Choice, choice: Choice, wins_ties: Bool) -> Bool {
   if rival.trigger == choice.trigger { return wins_ties }
   if rival.trigger == :exit(none) { return wins_ties and choice.trigger is :exit(_) }
   (:phrase(first), :phrase(second)) = (rival.trigger, choice.trigger) else return false
-  ["", "a", "b", "#", "#\n#"].all(value => ["", "a", "b", "c"].all(filling => {
-    (winner, loser) = (with_values(first, value, inputs), with_values(second, value, inputs))
+  ["", "a", "b", "#", "##"].all(value => ["", "a", "b", "c"].all(filling => {
+    (winner, loser) = (with_values(first, value), with_values(second, value))
     text = with_stars(loser).replace("*", filling)
     first_end(winner, text) < first_end(loser, text) + Int(wins_ties)
   }))
 }
 
-// A # in the value differs from name to name. Only an input can have a line break.
-fn with_values(phrase: Str, value: Str, inputs: [u8]) -> Text {
+// A # in the value differs from name to name. No value has a line break, wherever it's from.
+fn with_values(phrase: Str, value: Str) -> Text {
   var text: Text = phrase
   for name in used_in(phrase) {
     own = value.replace("#", "{name - 'x'}")
-    text = text.replace("{Char(name)}", if inputs.has(name) { own } else { own.replace("\n", "") })
+    text = text.replace("{Char(name)}", own)
   }
 
   text
@@ -135,7 +135,7 @@ fn mistake_in_step(draft: Draft, at: Int) -> Mistake? {
   if choices.is_empty() { return :empty_wait }
   for i, rival in choices {
     for j, choice in choices {
-      if i != j and always_beats(rival, choice, i < j, draft.inputs) { return :never_wins }
+      if i != j and always_beats(rival, choice, i < j) { return :never_wins }
     }
   }
 
@@ -241,4 +241,22 @@ test "the check agrees with the model on every short wait after an exit" {
   }
 
   expect is_accepted(draft.source()) == (mistake_in(draft) is none)
+}
+
+// Few of the generated scripts have a capture just where another phrase has a value.
+test "the check agrees with the model on every pair of phrases, wherever their values are from" {
+  phrases: List<Text> = ["b", "Xa", "aXb", "axb", "axyb", "axb\n", "a\nxb", "aX\n", "ax\n", "xa"]
+  choices = [each(0..phrases.size), each(0..phrases.size)].map(index => Choice {
+    trigger: :phrase(phrases[index]),
+    jump: :next,
+  })
+
+  var draft = Draft { inputs: "xy".bytes, secrets: [], steps: [:wait(1, choices), :jump(:done)] }
+  if each(false, true) {
+    draft.inputs = []
+    draft.steps.insert(0, :wait(1, [Choice { trigger: :phrase("XaYb"), jump: :next }]))
+  }
+
+  expect (draft.source(), is_accepted(draft.source()))
+    == (draft.source(), mistake_in(draft) is none)
 }
