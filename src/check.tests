@@ -102,8 +102,11 @@ test "a case that can win is accepted" {
 }
 
 test "a phrase with a value can be one that never wins" {
-  (first, second) =
-    each((`"Password"`, `"Password for {user}: "`), (`"user {user}"`, `"user {user} exists"`))
+  (first, second) = each(
+    (`"Password"`, `"Password for {user}: "`),
+    (`"user {user}"`, `"user {user} exists"`),
+    (`"[{?c}]"`, `"[{user}]!"`),
+  )
   expect problems_in("input user; wait; on {first}; on {second}; done")
     == ["4: this can never win, because line 3 always matches first"]
 }
@@ -116,7 +119,7 @@ test "a capture above an input always beats it" {
 
 test "a phrase that wins for some values is accepted" {
   (first, second) =
-    each((`"user {a}."`, `"user {b}.!"`), (`"user {a}"`, `"user "`), (`"[{?c}]"`, `"[{a}]!"`))
+    each((`"user {a}."`, `"user {b}.!"`), (`"user {a}"`, `"user "`), (`"[{?c}]"`, `"[{a}\n]!"`))
   expect problems_in("input a; input b; wait; on {first}; on {second}; done").is_empty()
 }
 

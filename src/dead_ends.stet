@@ -19,9 +19,7 @@ pub fn find(script: Script) -> List<Problem> {
 
   var problems = List<Problem>()
   for step in script.steps {
-    if step.kind is :wait(wait) {
-      problems.append(wait_problems(wait, step.line, script.inputs))
-    }
+    if step.kind is :wait(wait) { problems.append(wait_problems(wait, step.line)) }
   }
 
   // A wait with no cases would make all that follows it look unreachable.
@@ -37,7 +35,7 @@ pub fn find(script: Script) -> List<Problem> {
   unreachable_steps(script, reached) + missing_endings(script, reached) + talk_after_exit(script)
 }
 
-fn wait_problems(wait: Wait, line: Int, inputs: [Text]) -> List<Problem> {
+fn wait_problems(wait: Wait, line: Int) -> List<Problem> {
   if wait.cases.is_empty() {
     return [
       Problem { line, message: "this wait has nothing to wait for: add `for`, or `on` lines" },
@@ -46,7 +44,7 @@ fn wait_problems(wait: Wait, line: Int, inputs: [Text]) -> List<Problem> {
 
   var problems = List<Problem>()
   for case in wait.cases {
-    if wait.cases.first_where(rival => always_beats(rival, case, inputs)) is some(rival) {
+    if wait.cases.first_where(rival => always_beats(rival, case)) is some(rival) {
       message = "this can never win, because line {rival.line} always matches first"
       problems.push(Problem { line: case.line, message })
     }
@@ -55,11 +53,11 @@ fn wait_problems(wait: Wait, line: Int, inputs: [Text]) -> List<Problem> {
   problems
 }
 
-fn always_beats(rival: Case, case: Case, inputs: [Text]) -> Bool {
+fn always_beats(rival: Case, case: Case) -> Bool {
   wins_ties = rival.line < case.line
   match (rival.event, case.event) {
     (:phrase(first), :phrase(second)) => {
-      end = sure_match_end(first.parts, second.parts, inputs) else return false
+      end = sure_match_end(first.parts, second.parts) else return false
 
       // A value may be empty, so only fixed text after that end rules out a tie.
       wins_ties or second.parts[end..].any(part => part is :byte(_))
@@ -71,8 +69,8 @@ fn always_beats(rival: Case, case: Case, inputs: [Text]) -> Bool {
 }
 
 // How many of the phrase's parts are sure to hold a match of the rival, whatever the values and
-// captures are.
-fn sure_match_end(rival: [Part], phrase: [Part], inputs: [Text]) -> Size? {
+// captures are. None of those can have a line break.
+fn sure_match_end(rival: [Part], phrase: [Part]) -> Size? {
   // `fits[n]` says whether the phrase's first n parts end with the rival's parts so far.
   var fits = List.filled(phrase.size + 1, true)
   for wanted in rival {
@@ -80,7 +78,7 @@ fn sure_match_end(rival: [Part], phrase: [Part], inputs: [Text]) -> Size? {
     for at, part in phrase {
       next.push(
         if wanted is :capture(_) {
-          fits[at + 1] or (next[at] and not may_break_line(part, inputs))
+          fits[at + 1] or (next[at] and part != :byte('\n'))
         } else {
           fits[at] and part == wanted
         }
@@ -92,14 +90,6 @@ fn sure_match_end(rival: [Part], phrase: [Part], inputs: [Text]) -> Size? {
   }
 
   fits.find(true)
-}
-
-fn may_break_line(part: Part, inputs: [Text]) -> Bool {
-  match part {
-    :byte(byte) => byte == '\n'
-    :value(name) => inputs.has(name)
-    :capture(_) => false
-  }
 }
 
 // Only the first of several in a row is reported.
