@@ -549,6 +549,17 @@ test "nothing is started if the log can't be opened" {
   })
 }
 
+test "the log can't be the script or a secret's file" {
+  (path, what) = each(("./s", "the script"), ("f", "the file of the secret key"))
+  with_secret(registration, "hunter2", () => {
+    Exec.register(this_program, Script { steps: [:read_until("\r")] })
+    expect run_command("run s --secret key=f --log {path} setup")
+      == CommandResult { exit_code: 2, stderr: "parley: the log can't be {what}\n" }
+    expect scenarios.read_file("s") == registration and scenarios.read_file("f") == "hunter2"
+    expect not Exec.calls.any(call => call[0] == this_program)
+  })
+}
+
 test "a run that exits with 2 adds nothing to the log" {
   with_script(greeting, () => {
     scenarios.write_file("log", "old")
