@@ -110,3 +110,34 @@ play 0 done 'cat flood'
   send "ann"
   done' 'seq 30000; printf "Name: "; read -r name')
 [ "$(grep -c "couldn't write the log" err)" = 1 ] || fail "the failed write wasn't reported once"
+
+# No run changes a file that it reads, whatever names the two have for it.
+printf 'secret a\nsecret b\ndone\n' > script
+echo first > a
+echo second > b
+cat script a b > before
+for file in script a b; do
+  ln -f "$file" hard
+  ln -sf "$file" soft
+  names="$file ./$file folder/../$file $PWD/$file hard soft /dev/stdin /dev/fd/5"
+  for input in $names; do
+    for output in $names; do
+      case $file in
+        script) set -- "$input" a b 'the script' ;;
+        a) set -- script "$input" b 'the file of the secret a' ;;
+        b) set -- script a "$input" 'the file of the secret b' ;;
+      esac
+      code=0
+      "$PROGRAM" run "$1" --secret "a=$2" --secret "b=$3" --log "$output" -- touch ran \
+        < "$file" 5< "$file" 2> err || code=$?
+      cat script a b | cmp -s - before || fail "--log $output spoiled $input"
+      [ "$code" = 2 ] && [ ! -e ran ] && grep -qx "parley: the log can't be $4" err ||
+        fail "--log $output wasn't refused for $input"
+    done
+  done
+done
+
+# A copy is another file, and a secret from a pipe or a variable has none.
+cp a log
+echo first | B=log "$PROGRAM" run script --secret a=/dev/stdin --secret-env b=B --log log -- true
+expect_log first '[done]'
