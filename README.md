@@ -157,9 +157,10 @@ A note, `[done]` and a report each start on a fresh line. Secrets are masked, so
 still turn out to be one is held back until more comes or the run ends, along with any note after
 it.
 
-If FILE isn't an ordinary file or can't be opened, parley exits with 2. No run that exits with 2
-adds to the log. If a write fails later, the logging stops and the run goes on. At its end parley
-says `couldn't write the log` on standard error, and the exit code is the same.
+If FILE isn't an ordinary file, can't be opened, or is the script or a secret's file under any name,
+parley exits with 2. No run that exits with 2 adds to the log. If a write fails later, the logging
+stops and the run goes on. At its end parley says `couldn't write the log` on standard error, and
+the exit code is the same.
 
 ## What's proved, and what's tested
 

@@ -133,14 +133,27 @@ fn masked_name(name: Str, secrets: Secrets) -> Text {
   system.decode_file_name(secrets.mask(system.raw_name_bytes(name)))
 }
 
-fn open_log(file: cli.File, secrets: Secrets) -> RunLog {
-  RunLog.open(file.path(), secrets) catch e {
+fn open_log(
+  file: cli.File,
+  script: cli.File,
+  sources: Map<Text, Source>,
+  secrets: Secrets,
+) -> RunLog {
+  {
+    if io.is_same_file(file.path(), script.path()) { fail refusal("the log can't be the script") }
+    for name, source in sources {
+      if source.path() is some(path) and io.is_same_file(file.path(), path) {
+        fail refusal("the log can't be the file of the secret {name}")
+      }
+    }
+
+    RunLog.open(file.path(), secrets)
+  } catch io.Error(e) {
     fail refusal("can't open the log {masked_name(file.text(), secrets)}: {e.reason}")
   }
 }
 
-fn start(words: CommandLine, options: RunOptions, secrets: Secrets) -> Session {
-  log = if options.log is some(file) { some(open_log(file, secrets)) } else { none }
+fn start(words: CommandLine, options: RunOptions, secrets: Secrets, take log: RunLog?) -> Session {
   variables = options.secret_variables.map(((_, variable)) => variable.setting())
   Session.start(
     words[0],
@@ -165,7 +178,9 @@ fn play(file: cli.File, words: CommandLine, options: RunOptions) {
   secrets = secret_values(sources, checked.script.deadline)
   for name, value in secrets { values[name] = value }
 
-  var running = start(words, options, Secrets(secrets.values()))
+  masked = Secrets(secrets.values())
+  log = if options.log is some(name) { some(open_log(name, file, sources, masked)) } else { none }
+  var running = start(words, options, masked, log)
   _ = player.play(checked, values, edit running) catch failure {
     description = report.describe(file.text(), failure, running.final_tail(), running.secrets)
     var message = below_output(description, options)

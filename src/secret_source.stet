@@ -30,6 +30,10 @@ pub fn Source.read(self, deadline: Deadline) -> List<u8> {
   value
 }
 
+pub fn Source.path(self) -> Path? {
+  if self is :file(file) { "{file.setting()}" } else { none }
+}
+
 fn read_file(file: Setting, deadline: Deadline) -> List<u8> {
   // Standard input may be a socket, which can't be opened by its name.
   path: Path? = if file == "/dev/stdin" { none } else { some("{file}") }
