@@ -549,6 +549,13 @@ test "nothing is started if the log can't be opened" {
   })
 }
 
+test "a folder that's given as the log is called one" {
+  with_script("done", () => {
+    expect run_command("run s --log . setup")
+      == CommandResult { exit_code: 2, stderr: "parley: can't open the log .: it's a folder\n" }
+  })
+}
+
 test "the log can't be the script or a secret's file" {
   (path, what) = each(("./s", "the script"), ("f", "the file of the secret key"))
   with_secret(registration, "hunter2", () => {
