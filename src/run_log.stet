@@ -32,7 +32,9 @@ pub type RunLog {
 
 pub fn RunLog.open(path: Path, secrets: Secrets) -> RunLog {
   // Just opening a pipe or a device could block, or have effects of its own.
-  if io.stat(path) is some(stat) and stat.kind is not :file { fail io.error(path, :not_file) }
+  if io.stat(path) is some(stat) and stat.kind is not :file {
+    fail io.error(path, if stat.kind is :folder { :is_folder } else { :not_file })
+  }
 
   file = match FileControl.open_append(:path(path), 0o666) {
     :ok(handle) => io.File.of(handle, "the log")
