@@ -355,6 +355,16 @@ test "nothing is started unless each secret is given once, in one of its two way
   expect_refusal(options, "hunter2", message)
 }
 
+test "an option that lacks its = says what it takes" {
+  (option, form) =
+    each(("--secret", "NAME=FILE"), ("--secret-env", "NAME=VARIABLE"), ("--set", "NAME=VALUE"))
+  argument = each(" pw", "=pw", " =pw")
+  with_script("done", () => {
+    expect run_command("run s {option}{argument} setup")
+      == CommandResult { exit_code: 2, stderr: "parley: {option} takes {form} (see --help)\n" }
+  })
+}
+
 test "a secret that's empty or too long is refused" {
   option = each("--secret key=f", "--secret-env key=V")
   expect_refusal(option, "k".repeat(each(4096, 4098)), "the secret key is over 4095 bytes")
