@@ -365,6 +365,20 @@ test "an option that lacks its = says what it takes" {
   })
 }
 
+test "every option that takes a pair is refused in the words of --help, without its argument" {
+  with_script("done", () => {
+    for line in run_command("run --help").stdout.lines() {
+      [option, form, ..] = line.words().list() else continue
+      if not form.contains("=") { continue }
+      for rest in ["", "hunter2 setup"] {
+        result = run_command("run s {option} {rest}")
+        expect result.exit_code == 2 and result.stderr.contains(" {form} ")
+        expect not result.stderr.contains("hunter2")
+      }
+    }
+  })
+}
+
 test "a secret that's empty or too long is refused" {
   option = each("--secret key=f", "--secret-env key=V")
   expect_refusal(option, "k".repeat(each(4096, 4098)), "the secret key is over 4095 bytes")
