@@ -215,6 +215,20 @@ fn run(command: Command) -> u8 {
   0
 }
 
+fn reworded(error: cli.Error) -> cli.Error {
+  message: LogLine = match error.reason {
+    // After a script and a command, -h was meant for the command, and mustn't pass for a success.
+    :help if error.operand_count >= 2 => "put -- before a command that has options"
+
+    // cli says NAME=VALUE of any pair, which would invite a password on the command line.
+    :no_pair if error.name == "--secret" => "--secret takes NAME=FILE"
+    :no_pair if error.name == "--secret-env" => "--secret-env takes NAME=VARIABLE"
+    else => return error
+  }
+
+  cli.invalid("parley", message)
+}
+
 fn main() -> u8 {
   claim if run called { run returned result }
 
@@ -224,12 +238,7 @@ fn main() -> u8 {
   if holder.own_role() is some(role) { return holder.play_role(role) }
 
   command = cli.read<Command>("parley", prints_help: false) catch e {
-    // After a script and a command, -h was meant for the command, and mustn't pass for a success.
-    if e.reason is :help and e.operand_count >= 2 {
-      return cli.report(cli.invalid("parley", "put -- before a command that has options"))
-    }
-
-    return cli.report(e)
+    return cli.report(reworded(e))
   }
 
   (code, received) = sockets.until_signal([:int, :term, :hup], 10s, () => run(command))
