@@ -59,10 +59,7 @@ pub fn Recognizer.push(edit self, byte: u8) -> Bool {
   // Most bytes neither start a match, nor come in the middle of one.
   if @fits.size == 1 and @pattern[0] != :byte(byte) {
     prove @fits.has(0) and @fits[0] == 0
-    prove every n in 1..=@pattern.size { not @fits.has(n) }
     prove every n in 1..=@pattern.size { not ends_with(before, @pattern[..n]) }
-    prove not ends_with(before, @pattern[..1])
-    proof nothing_else_fits(before, byte, @pattern, 0, @pattern.size)
     return false
   }
 
@@ -70,7 +67,6 @@ pub fn Recognizer.push(edit self, byte: u8) -> Bool {
   @fits.clear()
   var last = add_fit(edit @fits, @seen, @pattern, 0)
   for at, n in @spare {
-    invariant last < @pattern.size + 1 and @pattern.get(last) != :gap
     invariant lists_fits(@fits, @seen, @pattern, last)
     invariant at == @spare.size or every k in @spare[at]..last { @pattern[k] is :gap }
 
@@ -112,9 +108,6 @@ fn add_fit(edit fits: List<Size>, text: ProofOnly<List<u8>>, pattern: Pattern, n
   var last = n
   fits.push(last)
   while pattern.get(last) == :gap {
-    invariant n <= last <= pattern.size and every k in n..last { pattern[k] is :gap }
-    invariant lists_fits(fits, text, pattern, last) and ends_with(text, pattern[..last])
-
     last += 1
     fits.push(last)
   }
@@ -142,8 +135,6 @@ proof fn nothing_else_fits(text: [u8], byte: u8, tokens: [Token], last: Int, lim
 
   if limit == last { return }
   nothing_else_fits(text, byte, tokens, last, limit - 1)
-  prove not is_carried(text, byte, tokens, limit)
-  prove not ends_with(text + [byte], tokens[..limit])
 }
 
 proof fn nothing_fits_the_empty_text(tokens: [Token], last: Int, limit: Int) {
@@ -153,7 +144,6 @@ proof fn nothing_fits_the_empty_text(tokens: [Token], last: Int, limit: Int) {
 
   if limit == last { return }
   nothing_fits_the_empty_text(tokens, last, limit - 1)
-  prove not ends_with([], tokens[..limit])
 }
 
 // The number of lines that a match touches.
