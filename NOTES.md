@@ -1,5 +1,12 @@
 # Notes
 
+## Open questions
+- Which half of rule 16 comes first, if a service floods the terminal during a `pause`? Up to 16 MB
+  is then read within the two seconds, and the next wait has to search it before it sees the exit.
+  With 30 phrases that takes five seconds. Today it's searched, so that no error is missed.
+- Should output that ends with 4 to 11 bytes from the middle of a secret be masked, as a value's
+  start is? Today it isn't, since the ticket leaves shorter pieces as they were.
+
 ## Rules that must always hold
 1. When several phrases match, the one that ends earliest wins, and a tie goes to the one that I
    wrote first.
@@ -41,8 +48,6 @@
 - `visible` is allowed in an answer with no secret, and changes nothing there.
 - A report's quote and last output are cut to size before they're masked. A secret's own spaces
   and tabs don't count as blank.
-- Output that ends with under 12 bytes from the middle of a secret isn't masked, though they were
-  held back. Only a value's start is masked there.
 - The text of a `print` or `fail` is masked as it stands, with any control codes that I wrote in it.
   The name of a command that can't be started is masked too.
 - A carriage return that ends some text counts as a line break, so a progress bar is many lines.

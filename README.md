@@ -241,7 +241,8 @@ Only tested:
   in all that was typed. What's echoed then is masked like any other output.
 - Output that comes over two seconds after the exit, or after half a second of quiet since it, is
   never seen, even if it's an error. A service that keeps the terminal open delays the run by that
-  half second, or by up to the two seconds if it prints, and its output can match a phrase.
+  half second, or by up to the two seconds if it prints, and its output can match a phrase. If it
+  floods the terminal during a `pause`, the next wait also takes the time to search that.
 - A capture has no size limit. A wait with one holds the lines that it could be in, even past 64 MB,
   so one endless line keeps growing until the deadline.
 - A wait's speed depends on how many phrases it has. One machine scanned about 15 MB a second with
