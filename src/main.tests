@@ -745,7 +745,8 @@ test "no twelve bytes in a row of a secret are in anything that a run writes" (s
     steps.push(:stdout(if rng.chance(0.05) { "\u{1b}[1m{char}" } else { "{char}" }))
   }
 
-  lines = `secret pw; wait for "<{?x}>"; print "{x}"; send "{x}"; wait; on "Name:" done; on timeout fail "{x}"`
+  lines = `secret pw; wait for "<{?x}>"; print "{x}"; send "{x}"; `
+    + `wait; on "Name:" done; on timeout fail "{x}"`
   with_secret(lines.replace("; ", "\n"), secret, () => {
     Exec.register(this_program, Script { steps: steps + [:read_to_end] })
     result = run_command("run s --secret pw=f --show --log log setup")

@@ -263,6 +263,8 @@ fn Session.receive(edit self, until: MonotonicTime) -> Bool {
   now = Clock.monotonic()
   is_in_time = now < until
   is_quiet = has_work and raw.is_empty()
+
+  // The terminal is looked at right after the exit, and once more before it's given up on.
   may_be_over = @linger is some(linger) and (not has_lingered or now >= linger.end())
   if may_be_over or (has_room and (is_quiet or not is_in_time)) {
     is_closed = drain(@holder.terminal, edit raw)
@@ -322,6 +324,7 @@ fn Session.wait_for_output(
 
 fn Session.reads_ahead(self) -> Bool { @linger?.reads_ahead() else false }
 
+// From here on, a wait sees any exit that has been noted.
 fn Session.stop_lingering(edit self) { @ending = @linger.take()?.ending }
 
 fn Session.show(edit self, blotted: [u8], until: MonotonicTime) {

@@ -100,7 +100,8 @@ done
 # An installer can clean up under a wrapper that SIGTERM ends at once.
 printf '%s\n' "trap 'sleep 0.3; rm lock; exit 1' TERM" 'touch lock; sleep 8 & echo ready; wait' \
   > install.sh
-for wrapper in 'sh install.sh; echo finished' 'exec flock turn sh install.sh' 'sh install.sh | cat'; do
+for wrapper in 'sh install.sh; echo finished' 'exec flock turn sh install.sh' \
+  'sh install.sh | cat'; do
   play 1 "$give_up" sh -c "$wrapper"
   [ ! -e lock ] || fail "$wrapper: the lock was left"
 done
