@@ -1,11 +1,7 @@
 #!/bin/sh
 # Tests that whatever gets parley's SIGTERM has two seconds undisturbed, however it was started and
 # for whatever reason the run is stopped.
-set -eu
-
-fail() { echo "$wrapper, stopped by $reason: $1: $(cat err)"; exit 1; }
-is_running() { [ -e "/proc/$1" ] && ! grep -q '^State:.Z' "/proc/$1/status"; }
-milliseconds() { echo $(($(date +%s%N) / 1000000)); }
+. "$(dirname "$0")/helpers.sh"
 
 # The installer records the signals that it gets, and whether it kept its terminal. It has its
 # cleanup time in the variable TIME, and leaves the last step to a child.
@@ -27,6 +23,7 @@ export PATH="$PWD:$PATH"
 # Runs the installer under $wrapper and stops the run for $reason, in a folder of its own. Sets
 # `took` to the time that the stop took.
 stop_run() {
+  context="$wrapper, stopped by $reason"
   cd "$(mktemp -dp .)"
   printf 'wait 1m\non "stop" fail "stop"\non exit done\n' > script
   TIME=$1 env --default-signal "$PROGRAM" run script -- \
@@ -64,7 +61,7 @@ for wrapper in 'exec installer' 'installer; true' 'exec flock turn installer' 'i
 done
 
 # The wrapper's end races with the holder's SIGTERM, so this is tried often.
-wrapper=flock
+context=flock
 printf 'wait\non "ready" fail "stop"\non exit done\n' > script
 echo 'trap "echo HUP" HUP; trap "sleep 0.02; echo cleaned; exit" TERM
   echo ready > /dev/tty; while :; do :; done' > quick

@@ -1,8 +1,6 @@
 #!/bin/sh
 # Tests that a step which doesn't search the output can't pile up a flood of it in memory.
-set -eu
-
-fail() { echo "$1: $(cat err)"; exit 1; }
+. "$(dirname "$0")/helpers.sh"
 
 # The descriptor 3 is a pipe that's open for reading, but never read.
 mkfifo stalled
@@ -11,7 +9,7 @@ exec 3<> stalled
 # The command prints 23 MB, and never reads an answer.
 seq 3000000 > flood
 installer='stty raw -echo; echo ready; cat flood; touch flooded'
-long_text=$(head -c 300000 /dev/zero | tr '\0' a)
+long_text=$(letters 300000)
 many_pauses=$(yes 'pause 1ms' | head -n 1000)
 
 for steps in "type \"$long_text\"" "print \"$long_text\"" 'pause 2s' "$many_pauses"; do
@@ -35,6 +33,8 @@ for ending in 'read -r line' 'exit 1'; do
 done
 
 # Looking for late phrases doesn't hold the command up. Comparing these would take many minutes.
-many_phrases=$(seq -f 'on "this is phrase %g, which is about fifty bytes long"' 200)
-printf 'deadline 1m\nwait 1ms\n%s\non timeout\ndone\n' "$many_phrases" > script
-"$PROGRAM" run script -- sh -c "$installer" 2> err || fail "the command was held up"
+play 0 "deadline 1m
+  wait 1ms
+  $(many_phrases 200)
+  on timeout
+  done" -- sh -c "$installer"

@@ -1,32 +1,16 @@
 #!/bin/sh
-# Tests the output and exit codes of the built program, $PROGRAM. It runs in an empty folder.
-set -eu
-
-# Runs a command, saves what it prints in the files out and err, and checks its exit code.
-expect_exit() {
-  expected_code=$1
-  shift
-  code=0
-  "$@" > out 2> err || code=$?
-  if [ "$code" != "$expected_code" ]; then
-    echo "$*: expected exit code $expected_code, but got $code: $(cat err)"
-    exit 1
-  fi
-}
-
-expect_text() {
-  grep -qF -- "$2" "$1" || { echo "expected '$2' in $1, but got: $(cat "$1")"; exit 1; }
-}
+# Tests the output and exit codes of the built program.
+. "$(dirname "$0")/helpers.sh"
 
 echo 'done' > script
 expect_exit 0 "$PROGRAM" check script
 
 echo 'goto nowhere' > script
 expect_exit 2 "$PROGRAM" check script
-expect_text err "script:1: there's no label named nowhere"
+expect_report "script:1: there's no label named nowhere"
 
 expect_exit 0 "$PROGRAM" --help
-expect_text out usage
+grep -q usage out || fail "there was no usage"
 
 # The command gets a controlling terminal, and a password can be typed with the echo off.
 cat > script <<'END'
@@ -44,25 +28,25 @@ expect_exit 0 "$PROGRAM" run script --set 'password=s3 cret' -- sh -c '
   printf "\033[1mFolder\033[0m [/opt]: "; read -r folder
   stty -echo; printf "Password: " > /dev/tty; read -r password < /dev/tty
   echo "got $folder $password $TERM"'
-expect_text out '/opt/app s3 cret dumb'
+expect_output '/opt/app s3 cret dumb'
 
 printf 'wait 300ms for "Name: "\ndone\n' > script
 expect_exit 3 "$PROGRAM" run script -- sleep 20
-expect_text err 'script:1: stalled'
+expect_report 'script:1: stalled'
 expect_exit 3 "$PROGRAM" run script -- yes
 
 printf 'wait for "Name: "\ndone\n' > script
 expect_exit 4 "$PROGRAM" run script -- sh -c 'kill -KILL $$'
-expect_text err 'killed by SIGKILL'
+expect_report 'killed by SIGKILL'
 expect_exit 2 "$PROGRAM" run script -- ./missing
-expect_text err "can't run ./missing"
+expect_report "can't run ./missing"
 
 # The example in README.md.
 examples=$(dirname "$0")/../examples
 echo 1234 > key.txt
 expect_exit 0 "$PROGRAM" run "$examples/setup.parley" --secret key=key.txt -- "$examples/setup.sh"
-[ "$(cat out)" = 2.4 ]
+expect_output 2.4
 echo 1 > key.txt
 expect_exit 1 "$PROGRAM" run "$examples/setup.parley" --secret key=key.txt -- "$examples/setup.sh"
-expect_text err 'setup.parley:14: in register: failed: setup said: the key is invalid'
-expect_text err '| License key: [secret]'
+expect_report 'setup.parley:14: in register: failed: setup said: the key is invalid'
+expect_report '| License key: [secret]'

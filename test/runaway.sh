@@ -1,16 +1,6 @@
 #!/bin/sh
 # Tests a wait that goes on from `on timeout`, with more output than the 64 MB that it may hold.
-set -eu
-
-fail() { echo "$1: $(cat err)"; exit 1; }
-
-# Plays the lines $2 against the shell code $3, and checks that the exit code is $1.
-play() {
-  printf '%s\n' "$2" > script
-  code=0
-  "$PROGRAM" run script -- sh -c "$3" > out 2> err || code=$?
-  [ "$code" = "$1" ] || fail "$3: expected exit code $1, but got $code"
-}
+. "$(dirname "$0")/helpers.sh"
 
 flood() { echo "stty raw; yes $(seq -s - 30) | head -c $1"; }
 limit=$((64 << 20))
@@ -21,8 +11,8 @@ polling='top:
     on "Z" done
     on exit 0 done
     on timeout retry top 600 times'
-play 3 "$polling" "$(flood $((limit + 1))); sleep 3"
-grep -q 'too much output to go on' err || fail "no reason was given"
+play 3 "$polling" -- sh -c "$(flood $((limit + 1))); sleep 3"
+expect_report 'too much output to go on'
 
 # However the wait ends, its memory doesn't grow with the output. Parley is three processes above.
 peak='pid=$$; for _ in 1 2 3; do pid=$(sed -n "s/^PPid:.//p" /proc/$pid/status); done
@@ -38,15 +28,15 @@ play 0 'wait 5m
   wait for "next"
   print "{key}"
   end:
-  done' "$(flood 160000000); echo Z42; echo next; $peak"
-[ "$(cat out)" = 42 ] || fail "missed the key"
+  done' -- sh -c "$(flood 160000000); echo Z42; echo next; $peak"
+expect_output 42
 expect_small_peak
 
 play 0 'wait 5m
     on exit 0
     on timeout
-  done' "$(flood 160000000); $peak"
+  done' -- sh -c "$(flood 160000000); $peak"
 expect_small_peak
 
 # Up to the limit, the script goes on.
-play 0 "$polling" "$(flood $limit); sleep 1.5"
+play 0 "$polling" -- sh -c "$(flood $limit); sleep 1.5"

@@ -1,21 +1,15 @@
 #!/bin/sh
 # Tests secrets with real pipes, variables and terminals.
-set -eu
+. "$(dirname "$0")/helpers.sh"
 
-fail() { echo "$1: $(head -c 2000 err)"; exit 1; }
-
-# Plays the lines $2 with the arguments that follow. It has to exit with $1, and leak nothing.
-play() {
-  expected=$1
-  printf 'secret pw\n%s\n' "$2" > script
+# As `play`, below a line that declares the secret pw. The run mustn't give its value away.
+play_secret() {
+  secret_code=$1 lines=$2
   shift 2
-  code=0
-  "$PROGRAM" run script "$@" > out 2> err || code=$?
-  [ "$code" = "$expected" ] || fail "$*: expected exit code $expected, but got $code"
+  play "$secret_code" "secret pw
+    $lines" "$@"
   ! grep -q hunter2 out err || fail "$*: the secret was given away"
 }
-
-expect_report() { grep -qF -- "$1" err || fail "expected '$1'"; }
 
 echo hunter2 > pw
 answer='send visible "{pw}"
@@ -23,39 +17,41 @@ answer='send visible "{pw}"
 accept='read -r line; [ "$line" = hunter2 ]'
 
 # A secret can come from a pipe, in pieces, and each secret from a place of its own.
-(printf hun; sleep 0.2; echo ter2) | play 0 "$answer" --secret pw=/dev/stdin -- sh -c "$accept"
-play 0 "$answer" --secret=pw=/dev/fd/5 -- sh -c "$accept"' && [ ! -e /proc/$$/fd/5 ]' 5< pw
+(printf hun; sleep 0.2; echo ter2) |
+  play_secret 0 "$answer" --secret pw=/dev/stdin -- sh -c "$accept"
+play_secret 0 "$answer" --secret=pw=/dev/fd/5 \
+  -- sh -c "$accept"' && [ ! -e /proc/$$/fd/5 ]' 5< pw
 mkfifo pipe
 echo other > 'a=b,c'
 (sleep 0.2; cat pw > pipe) &
-play 0 "secret other
+play_secret 0 "secret other
   $answer" --secret pw=pipe --secret 'other=a=b,c' -- sh -c "$accept"
 
 # A pipe has to finish in time, whether or not it has a writer.
 hurried='deadline 300ms
   done'
-play 2 "$hurried" --secret pw=pipe -- touch ran
+play_secret 2 "$hurried" --secret pw=pipe -- touch ran
 expect_report "the secret pw didn't come in 300ms"
 exec 3<> pipe
 cat pw >&3
-play 2 "$hurried" --secret pw=/dev/stdin -- touch ran < pipe
+play_secret 2 "$hurried" --secret pw=/dev/stdin -- touch ran < pipe
 expect_report "the secret pw didn't come in 300ms"
 exec 3>&-
 
 for file in /dev/zero /dev/null . '' - hunter2; do
-  play 2 done --secret "pw=$file" -- touch ran
+  play_secret 2 done --secret "pw=$file" -- touch ran
   expect_report 'the secret pw'
 done
-(export PW=; play 2 done --secret-env pw=PW -- touch ran)
+(export PW=; play_secret 2 done --secret-env pw=PW -- touch ran)
 expect_report 'the secret pw is empty'
 [ ! -e ran ] || fail "something was run"
 
-play 2 done --secret pw=pw -- 'setup -p hunter2'
+play_secret 2 done --secret pw=pw -- 'setup -p hunter2'
 expect_report "can't run setup -p [secret]:"
 
 # Neither the command nor a helper inherits a secret's variable, though they get the others.
 export PW=hunter2 PW_RUN="$PWD"
-play 0 "$answer" --secret-env pw=PW -- sh -c "$accept"' || exit 1
+play_secret 0 "$answer" --secret-env pw=PW -- sh -c "$accept"' || exit 1
   cat /proc/$$/environ /proc/$PPID/environ > inherited; sleep 60 & echo $! > pid'
 unset PW PW_RUN
 sinks=0
@@ -71,7 +67,7 @@ kill "$(cat pid)"
 
 # A secret waits for the echo to go off, and the output is read meanwhile.
 printf 'hunter2\r\n' > crlf
-play 0 'wait for "Password: "
+play_secret 0 'wait for "Password: "
   send "{pw}"
   wait 5s
     on "hunter" fail "it was echoed"
@@ -79,10 +75,10 @@ play 0 'wait for "Password: "
   print "{n}"
   done' --secret pw=crlf -- sh -c 'printf "Password: "; sleep 1; seq 30000
   stty -echo; read p; echo "size=${#p}."'
-[ "$(cat out)" = 7 ] || fail "the secret was changed"
+expect_output 7
 
 for installer in 'read p' 'exec yes'; do
-  play 3 'deadline 1s
+  play_secret 3 'deadline 1s
     wait 1m for "Password: "
     send "{pw}"
     done' --secret pw=pw -- sh -c "printf 'Password: '; $installer"
@@ -91,22 +87,23 @@ done
 
 # The typing has a deadline of its own, and stops if the echo comes back on.
 long_answer="deadline 3s
-  type \"$(head -c 300000 /dev/zero | tr '\0' a){pw}\"
+  type \"$(letters 300000){pw}\"
   done"
-play 0 "$long_answer" --secret pw=pw -- sh -c 'sleep 1.6; stty raw -echo; sleep 1.6
+play_secret 0 "$long_answer" --secret pw=pw -- sh -c 'sleep 1.6; stty raw -echo; sleep 1.6
   head -c 300007 > typed'
 grep -q 'ahunter2$' typed || fail "the answer was cut short"
-play 3 "$long_answer" --secret pw=pw -- sh -c 'stty raw -echo; head -c 1; stty echo; cat > typed'
+play_secret 3 "$long_answer" --secret pw=pw -- sh -c 'stty raw -echo; head -c 1; stty echo
+  cat > typed'
 expect_report 'the echo stayed on'
 ! grep -q h typed || fail "the secret was typed with the echo on"
-play 3 "$long_answer" --secret pw=pw -- sh -c 'stty raw -echo; sleep 60'
+play_secret 3 "$long_answer" --secret pw=pw -- sh -c 'stty raw -echo; sleep 60'
 expect_report "didn't take the answer"
 
 # The echo of a visible answer is masked, even for the longest secret, or one that isn't UTF-8.
 seq 2000 | tr -d '\n' | head -c 4095 > longest
 printf '\251a\377\tb\303' > odd
 for file in pw longest odd; do
-  play 1 'send visible "{pw}"
+  play_secret 1 'send visible "{pw}"
     wait
       on "got {?key}." fail "{key}"
       on exit done' --secret "pw=$file" --show -- sh -c 'read -r key; printf "got %s." "$key"'
@@ -115,19 +112,18 @@ for file in pw longest odd; do
 done
 
 # A flood isn't held up by a long secret that's always about to match, or always matches.
-letters() { head -c "$1" /dev/zero | tr '\0' a; }
 letters 30000000 > flood
 letters 4095 > always
 yes "$(letters 11)b" | tr -d '\n' | head -c 4095 > almost
-play 0 done --secret pw=always --show -- cat flood
+play_secret 0 done --secret pw=always --show -- cat flood
 [ "$(cat err)" = '[secret]' ] || fail "the flood wasn't masked"
-play 0 done --secret pw=almost --show -- cat flood
+play_secret 0 done --secret pw=almost --show -- cat flood
 (letters $((30000000 - 11)); printf '[secret]') | cmp - err
 
 # Readline scrolls a long line, and prints the end of the token by itself.
 token=ghp_0123456789abcdefghijklmnopqrstuvwxyzABCDEFGHIJKLMNOP
 echo "$token" > token
-play 0 'wait for "token: "
+play_secret 0 'wait for "token: "
   send "{pw}"
   done' --secret pw=token --show --log log -- \
   bash -c 'read -e -p "Please paste your personal access token: " k'

@@ -1,21 +1,6 @@
 #!/bin/sh
 # Tests output that reaches the terminal after the command's exit, as through `tee`.
-set -eu
-
-fail() { echo "$1: $(head -c 2000 err)"; exit 1; }
-
-# Plays the lines $2 against the bash code $3, and checks that the exit code is $1.
-play() {
-  expected=$1
-  printf '%s\n' "$2" > script
-  installer=$3
-  shift 3
-  code=0
-  "$PROGRAM" run script "$@" -- bash -c "$installer" > out 2> err || code=$?
-  [ "$code" = "$expected" ] || fail "$installer: expected exit code $expected, but got $code"
-}
-
-expect_report() { grep -qF -- "$1" err || fail "expected '$1'"; }
+. "$(dirname "$0")/helpers.sh"
 
 watchful='wait 1m
   on "ERROR: {?why}\n" fail "{why}"
@@ -24,10 +9,10 @@ unpack() { echo "seq -f 'unpacking file %g' $1; echo 'ERROR: not migrated'"; }
 
 # An error that's still on its way wins over the exit.
 for _ in $(seq 20); do
-  play 1 "$watchful" "exec > >(tee install.log) 2>&1; $(unpack 5000)"
+  play 1 "$watchful" -- bash -c "exec > >(tee install.log) 2>&1; $(unpack 5000)"
   expect_report 'failed: not migrated'
 done
-play 1 "$watchful" "exec > >(sleep 0.1; tee install.log) 2>&1; $(unpack 50)"
+play 1 "$watchful" -- bash -c "exec > >(sleep 0.1; tee install.log) 2>&1; $(unpack 50)"
 expect_report 'failed: not migrated'
 
 # A service that keeps printing isn't waited for.
@@ -35,11 +20,9 @@ play 0 'wait 8s
   on "LATE" fail "the service held up the run"
   on exit 0
   print "ok"
-  done' '(for i in $(seq 50); do echo tick; sleep 0.1; done; echo LATE) & echo $! > pid'
+  done' -- bash -c '(for i in $(seq 50); do echo tick; sleep 0.1; done; echo LATE) & echo $! > pid'
 kill "$(cat pid)" || fail "the service didn't live on"
-[ "$(cat out)" = ok ] || fail "the script didn't go on"
-
-milliseconds() { echo $(($(date +%s%N) / 1000000)); }
+expect_output ok
 
 # As `play`, for a run that has to take less than $1 milliseconds.
 play_within() {
@@ -47,17 +30,18 @@ play_within() {
   shift
   started=$(milliseconds)
   play "$@"
-  [ $(($(milliseconds) - started)) -lt "$limit" ] || fail "$3: took over $limit ms"
+  [ $(($(milliseconds) - started)) -lt "$limit" ] || fail "$*: took over $limit ms"
 }
 
 # Nor is one that floods the terminal, or a silent one. A deadline cuts the reading short.
-play_within 3500 0 "$watchful" 'timeout 6 yes & echo $! > pid'
+play_within 3500 0 "$watchful" -- bash -c 'timeout 6 yes & echo $! > pid'
 kill "$(cat pid)" || fail "the service didn't live on"
-play_within 1900 0 "$watchful" 'sleep 6 & echo $! > pid'
+play_within 1900 0 "$watchful" -- bash -c 'sleep 6 & echo $! > pid'
 kill "$(cat pid)"
 play_within 1900 0 'wait 700ms
   on timeout fail "timed out"
-  on exit 0 done' '(for _ in $(seq 50); do echo tick; sleep 0.1; done) & echo $! > pid'
+  on exit 0 done' -- bash -c '(for _ in $(seq 50); do echo tick; sleep 0.1; done) &
+  echo $! > pid'
 kill "$(cat pid)"
 
 # Nothing is lost to a slow reader of --show, which takes 20 KB a second here.
@@ -74,6 +58,5 @@ grep -q 'failed: not migrated' log || fail "a slow reader hid the error"
 slow_tee='for _ in 1 2 3 4 5 6; do echo tick; sleep 0.1; done; seq 15000; sleep 0.1; cat'
 play 1 "pause 400ms
   $watchful
-  $(seq -f 'on "this is phrase %g, which is about fifty bytes long" done' 1000)" \
-  "seq 50000; exec > >($slow_tee); $(unpack 1)"
+  $(many_phrases 1000 done)" -- bash -c "seq 50000; exec > >($slow_tee); $(unpack 1)"
 expect_report 'failed: not migrated'
