@@ -1,5 +1,5 @@
 #!/bin/sh
-# Tests that a step which doesn't search the output can't pile up a flood of it in memory.
+# Tests that a flood of output doesn't pile up in memory, hide a phrase or extend a deadline.
 . "$(dirname "$0")/helpers.sh"
 
 # The descriptor 3 is a pipe that's open for reading, but never read.
@@ -12,6 +12,7 @@ installer='stty raw -echo; echo ready; cat flood; touch flooded'
 long_text=$(letters 300000)
 many_pauses=$(yes 'pause 1ms' | head -n 1000)
 
+# A step that doesn't search the output takes in only part of that.
 for steps in "type \"$long_text\"" "print \"$long_text\"" 'pause 2s' "$many_pauses"; do
   printf 'deadline 2s\nwait 1m for "ready"\n%s\n' "$steps" > script
   printf 'wait\non "1" fail "stop"\non exit done\n' >> script
@@ -38,3 +39,14 @@ play 0 "deadline 1m
   $(many_phrases 200)
   on timeout
   done" -- sh -c "$installer"
+
+# A deadline holds while a wait reads the flood that an earlier one left.
+started=$(date +%s)
+play 3 "wait 2s
+  on \"never\" done
+  on timeout
+  wait 1s
+  $(many_phrases 200)
+  done" -- sh -c 'exec yes'
+[ $(($(date +%s) - started)) -le 6 ] || fail "3s of deadlines took over 6s"
+expect_report 'no time to search the last'

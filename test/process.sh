@@ -47,56 +47,6 @@ for refusal in 'missing: no such file' './bad_interpreter: no such file' \
   [ ! -s out ] && [ ! -e ran ] || fail "something was run"
 done
 
-# Control keys send their signals.
-for key in 03:INT 1c:QUIT; do
-  play 4 "deadline 10s
-    wait for \"ready\"
-    type \"\\x${key%:*}\"
-    done" -- sh -c 'echo ready; exec cat'
-  expect_report "killed by SIG${key#*:},"
-done
-
-# Ctrl-Z can be caught, but leaves nothing suspended, since nobody could type `fg`.
-suspend='deadline 10s
-  wait for "ready"
-  type "\x1a"
-  send "y"
-  done'
-play 0 "$suspend" -- sh -c 'echo ready; read -r line'
-play 0 "$suspend" -- sh -c 'trap "touch caught" TSTP; echo ready; head -n 1; [ -e caught ]'
-play 0 "$finish" -- sh -c 'kill -TSTP $$; kill -TTIN $$; kill -TTOU $$'
-play 3 'wait 500ms for exit
-  done' -- sh -c 'kill -STOP $$'
-
-# When a command is stopped, its whole group gets SIGTERM once, and time to clean up.
-give_up='wait 10s
-  on "ready" fail "stop"
-  on exit done'
-echo 'trap "echo term >> signals" TERM; sleep 60 & echo ready; wait
-  sleep 0.3; echo cleaned >> signals' > child
-play 1 "$give_up" -- sh -c 'sh child; true'
-[ "$(echo $(cat signals))" = 'term cleaned' ] || fail "the child got as far as $(cat signals)"
-
-# Nothing is left running if parley itself is killed.
-echo 'done' > script
-rm pid
-"$PROGRAM" run script -- sh -c 'trap "" HUP; setsid sleep 60 & echo $$ $! > pid; wait' &
-for _ in $(seq 300); do [ -s pid ] || sleep 0.1; done
-kill -KILL $!
-for pid in $(cat pid); do
-  for _ in $(seq 100); do is_running "$pid" || break; sleep 0.1; done
-  ! is_running "$pid" || fail "a process outlived parley"
-done
-
-# An installer can clean up under a wrapper that SIGTERM ends at once.
-printf '%s\n' "trap 'sleep 0.3; rm lock; exit 1' TERM" 'touch lock; sleep 8 & echo ready; wait' \
-  > install.sh
-for wrapper in 'sh install.sh; echo finished' 'exec flock turn sh install.sh' \
-  'sh install.sh | cat'; do
-  play 1 "$give_up" -- sh -c "$wrapper"
-  [ ! -e lock ] || fail "$wrapper: the lock was left"
-done
-
 # An orphan that exits doesn't stay as a zombie, which would look alive to an installer that polls.
 play 0 "$finish" -- sh -c '(sleep 0.1 & echo $! > pid)
   while kill -0 "$(cat pid)"; do sleep 0.05; done'

@@ -39,3 +39,8 @@ for start in './service &' 'nohup ./service &' 'setsid ./service &' '(./service 
     done' -- sh -c "$start sleep 0.05; exit 7"
   expect_survivor 4 done -- sh -c "$start exit 1"
 done
+
+# A silent service outlives the run too, and doesn't hold it up.
+play 0 done -- sh -c 'trap "" HUP; sleep 60 & echo $! > pid'
+is_running "$(cat pid)" || fail "the service was killed"
+kill "$(cat pid)"

@@ -1,5 +1,5 @@
 #!/bin/sh
-# Tests that a wait with many phrases keeps up with an installer that prints a lot.
+# Tests that a wait keeps up with an installer that prints a lot.
 . "$(dirname "$0")/helpers.sh"
 
 compile() { echo "seq -f 'compiling src/module_%g.c into build/objects' $1"; }
@@ -29,3 +29,12 @@ sed -n '/^nearest/,/saw/p; /no time/p' err > miss
 printf '%s\n' 'nearest miss, 1 edit away:' \
   '  wanted "error E23: the installer could not go on" (line 15)' \
   '  saw    "Error E23: the installer could not go on.\n"' | cmp -s - miss || fail "$(cat miss)"
+
+# A prompt is found after 30 MB of lines, or in a line of that size.
+context='a late prompt'
+for output in 'seq 4000000' 'seq 4000000 | tr "\n" " "'; do
+  play 0 'wait 2m for "Key: {?key}\n"
+    print "{key}"
+    done' -- sh -c "$output; echo Key: 42"
+  expect_output 42
+done
