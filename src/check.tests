@@ -36,6 +36,8 @@ test "every path has to capture a name before it's used" {
   expect problems_in(`top:; send "{a}"; wait; on "{?a}." retry top 2 times; on exit done`)
     == ["2: {missed}"]
   expect problems_in(`wait for "{?a}={a}"; done`) == ["1: {missed}"]
+  expect problems_in(`wait; on "Folder [{?dir}]: "; on "Folder: "; send "{dir}"; done`)
+    == ["4: the script can get here without capturing dir"]
 }
 
 test "a failure's message may use its own line's capture, but not another's" {

@@ -24,6 +24,19 @@ play 0 'wait 8s
 kill "$(cat pid)" || fail "the service didn't live on"
 expect_output ok
 
+# A prompt after the exit is matched but not answered, and a deadline doesn't hide the exit.
+play 0 'wait 5s for "Reboot? "
+  send "TYPED"
+  wait 500ms
+    on "TYPED" fail "it was typed after the exit"
+    on timeout fail "the deadline hid the exit"
+    on exit 0
+  print "ok"
+  done' -- sh -c '(sleep 0.1; printf "Reboot? "
+  for i in $(seq 20); do sleep 0.1; echo tick; done) & echo $! > pid'
+kill "$(cat pid)"
+expect_output ok
+
 # As `play`, for a run that has to take less than $1 milliseconds.
 play_within() {
   limit=$1

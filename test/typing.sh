@@ -7,6 +7,14 @@ play 0 'wait for "ready"
   type "\x03"
   wait for exit 7
   done' -- sh -c 'trap "exit 7" INT; echo ready; read -r line'
+play 0 'wait 5s for "ready"
+  type "\x03"
+  wait 5s
+    on exit 0 fail "it was not interrupted"
+    on exit 7
+  print "stopped"
+  done' -- sh -c 'trap "exit 7" INT; echo ready; for i in $(seq 40); do sleep 0.1; done'
+expect_output stopped
 play 0 'type "\x04"
   done' -- sh -c 'cat'
 
