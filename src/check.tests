@@ -1,6 +1,7 @@
-// The lines of a script are separated by semicolons here.
+import ./samples { source_of }
+
 fn problems_in(lines: Str) -> List<Text> {
-  _ = load(lines.replace("; ", "\n")) catch e {
+  _ = load(source_of(lines)) catch e {
     return e.problems.map(problem => "{problem.line}: {problem.message}")
   }
 

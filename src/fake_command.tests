@@ -1,11 +1,19 @@
-// A fake command whose terminal can outlast it, as one does if a `tee` or a service has it open.
+// Sets up a fake command and its terminal.
 import exec { FakeExec, Script, ScriptStep, Scripts }
 import ./holder { this_program }
 
 with Exec, Scripts = FakeExec.new()
 
-// The next session's command exits after `lifetime`. Its terminal belongs to the child that's
-// returned, which takes the `steps` and then closes it.
+// Gives the terminal its usual modes, with the echo on or off. Until then it has none to look at.
+pub fn set_echo(is_on: Bool) {
+  var modes = exec.TerminalModes {}
+  modes.set([:echo], is_on)
+  Exec.terminal = modes
+}
+
+// The next session's command exits after `lifetime`. Its terminal can outlast it, as one does if a
+// `tee` or a service has it open. It belongs to the child that's returned, which takes the `steps`
+// and then closes it.
 pub fn prepare_command(lifetime: Duration, steps: [ScriptStep], code: Int = 0) -> exec.Child {
   Exec.register_once("writer", Script { steps })
   streams = exec.Start { input: :terminal, output: :terminal, error: :terminal }

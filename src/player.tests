@@ -1,18 +1,18 @@
 import clock { FakeClock }
 import exec { FakeExec, FakeStreams, ScriptStep, Scripts }
 import sim
+import ./fake_command { set_echo }
 import ./holder { this_program }
 import ./near_miss
-import ./samples { Letter, bytes_of }
+import ./samples { Letter, bytes_of, source_of }
 
 with Exec, Scripts = FakeExec.new(), Net = FakeStreams.new()
 
-// Plays a script, whose lines are separated by semicolons, against a command that takes these
-// steps.
+// Plays the lines against a command that takes these steps.
 fn run(lines: Str, steps: [ScriptStep], code: Int = 0) {
   Exec.register_once(this_program, exec.Script { steps, code })
   var session = Session.start("setup", [])
-  _ = play(check.load(lines.replace("; ", "\n")), Map(), edit session)
+  _ = play(check.load(source_of(lines)), Map(), edit session)
 }
 
 fn typed() -> Text { Exec.stdin_of(Exec.calls.size - 1) }
@@ -146,7 +146,7 @@ test "what a wait had no time for is left for the next, after what it did read"
 test "the exit doesn't beat a phrase that there was no time to find"
     with Clock = FakeClock { step: 100 } {
   cases = `on "Name:" fail "found"; on exit done; on timeout retry top 99 times`
-  script = check.load("top:; wait 1s; {slow_case}; {cases}".replace("; ", "\n"))
+  script = check.load(source_of("top:; wait 1s; {slow_case}; {cases}"))
   Exec.register_once(this_program, exec.Script { steps: [flood()] })
   var session = Session.start("setup", [])
 
@@ -237,36 +237,6 @@ test "a script that passes the check comes to an end, and the same one at any sp
   expect outcome(script, pieces, exits) == outcome(script, [pieces.flat_map(piece => piece)], exits)
 }
 
-// Plays the lines against a command that prompts for a password, and turns the echo off `delay`
-// later, as `printf "Password: "; stty -echo` does. Returns what had been typed by then.
-fn typed_before_echo_is_off(lines: Str, delay: Duration) -> Text {
-  sim.set_max_delay(0ms)
-  Exec.terminal = exec.TerminalModes {}
-  (_, echoed) = tasks.all(
-    () => run(lines, [:sleep(5s), :stdout("Password: "), :read_until("secret")]),
-    () => {
-      _ = tasks.sleep(5s + delay)
-      typed()
-    },
-  )
-
-  expect typed().contains("secret")
-  echoed
-}
-
-test "a password isn't typed before the command can turn the echo off" {
-  way_there = each(
-    `wait for "Password: "`,
-    `top:; wait 1s; on "Password: "; on timeout retry top 9 times`,
-    `pause 5s; wait for "Password: "`,
-    "pause 5s",
-    "wait 5s for timeout",
-  )
-  answer = each(`send "secret"`, `type "secret"`, `type "se"; send "cret"`)
-  lines = "{way_there}; {answer}; done"
-  expect typed_before_echo_is_off(lines, each(2ms, 49ms)) == ""
-}
-
 test "what's printed just before the exit is found, even if a pause has filled the inbox" {
   steps: List<ScriptStep> = [:stdout("x".repeat(16 << 20)), :sleep(1m), :stdout("END")]
   run(`pause 1h; wait 1h for "END"; done`, steps)
@@ -294,26 +264,40 @@ test "a wait lasts just as long as its deadline, whatever its size" {
 // been typed by then.
 fn run_with_echo_for(delay: Duration, lines: Str, steps: [ScriptStep]) -> Text {
   sim.set_max_delay(0ms)
-  var modes = exec.TerminalModes {}
-  Exec.terminal = modes
+  set_echo(true)
   Exec.register_once(this_program, exec.Script { steps })
-  script = check.load("secret pw; deadline 10s; {lines}".replace("; ", "\n"))
+  script = check.load(source_of("secret pw; deadline 10s; {lines}"))
   values: Values = Map.of_pairs([("pw", copy "hunter2".bytes)])
   var session = Session.start("setup", []), failure: Failure? = none
-  modes.set([:echo], false)
   (_, echoed) = tasks.all(
     () => {
       _ = play(script, values, edit session) catch e { failure = e }
     },
     () => {
       _ = tasks.sleep(delay)
-      Exec.terminal = modes
+      set_echo(false)
       typed()
     },
   )
 
   if failure is some(e) { fail e }
   echoed
+}
+
+test "a password isn't typed before the command can turn the echo off" {
+  way_there = each(
+    `wait for "Password: "`,
+    `top:; wait 1s; on "Password: "; on timeout retry top 9 times`,
+    `pause 5s; wait for "Password: "`,
+    "pause 5s",
+    "wait 5s for timeout",
+  )
+  answer = each(`send "secret"`, `type "secret"`, `type "se"; send "cret"`)
+
+  // This is like `printf "Password: "; stty -echo`, with a moment between the two.
+  steps: List<ScriptStep> = [:sleep(5s), :stdout("Password: "), :read_until("secret")]
+  expect run_with_echo_for(5s + each(2ms, 49ms), "{way_there}; {answer}; done", steps) == ""
+  expect typed().contains("secret")
 }
 
 test "none of an answer with a secret is typed until the echo is off" {

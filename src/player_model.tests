@@ -7,7 +7,7 @@ import system { FakeDisk, FakeStdout }
 import tasks
 import ./check
 import ./drafts { Choice, Draft, Jump, captured_in, with_stars }
-import ./fake_command { prepare_command }
+import ./fake_command { prepare_command, set_echo }
 import ./log_model { Answer, expected_log }
 import ./mask { Secrets }
 import ./mask_model { hidden_in, hidden_in_output, written }
@@ -294,9 +294,7 @@ fn start_with_echo_off(
   max_held_size: Size = 64 << 20,
   take log: RunLog? = none,
 ) -> Session {
-  var modes = exec.TerminalModes {}
-  modes.set([:echo], false)
-  Exec.terminal = modes
+  set_echo(false)
   secrets = Secrets(secrets_of(draft))
   Session.start("setup", [], max_held_size: max_held_size, secrets: secrets, log: log)
 }

@@ -1,6 +1,9 @@
 // Small inputs that the tests of several modules share.
 import ./pattern { Pattern, Token }
 
+// Lets a test write a script on one line, with "; " for each line break.
+pub fn source_of(lines: Str) -> Text { lines.replace("; ", "\n") }
+
 // Writes a pattern with a * for each gap.
 pub fn starred(text: Str) -> Pattern {
   text.bytes.map(byte => if byte == '*' { Token.gap } else { Token.byte(byte) })

@@ -1,6 +1,6 @@
 import exec { FakeExec, FakeStreams, Script, Scripts }
 import sim
-import ./fake_command { prepare_command }
+import ./fake_command { prepare_command, set_echo }
 import ./holder { this_program }
 import ./samples { starred }
 
@@ -65,9 +65,9 @@ test "an answer is refused just if Linux would drop some of it" (
   answers: List<List<Keys>>,
   is_raw: Bool,
 ) {
-  var modes = exec.TerminalModes {}
+  var session = start_reader(), modes = exec.TerminalModes {}, typed = List<u8>()
   modes.set([:icanon], not is_raw)
-  var session = start_reader(modes), typed = List<u8>()
+  Exec.terminal = modes
   for answer in answers.first_items(6) {
     keys = answer.first_items(3).flat_map(run => List.filled(run.count, run.byte))
     if not is_raw and (typed + keys).contains("a".repeat(4096)) {
@@ -83,16 +83,14 @@ test "an answer is refused just if Linux would drop some of it" (
 
 test "only a terminal that echoes delays an answer, and that doesn't use up its deadline" {
   (echoes, delay) = each((true, 50ms), (false, 0ms))
-  var modes = exec.TerminalModes {}
-  modes.set([:echo], echoes)
-  var session = start_reader(modes)
+  var session = start_reader(echoes)
   start = Clock.monotonic()
   session.type_keys(1, "y", 1ms)
   expect Clock.monotonic() - start == delay and Exec.stdin_of(0) == "y"
 }
 
 test "nothing is typed if the run is interrupted during that delay" {
-  var session = start_reader(exec.TerminalModes {})
+  var session = start_reader()
   expect tasks.limit_waits(10ms, () => session.type_keys(1, "y", 1s)) fails :not_reading
   expect Exec.stdin_of(0) == ""
 }
@@ -100,7 +98,7 @@ test "nothing is typed if the run is interrupted during that delay" {
 test "an answer goes nowhere after an exit that no wait has seen yet, and isn't refused" {
   (size, is_secret) = (each(1, max_line_size + 1), each(false, true))
   Exec.register(this_program, Script {})
-  turn_echo_off()
+  set_echo(false)
   var session = Session.start("setup", [])
   session.type_keys(1, "a".repeat(size), 1s, is_secret)
   expect Exec.stdin_of(0) == ""
@@ -109,7 +107,7 @@ test "an answer goes nowhere after an exit that no wait has seen yet, and isn't 
 test "the output is received between answers, even if none of them has to wait" {
   is_secret = each(false, true)
   Exec.register(this_program, Script { steps: [:read_until("a"), :stdout("ok"), :read_to_end] })
-  turn_echo_off()
+  set_echo(false)
   var session = Session.start("setup", [])
   session.type_keys(1, "a", 1s, is_secret)
   _ = tasks.sleep(1s)
@@ -117,27 +115,21 @@ test "the output is received between answers, even if none of them has to wait" 
   expect session.inbox.unread() == "ok" and Exec.stdin_of(0) == "ab"
 }
 
-fn turn_echo_off() {
-  var modes = exec.TerminalModes {}
-  modes.set([:echo], false)
-  Exec.terminal = modes
-}
-
-fn start_reader(modes: exec.TerminalModes) -> Session {
+fn start_reader(echoes: Bool = true) -> Session {
   Exec.register(this_program, Script { steps: [:read_to_end] })
-  Exec.terminal = modes
+  set_echo(echoes)
   Session.start("setup", [])
 }
 
 test "a secret isn't typed if the echo can't be looked at" {
-  var session = start_reader(exec.TerminalModes {})
+  var session = start_reader()
   Exec.terminal = none
   expect session.type_keys(1, "y", 1s, is_secret: true) fails :echo_stayed_on
   expect Exec.stdin_of(0) == ""
 }
 
 test "an interruption ends the wait for the echo" {
-  var session = start_reader(exec.TerminalModes {})
+  var session = start_reader()
   start = Clock.monotonic()
   expect tasks.limit_waits(
     1s,
@@ -168,7 +160,7 @@ test "a long answer is broken off at the exit, though a service goes on reading"
 test "a secret doesn't wait for the echo after the exit, and isn't typed" {
   sim.set_max_delay(0ms)
   _writer = prepare_command(1s, [:read_to_end])
-  Exec.terminal = exec.TerminalModes {}
+  set_echo(true)
   var session = Session.start("setup", [])
   session.type_keys(1, "y", 1200ms, is_secret: true)
   expect Exec.stdin_of(0) == ""
