@@ -4,7 +4,7 @@ import sim
 import ./fake_command { set_echo }
 import ./holder { this_program }
 import ./near_miss
-import ./samples { Letter, bytes_of, source_of }
+import ./samples { source_of }
 
 with Exec, Scripts = FakeExec.new(), Net = FakeStreams.new()
 
@@ -166,75 +166,6 @@ test "a report compares what came after a timeout for as long as the last wait h
   }
 
   panic("the run succeeded")
-}
-
-table DrawnEvent | text: Str {
-  one            | `"a"`
-  two            | `"bb"`
-  line           | `"b\n"`
-  capture        | `"b{?x}a"`
-  whole_line     | `"{?x}\n"`
-  value          | `"{x}b"`
-  exit           | "exit 0"
-  timeout        | "timeout"
-}
-
-table DrawnAction | text: Str {
-  next            | ""
-  skip            | "goto end"
-  again           | "retry top 3 times"
-  again_or_skip   | "retry top 1 time else goto end"
-  give_up         | `fail "{x}"`
-}
-
-data DrawnWait { first: DrawnEvent, others: List<(DrawnEvent, DrawnAction)>, sends_value: Bool }
-
-// Drops the lines that the check objects to, so that most drawn scripts get played.
-fn drawn_script(waits: [DrawnWait]) -> CheckedScript? {
-  var lines: List<Text> = ["top:"]
-  for index, wait in waits.first_items(3) {
-    lines.append(["wait", "on {wait.first.text}"])
-    for (event, action) in wait.others.first_items(3) {
-      lines.push("on {event.text} {action.text}")
-    }
-
-    lines.push(if wait.sends_value { `send "{x}"` } else { "send \"{index}\"" })
-  }
-
-  lines.append(["retry top 2 times else goto end", "end:", "done"])
-  while not lines.is_empty() {
-    return check.load(lines.join("\n")) catch e {
-      _ = lines.remove(e.problems[0].line - 1)
-      continue
-    }
-  }
-
-  none
-}
-
-// Returns how the run ended, and what was typed.
-fn outcome(script: CheckedScript, reads: [List<u8>], exits: Bool) -> (Text, Text) {
-  var steps = List<ScriptStep>()
-  for bytes in reads { steps.append([:stdout(bytes.utf8_lossy()), :sleep(100ms)]) }
-
-  // However its output is split, the command is still there for the answers that follow it.
-  if reads.is_empty() { steps.push(:sleep(100ms)) }
-  if not exits { steps.push(:read_to_end) }
-  Exec.register_once(this_program, exec.Script { steps })
-  var session = Session.start("setup", []), ending = "done"
-  _ = play(script, Map(), edit session) catch e { ending = "{e.line}: {e.reason}" }
-  _ = tasks.sleep(1m)
-  (ending, typed())
-}
-
-test "a script that passes the check comes to an end, and the same one at any split" (
-  waits: List<DrawnWait>,
-  reads: List<List<Letter>>,
-  exits: Bool,
-) {
-  script = drawn_script(waits) else return
-  pieces = reads.first_items(10).map(letters => bytes_of(letters.first_items(4)))
-  expect outcome(script, pieces, exits) == outcome(script, [pieces.flat_map(piece => piece)], exits)
 }
 
 test "what's printed just before the exit is found, even if a pause has filled the inbox" {

@@ -16,7 +16,7 @@ import ./pattern { Pattern }
 import ./player { Reason }
 import ./report
 import ./run_log { RunLog }
-import ./samples { match_start, model_gaps, starred }
+import ./samples { Letter, bytes_of, match_start, model_gaps, starred }
 import ./session { Session }
 import ./template { Values }
 
@@ -357,6 +357,35 @@ test "a run types, prints, lasts and ends as the model says" (seed: u64) {
       expect (real_outcome(draft, command, limit), case)
         == (finished_model(draft, command, limit).outcome, case)
     }
+  }
+}
+
+// Returns how a run ends and what it types and prints. Every read comes before the first deadline,
+// and the command is still there for the answers that follow it.
+fn outcome_of_reads(draft: Draft, reads: [List<u8>], exits: Bool) -> Outcome {
+  var output = "", times = List<Int>()
+  for index, bytes in reads {
+    output.add(bytes.utf8_lossy())
+    times.grow_by(bytes.size, 10 * index)
+  }
+
+  exit_time = if exits { 500 } else { 3_600_000 }
+  command = Command { output, times, exit_time, close_time: exit_time, code: 0 }
+  Outcome { end, line, typed, printed, .. } = real_outcome(draft, command)
+  Outcome { end, line, typed, printed }
+}
+
+test "a script that passes the check comes to an end, and the same one at any split" (
+  seed: u64,
+  reads: List<List<Letter>>,
+  exits: Bool,
+) {
+  var rng = random.new(seed)
+  pieces = reads.first_items(10).map(letters => bytes_of(letters.first_items(4)))
+  for _ in 0..4 {
+    draft = draw_sound_script(edit rng)
+    expect (outcome_of_reads(draft, pieces, exits), draft.source())
+      == (outcome_of_reads(draft, [pieces.flat_map(piece => piece)], exits), draft.source())
   }
 }
 
