@@ -6,12 +6,40 @@ import shlex
 import tasks
 import server/scenarios { CommandResult, run_command, start_command }
 import ./holder { this_program }
+import ./samples { source_of }
 
 with scenarios
 
-// Runs a test's commands on a machine where the file "s" holds this script.
-fn with_script(text: Str, scene: fn()) {
-  scenarios.run(main, autostart: false, files: [("s", text.bytes)], scene)
+// Runs a test's commands on a machine where the file "s" holds these lines. Any `secret` is in the
+// file "f" and in the variable V.
+fn with_script(lines: Str, secret: Str? = none, scene: fn()) {
+  source = source_of(lines)
+  var files: List<(Str, [u8])> = [("s", source.bytes)]
+  if secret is some(contents) { files.push(("f", contents.bytes)) }
+  scenarios.run(main, autostart: false, settings: ["V={secret else ""}"], files: files, scene)
+}
+
+// `log` is the file "log", if there is one.
+data Run { result: CommandResult, log: Text? }
+
+// Plays the lines once against a fake command. Any `secret` is declared above them, as pw.
+fn run_once(lines: Str, command: Script, options: Str = "", secret: Str? = none) -> Run {
+  (header, secret_option) = if secret is none { ("", "") } else { ("secret pw; ", "--secret pw=f") }
+  var ran = Run { result: CommandResult {}, log: none }
+  with_script("{header}{lines}", secret: secret, () => {
+    Exec.register(this_program, command)
+    result = run_command("run s {secret_option} {options} setup")
+    ran = Run { result, log: scenarios.read_file("log") }
+  })
+
+  ran
+}
+
+// A command that prints these pieces, with a pause after each, and exits with 1.
+fn printing(pieces: [Str], pause: Duration = 1s) -> Script {
+  var steps = List<exec.ScriptStep>()
+  for piece in pieces { steps.append([:stdout(piece), :sleep(pause)]) }
+  Script { steps, code: 1 }
 }
 
 test "check accepts a sound script in silence" {
@@ -249,13 +277,7 @@ test "a phrase that comes after its timeout is reported as too late" {
 
 // What a report says of the output, after a command has printed these pieces and failed.
 fn reported_output(pieces: [Text]) -> Text {
-  var steps = List<exec.ScriptStep>(), stderr = ""
-  for piece in pieces { steps.append([:stdout(piece), :sleep(10ms)]) }
-  with_script("done", () => {
-    Exec.register(this_program, Script { steps, code: 1 })
-    stderr = run_command("run s setup").stderr
-  })
-
+  stderr = run_once("done", printing(pieces.map(piece => piece[..]), 10ms)).result.stderr
   stderr.cut('\n').1 else panic("a report has several lines")
 }
 
@@ -303,12 +325,6 @@ test "no run of spaces hides the error before it" {
   expect reported_output(["error", spaces, "\n"]) == "last output:\n  | error{spaces[..80]}\n"
 }
 
-// As `with_script`, with these contents in the file "f" and in the variable V.
-fn with_secret(text: Str, contents: Str, scene: fn()) {
-  files: [(Str, [u8])] = [("s", text.bytes), ("f", contents.bytes)]
-  scenarios.run(main, autostart: false, settings: ["V={contents}"], files: files, scene)
-}
-
 const registration = "secret key\nsend visible \"<\{key}>\"\ndone"
 
 test "a secret comes from a file, less one line break, or from a variable" {
@@ -319,7 +335,7 @@ test "a secret comes from a file, less one line break, or from a variable" {
     ("--secret key=f", "\r\n"),
     ("--secret-env key=V", ""),
   )
-  with_secret(registration, "{value}{ending}", () => {
+  with_script(registration, secret: "{value}{ending}", () => {
     Exec.register(this_program, Script { steps: [:read_until("\r")] })
     expect run_command("run s {option} setup") == CommandResult {}
     expect Exec.stdin_of(Exec.calls.size - 1) == "<{value}>\r"
@@ -331,7 +347,7 @@ test "check needs no secrets" {
 }
 
 fn expect_refusal(options: Str, contents: Str, message: Str) {
-  with_secret("input user\n{registration}", contents, () => {
+  with_script("input user\n{registration}", secret: contents, () => {
     Exec.register(this_program, Script {})
     expect run_command("run s --set user=ann {options} setup")
       == CommandResult { exit_code: 2, stderr: "parley: {message}\n" }
@@ -403,14 +419,7 @@ fn run_masked(
   value: Str = "hunter2",
   options: Str = "",
 ) -> CommandResult {
-  var steps = List<exec.ScriptStep>(), result = CommandResult {}
-  for piece in pieces { steps.append([:stdout(piece), :sleep(1s)]) }
-  with_secret("secret pw; {lines}".replace("; ", "\n"), value, () => {
-    Exec.register(this_program, Script { steps, code: 1 })
-    result = run_command("run s --secret pw=f {options} setup")
-  })
-
-  result
+  run_once(lines, printing(pieces), options, value).result
 }
 
 test "--show masks a value at any split, even with a color in it, and its start at the end" {
@@ -422,7 +431,7 @@ test "--show masks a value at any split, even with a color in it, and its start 
 }
 
 test "--show holds back only what may still be a secret" {
-  with_secret("secret pw\ndone", "hunter2", () => {
+  with_script("secret pw\ndone", secret: "hunter2", () => {
     Exec.register(this_program, Script {
       steps: [:stdout("a hunter2 hunte"), :sleep(9s), :stdout("d")],
     })
@@ -442,7 +451,7 @@ test "print and fail are masked, but phrases, captures and `if` see the real tex
 }
 
 test "a captured secret is typed as it is" {
-  with_secret("secret pw\nwait for \"<\{?x}>\"\nsend \"\{x}\"\ndone", "hunter2", () => {
+  with_script("secret pw\nwait for \"<\{?x}>\"\nsend \"\{x}\"\ndone", secret: "hunter2", () => {
     Exec.register(this_program, Script { steps: [:stdout("<hunter2>"), :read_until("\r")] })
     expect run_command("run s --secret pw=f setup") == CommandResult {}
     expect Exec.stdin_of(Exec.calls.size - 1) == "hunter2\r"
@@ -499,7 +508,7 @@ test "a quote is masked even if it has just one byte of the longest value at eac
 
 test "the values of several secrets are masked together" {
   script = "secret a\nsecret b\nwait 5s for \"<\{?all}>\"\nprint \"\{all}\"\ndone"
-  with_secret(script, "abcd\n", () => {
+  with_script(script, secret: "abcd\n", () => {
     scenarios.write_file("g", "cdef\n")
     Exec.register(this_program, Script { steps: [:stdout("<abcdef abcdabcd abc xcdefx>")] })
     expect run_command("run s --secret a=f --secret b=g setup")
@@ -565,7 +574,7 @@ test "nothing is started if the log can't be opened" {
     ("/dev/null", "/dev/null"),
     ("hunter2/log", "[secret]/log"),
   )
-  with_secret(registration, "hunter2", () => {
+  with_script(registration, secret: "hunter2", () => {
     result = run_command("run s --secret key=f --log {path} setup")
     expect result.exit_code == 2
       and result.stderr.starts_with("parley: can't open the log {name}: ")
@@ -582,7 +591,7 @@ test "a folder that's given as the log is called one" {
 
 test "the log can't be the script or a secret's file" {
   (path, what) = each(("./s", "the script"), ("f", "the file of the secret key"))
-  with_secret(registration, "hunter2", () => {
+  with_script(registration, secret: "hunter2", () => {
     Exec.register(this_program, Script { steps: [:read_until("\r")] })
     expect run_command("run s --secret key=f --log {path} setup")
       == CommandResult { exit_code: 2, stderr: "parley: the log can't be {what}\n" }
@@ -640,7 +649,7 @@ test "runs that share a log lose nothing of each other's" {
 }
 
 test "a log holds back only what may still be a secret, and masks its start at the end" {
-  with_secret("secret pw\ndone", "hunter2", () => {
+  with_script("secret pw\ndone", secret: "hunter2", () => {
     Exec.register(this_program, Script {
       steps: [:stdout("a hunter2 hun"), :sleep(9s), :stdout("ter2 hunt")],
     })
@@ -654,14 +663,9 @@ test "a log holds back only what may still be a secret, and masks its start at t
 
 // Returns the log of a run of these lines, which start at line 2, below a secret's.
 fn log_of(lines: Str, steps: [exec.ScriptStep], secret: Str = "hunter2", code: Int = 0) -> Text {
-  var log = ""
-  with_secret("secret pw; {lines}".replace("; ", "\n"), secret, () => {
-    Exec.register(this_program, Script { steps })
-    expect run_command("run s --secret pw=f --log log setup").exit_code == code
-    log = logged()
-  })
-
-  log
+  Run { result, log } = run_once(lines, Script { steps }, "--log log", secret)
+  expect result.exit_code == code
+  log else panic("there's a log")
 }
 
 test "each answer's note has its line and its values, and comes before its echo" {
@@ -747,7 +751,7 @@ test "no twelve bytes in a row of a secret are in anything that a run writes" (s
 
   lines = `secret pw; wait for "<{?x}>"; print "{x}"; send "{x}"; `
     + `wait; on "Name:" done; on timeout fail "{x}"`
-  with_secret(lines.replace("; ", "\n"), secret, () => {
+  with_script(lines, secret: secret, () => {
     Exec.register(this_program, Script { steps: steps + [:read_to_end] })
     result = run_command("run s --secret pw=f --show --log log setup")
     expect result.exit_code == 1
