@@ -257,7 +257,7 @@ test "a value is typed as it is, unless it has a control key, and then nothing i
 
 test "a value needn't be UTF-8" {
   bytes: List<u8> = [u8(each(0x80..=0xff))]
-  expect input_values(["a"], [("a", system.decode_file_name(bytes))])["a"] == bytes
+  expect given.input_values(["a"], [("a", system.decode_file_name(bytes))])["a"] == bytes
 }
 
 test "a phrase that comes after its timeout is reported as too late" {

@@ -1,6 +1,7 @@
 // Hides the secrets' values in what parley writes. That takes two steps, so that text can be cut to
 // size between them: each byte of a *piece* is *blotted* out, and each run of blots gets
 // one *label*. A piece is any twelve bytes in a row of a value, or all of a shorter value.
+import system
 
 // This byte is never in a secret, or in plain text.
 const blot: u8 = 0
@@ -29,6 +30,11 @@ pub fn Secrets.mask(self, text: [u8]) -> List<u8> {
   })
 
   parts.join([blot])
+}
+
+// Masks the name of a file or a program, which needn't be UTF-8.
+pub fn Secrets.mask_name(self, name: Str) -> Text {
+  system.decode_file_name(@mask(system.raw_name_bytes(name)))
 }
 
 // Masks a quote of the output. It comes with a margin on each side, unless the line or the output

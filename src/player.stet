@@ -54,10 +54,10 @@ type Player {
   until: MonotonicTime,
 }
 
-// `inputs` has a value for each of the script's inputs. Returns the path that the run took.
+// `values` has one for each of the script's inputs and secrets. Returns the path that the run took.
 pub fn play(
   checked: CheckedScript,
-  inputs: Values,
+  values: Values,
   edit session: Session,
 ) -> ProofOnly<List<Move>> {
   claim if succeeds { reaches_done(checked.script, result) }
@@ -70,7 +70,7 @@ pub fn play(
   }
 
   script = checked.script
-  var player = Player { values: inputs, until: Clock.monotonic() }, index: Size = 0
+  var player = Player { values, until: Clock.monotonic() }, index: Size = 0
   var path: ProofOnly<List<Move>> = proof_only([])
   loop {
     invariant is_path(script, path, index) and player.accepted_exit == sees_exit(path)

@@ -285,7 +285,7 @@ fn end_of(reason: Reason) -> End {
   }
 }
 
-fn inputs_of(draft: Draft) -> Values {
+fn values_of(draft: Draft) -> Values {
   Map.of(given_values(draft), ((name, value)) => ("{Char(name)}", copy value.bytes))
 }
 
@@ -315,7 +315,7 @@ fn real_outcome(
   checked = check.load(draft.source())
   (start, printed_before) = (Clock.monotonic(), Stdout.out.size)
   var session = start_with_echo_off(draft, max_held_size, log), outcome = Outcome {}
-  _ = player.play(checked, inputs_of(draft), edit session) catch failure {
+  _ = player.play(checked, values_of(draft), edit session) catch failure {
     outcome = Outcome { end: end_of(failure.reason), line: failure.line }
     outcome.late_line =
       late_line_in(report.describe("s", failure, session.final_tail(), session.secrets))
@@ -427,7 +427,7 @@ test "wherever a run is cut off, it has read all that the command printed before
     start = Clock.monotonic()
     var session = start_with_echo_off(draft)
     tasks.limit_waits(1s * seconds + 250ms, () => {
-      _ = player.play(checked, inputs_of(draft), edit session) catch _ {}
+      _ = player.play(checked, values_of(draft), edit session) catch _ {}
     })
 
     ms = (Clock.monotonic() - start).ms()
