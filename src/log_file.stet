@@ -20,7 +20,7 @@ pub fn open(
       }
     }
 
-    RunLog.open(file.path(), secrets)
+    RunLog.open(file.path())
   } catch io.Error(e) {
     fail refusal("can't open the log {secrets.mask_name(file.text())}: {e.reason}")
   }

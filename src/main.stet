@@ -98,7 +98,7 @@ fn play(file: cli.File, words: CommandLine, options: RunOptions) {
 
   var running = start(words, options, secrets, log)
   _ = player.play(checked, values, edit running) catch failure {
-    description = report.describe(file.text(), failure, running.final_tail(), secrets)
+    description = report.describe(file.text(), failure, running.transcript.final_tail(), secrets)
     var message = below_output(description, options)
     if running.close(description) is some(cause) { message.add("\n{log_warning(cause)}") }
     fail Stop { code: report.exit_code(failure.reason), message }

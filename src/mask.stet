@@ -54,7 +54,7 @@ pub type Blotter {
   recent_blotted: List<u8> = [],
 
   // How many of those are held back, since they may still turn out to be in a piece.
-  held_size: Size = 0,
+  pub readonly held_size: Size = 0,
 }
 
 pub fn Blotter.new(secrets: Secrets) -> Blotter { Blotter { secrets } }

@@ -122,7 +122,7 @@ fn Player.perform(edit self, step: Step, script: Script, edit session: Session) 
     :type_keys(answer) => type_answer(step.line, answer, script, @values, edit session)
     :pause(time) => session.idle(time)
     :print(text) =>
-      print_line(session.secrets.mask(text.fill(@values)), script.deadline, edit session)
+      print_line(session.transcript.secrets.mask(text.fill(@values)), script.deadline, edit session)
     :compare(comparison) => if @values[comparison.name] == comparison.expected.fill(@values) {
       action = comparison.if_equal
     }
@@ -160,7 +160,7 @@ fn Player.follow(
     :goto(label) => script.step_at(label)
     :retry(retry) => script.step_at(@retry_target(retry))
     :give_up(message) =>
-      fail Reason.gave_up(session.secrets.mask(message.fill(@values)).utf8_lossy())
+      fail Reason.gave_up(session.transcript.secrets.mask(message.fill(@values)).utf8_lossy())
     :done => {
       if not @accepted_exit { @wait_for_success(script.deadline, edit session) }
       none

@@ -317,8 +317,9 @@ fn real_outcome(
   var session = start_with_echo_off(draft, max_held_size, log), outcome = Outcome {}
   _ = player.play(checked, values_of(draft), edit session) catch failure {
     outcome = Outcome { end: end_of(failure.reason), line: failure.line }
-    outcome.late_line =
-      late_line_in(report.describe("s", failure, session.final_tail(), session.secrets))
+    outcome.late_line = late_line_in(
+      report.describe("s", failure, session.transcript.final_tail(), session.transcript.secrets)
+    )
     for at, case in failure.misses.cases {
       outcome.add_miss(case.line, failure.misses.miss.trackers[at])
     }
@@ -398,7 +399,7 @@ test "a log has what the model says, and changes nothing else about a run" (seed
     case = "{draft.source()}\n{command}"
     model = finished_model(draft, command)
     io.remove("log")
-    log = RunLog.open("log", Secrets(model.secrets))
+    log = RunLog.open("log")
     expect (real_outcome(draft, command, log: log), case) == (model.outcome, case)
 
     // After an exit, the log gets the rest of the output even if the run has failed.
@@ -431,7 +432,7 @@ test "wherever a run is cut off, it has read all that the command printed before
     })
 
     ms = (Clock.monotonic() - start).ms()
-    tail = session.final_tail()
+    tail = session.transcript.final_tail()
     expect tail.output_size >= finished_model(draft, command).size_at(ms - 1)
     output = command.output[..tail.output_size]
     masked = written(output, hidden_in_output(output, secrets_of(draft))).utf8_lossy()

@@ -1,10 +1,10 @@
-// Adds a record of a run to a file, with the secrets masked. Nothing is buffered but what may still
-// turn out to be a secret, and the notes that come after that.
+// Adds a record of a run to a file. It's given blotted output and masked answers, and buffers
+// nothing but the notes that come after output that's still held back.
 import io
 import system { FsError }
 import unix { FileControl }
 import ./error_stream { safe_to_show }
-import ./mask { Blotter, Labeler, Secrets }
+import ./mask { Labeler }
 import ./quote { quoted }
 
 // `offset` is how much output came before the note.
@@ -17,20 +17,17 @@ pub type RunLog {
   // The same file, if it may be read.
   reader: io.File?,
   last_written: u8? = none,
-  secrets: Secrets,
-  blotter: Blotter,
   labeler: Labeler = Labeler(),
 
-  // How much output has gone into the blotter, and how much has come out.
+  // How much output has been added.
   output_size: Int = 0,
-  settled_size: Int = 0,
   waiting_notes: Deque<Note> = Deque(),
 
   // Why a write failed. That mustn't stop the run, so it's kept for the end.
   failure: FsError? = none,
 }
 
-pub fn RunLog.open(path: Path, secrets: Secrets) -> RunLog {
+pub fn RunLog.open(path: Path) -> RunLog {
   // Just opening a pipe or a device could block, or have effects of its own.
   if io.stat(path) is some(stat) and stat.kind is not :file {
     fail io.error(path, if stat.kind is :folder { :is_folder } else { :not_file })
@@ -42,38 +39,15 @@ pub fn RunLog.open(path: Path, secrets: Secrets) -> RunLog {
   }
 
   reader: io.File? = io.open(path) catch io.Error { reason: :denied, .. } { none }
-  RunLog { file, reader, secrets, blotter: Blotter(secrets) }
-}
-
-pub fn RunLog.add_output(edit self, text: [u8]) {
-  @output_size += text.size
-  @write_output(@blotter.add(text))
-}
-
-pub fn RunLog.add_note(edit self, line: Int, keys: [u8]) {
-  // Masking has to come first, since quoting can change how a secret is spelled.
-  text = "[line {line} typed {quoted(@secrets.mask(keys))}]"
-  @waiting_notes.push_back(Note { offset: @output_size, text })
-  @write_output([])
-}
-
-// Stopping the command may cut a secret short, and what it prints next mustn't uncover that start.
-pub fn RunLog.mark_cut(edit self) { @blotter.mark_cut() }
-
-// `report` is none if the run succeeded. Returns why a write failed, if any did.
-pub fn RunLog.finish(take self, report: Str?) -> FsError? {
-  @write_output(@blotter.rest())
-  @write_line(safe_to_show(report else "[done]"))
-  (take @file).close() catch e { return @failure else e.reason }
-  @failure
+  RunLog { file, reader }
 }
 
 // Writes the next of the output, with each note that's due in its place.
-fn RunLog.write_output(edit self, blotted: [u8]) {
+pub fn RunLog.add_output(edit self, blotted: [u8]) {
   var start = 0
-  while @waiting_notes.first()?.offset is some(offset) and offset <= @settled_size + blotted.size {
+  while @waiting_notes.first()?.offset is some(offset) and offset <= @output_size + blotted.size {
     note = @waiting_notes.pop_front() else panic("there's a first note")
-    end = offset - @settled_size
+    end = offset - @output_size
     @write(@labeler.add(blotted[start..end]))
     @write_line(note.text)
     start = end
@@ -83,7 +57,22 @@ fn RunLog.write_output(edit self, blotted: [u8]) {
   }
 
   @write(@labeler.add(blotted[start..]))
-  @settled_size += blotted.size
+  @output_size += blotted.size
+}
+
+// The note has to wait for the `held_size` bytes of output that came before it, but aren't here
+// yet.
+pub fn RunLog.add_note(edit self, line: Int, masked_keys: [u8], held_size: Size = 0) {
+  text = "[line {line} typed {quoted(masked_keys)}]"
+  @waiting_notes.push_back(Note { offset: @output_size + held_size, text })
+  @add_output([])
+}
+
+// `report` is none if the run succeeded. Returns why a write failed, if any did.
+pub fn RunLog.finish(take self, report: Str?) -> FsError? {
+  @write_line(safe_to_show(report else "[done]"))
+  (take @file).close() catch e { return @failure else e.reason }
+  @failure
 }
 
 fn RunLog.write_line(edit self, line: Str) {

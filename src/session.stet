@@ -4,16 +4,16 @@ import net
 import system { FsError, Setting }
 import tasks
 import ./error_stream { ErrorStream }
-import ./holder { Ending, Holder }
+import ./holder { Ending, Holder, grace_period }
 import ./inbox { Inbox }
 import ./linger { Linger }
 import ./lookout { Lookout, Miss }
-import ./mask { Blotter, Labeler, Secrets }
+import ./mask { Secrets }
 import ./pattern { Pattern }
 import ./plain_text { Filter, plain_text_of }
 import ./run_log { RunLog }
 import ./search { none_ends_before, wins }
-import ./tail { Tail }
+import ./transcript { Transcript }
 
 pub type TypingError = not_reading | line_too_long | echo_stayed_on
 
@@ -57,22 +57,10 @@ pub type Session {
   // This is for the last wait that had phrases, unless one of them matched.
   lookout: Lookout? = none,
 
-  // Only the mirror and the tail get the text that this blotter has been over.
-  pub readonly secrets: Secrets,
-  blotter: Blotter,
-
-  // Where the plain text is copied to, if anywhere.
-  mirror: ErrorStream?,
-  mirror_labeler: Labeler = Labeler(),
-
-  // This gets the real text, and masks it for itself.
-  log: RunLog?,
+  pub readonly transcript: Transcript,
 
   // How much of an unfinished line has been typed.
   line_size: Size = 0,
-
-  // The last of the plain text, for a report.
-  tail: Tail = Tail(),
 
   // This is set from the command's exit until the terminal is no longer read.
   linger: Linger? = none,
@@ -116,16 +104,13 @@ pub fn Session.start(
   take log: RunLog? = none,
 ) -> Session {
   started = Holder.start([program] + arguments, withheld_variables)
-  mirror = if shows_output { some(open_error_stream()) } else { none }
+  show = if shows_output { some(open_error_stream()) } else { none }
   Session {
     holder: started,
     filter: Filter(),
     inbox: Inbox(secrets.margin()),
     max_held_size,
-    secrets,
-    blotter: Blotter(secrets),
-    mirror,
-    log,
+    transcript: Transcript(secrets, show, log),
   }
 }
 
@@ -204,13 +189,6 @@ pub fn Session.final_miss(edit self, until: MonotonicTime) -> Miss {
   lookout.miss()
 }
 
-// The last of all the output that has been read, with the secrets blotted out.
-pub fn Session.final_tail(self) -> Tail {
-  var tail = copy @tail
-  tail.add(@blotter.rest())
-  tail
-}
-
 // Lets the time pass. The output is received meanwhile, or the command would block on it.
 pub fn Session.idle(edit self, time: Duration) {
   claim @inbox.taken == old @inbox.taken
@@ -246,7 +224,7 @@ fn Session.receive(edit self, until: MonotonicTime) -> Bool {
   claim if old @inbox.unfinished is none { @inbox.unfinished is none }
 
   // The last call may have been canceled before it had shown everything.
-  @show([], until)
+  @flush_show(until)
 
   var raw = List<u8>()
   has_room = @inbox.unread_size() < max_unread_size or @reads_ahead()
@@ -274,17 +252,15 @@ fn Session.receive(edit self, until: MonotonicTime) -> Bool {
   if edit @linger is some(linger) {
     linger.count_output(raw.size, now)
 
-    // A service mustn't delay the run any longer by what it has left for the mirror's reader.
+    // A service mustn't delay the run any longer by what it has left for the reader of --show.
     if now >= linger.limit() { show_until = now }
     if is_closed or now >= linger.end() { @stop_lingering() }
   }
 
   text = @filter.clean(raw)
   @inbox.add(text)
-  if edit @log is some(log) { log.add_output(text) }
-  blotted = @blotter.add(text)
-  @tail.add(blotted)
-  @show(blotted, show_until)
+  @transcript.add_output(text)
+  @flush_show(show_until)
   if edit @lookout is some(lookout) {
     lookout.add(text)
     if is_quiet and is_in_time { lookout.compare_batch() }
@@ -327,10 +303,8 @@ fn Session.reads_ahead(self) -> Bool { @linger?.reads_ahead() else false }
 // From here on, a wait sees any exit that has been noted.
 fn Session.stop_lingering(edit self) { @ending = @linger.take()?.ending }
 
-fn Session.show(edit self, blotted: [u8], until: MonotonicTime) {
-  edit mirror = @mirror else return
-  mirror.add(@mirror_labeler.add(blotted))
-  mirror.flush(match @linger {
+fn Session.flush_show(edit self, until: MonotonicTime) {
+  @transcript.flush_show(match @linger {
     some(linger) if linger.reads_ahead() => Clock.monotonic()
     some(linger) => min(until, linger.limit())
     none => until
@@ -458,18 +432,18 @@ fn Session.begin_answer(edit self, line: Int, keys: [u8], is_secret: Bool) -> Si
   claim write_piece returned result
 
   // There's one note, of the whole answer, just if the terminal took some of it.
-  claim before RunLog.add_note(_, noted_line, noted_keys) {
-    noted_line == line and noted_keys == keys
+  claim before RunLog.add_note(_, noted_line, noted_keys, _) {
+    noted_line == line and noted_keys == (old @transcript).secrets.mask(keys)
   }
 
   claim RunLog.add_note.calls.size
-    == Int(result is some(count) and count > 0 and old @log is not none)
+    == Int(result is some(count) and count > 0 and (old @transcript).has_log())
 
   // The echo can't be read ahead of the note.
   claim never uses Net.read
 
   size = try write_piece(@holder.terminal, keys, is_secret)
-  if size > 0 and edit @log is some(log) { log.add_note(line, keys) }
+  if size > 0 { @transcript.add_note(line, keys) }
   size
 }
 
@@ -553,22 +527,15 @@ fn empties_line(key: u8, modes: TerminalModes) -> Bool {
 // Stops the command if it's still running, and shows the last of its output. Any log is ended with
 // the `report` of a run that failed. Returns why the log couldn't be written, if it couldn't.
 pub fn Session.close(take self, report: Str? = none) -> FsError? {
-  if @has_ended() { @leave() } else { @stop() }
-
-  // The log comes first, so that the mirror's reader can't hold it up.
-  log_failure = if @log.take() is some(log) { log.finish(report) } else { none }
-  if edit @mirror is some(mirror) { mirror.add(@mirror_labeler.add(@blotter.rest())) }
-  if take @mirror is some(mirror) { mirror.finish() }
-  log_failure
+  // A report is made before this, without the output that's still to come.
+  @transcript.mark_cut()
+  if @has_ended() { @leave() } else { stop(@holder, edit @filter, edit @transcript) }
+  (take @transcript).finish(report)
 }
 
 // Takes the rest of an ended command's output, and leaves its services a terminal to write to.
 fn Session.leave(edit self) {
   if @ending is none {
-    // A report has been made without this output, which mustn't uncover what that masked.
-    @blotter.mark_cut()
-    if edit @log is some(log) { log.mark_cut() }
-
     // After a signal, this gets just what's already there.
     _ = @receive(Clock.monotonic())
     @receive_to_end(Clock.monotonic() + linger.max_time)
@@ -583,26 +550,28 @@ fn is_in_use(terminal: net.ConnId) -> Bool {
 }
 
 // Asks the command and all that it started to exit, and kills what's left after the grace period.
-fn Session.stop(edit self) {
+fn stop(holder: Holder, edit filter: Filter, edit transcript: Transcript) {
   // What it prints as it cleans up has to be read, or it would block. Only a log gets that.
-  terminal = @holder.terminal
-  _ = tasks.uncanceled(2 * holder.grace_period, () => {
-    tasks.race(() => read_last_output(terminal, @filter, edit @log), () => @holder.stop())
+  transcript.stop_showing()
+  _ = tasks.uncanceled(2 * grace_period, () => {
+    tasks.race(
+      () => read_last_output(holder.terminal, edit filter, edit transcript),
+      () => holder.stop(),
+    )
   })
 }
 
 // Reads until the task is canceled.
-fn read_last_output(terminal: net.ConnId, run_filter: Filter, edit run_log: RunLog?) {
-  if edit run_log is some(log) { log.mark_cut() }
-  var raw = List<u8>(), filter = copy run_filter
+fn read_last_output(terminal: net.ConnId, edit filter: Filter, edit transcript: Transcript) {
+  var raw = List<u8>()
   while not tasks.is_canceled() {
     read_once(terminal, edit raw)
-    if edit run_log is some(log) { log.add_output(filter.clean(raw)) }
+    if transcript.has_log() { transcript.add_output(filter.clean(raw)) }
     raw.clear()
   }
 
-  if edit run_log is some(log) {
+  if transcript.has_log() {
     _ = drain(terminal, edit raw)
-    log.add_output(filter.clean(raw))
+    transcript.add_output(filter.clean(raw))
   }
 }
