@@ -112,6 +112,7 @@ pub fn Holder.wait_for_end(self) -> Ending? {
   }
 }
 
+// Whether the command's process has gone, even if some of its output is still to come.
 pub fn Holder.has_ended(self) -> Bool { Exec.has_ended(@child) }
 
 // Undoes a Ctrl-Z. The holder sees for itself if the command is suspended, but not if its child is.

@@ -64,7 +64,7 @@ pub fn play(
 
   // The command has exited, and wasn't killed. Its code is 0, unless the path asked for another.
   claim if succeeds {
-    session.ending is some(:exited(code))
+    session.ending() is some(:exited(code))
       and all_accept(result, code)
       and (code == 0 or sees_exit(result))
   }
@@ -75,7 +75,7 @@ pub fn play(
   loop {
     invariant is_path(script, path, index) and player.accepted_exit == sees_exit(path)
     invariant if player.accepted_exit {
-      session.ending is some(:exited(code)) and all_accept(path, code)
+      session.ending() is some(:exited(code)) and all_accept(path, code)
     }
 
     step = script.steps[index]
@@ -222,13 +222,13 @@ fn Player.wait(edit self, wait: Wait, edit session: Session) -> Case {
   claim session.inbox.taken.starts_with(old session.inbox.taken)
   claim if succeeds { wait.cases.has(result) }
   claim identical(@retries, old @retries)
-  claim if old session.ending is not none { session.ending == old session.ending }
+  claim if old session.ending() is not none { session.ending() == old session.ending() }
   claim if succeeds {
     @accepted_exit == (old @accepted_exit or result.event is :exit(_))
   }
 
   claim if succeeds and result.event is :exit(wanted) {
-    session.ending is some(:exited(code))
+    session.ending() is some(:exited(code))
       and if wanted is some(number) { Int(number) == code } else { true }
   }
 
@@ -275,7 +275,7 @@ fn Player.wait(edit self, wait: Wait, edit session: Session) -> Case {
   fail_if_interrupted()
 
   // A phrase beats the exit, since the command printed it first, and one may be in what's unread.
-  if has_read_all and session.ending is some(ending) { return @accept_exit(wait, ending) }
+  if has_read_all and session.ending() is some(ending) { return @accept_exit(wait, ending) }
   if has_lost_output { fail Reason.too_much_output(wait.deadline) }
   on_timeout else fail Reason.timed_out(wait.deadline)
 }

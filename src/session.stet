@@ -6,11 +6,12 @@ import tasks
 import ./error_stream { ErrorStream }
 import ./holder { Ending, Holder, grace_period }
 import ./inbox { Inbox }
-import ./linger { Linger }
+import ./linger
 import ./lookout { Lookout, Miss }
 import ./mask { Secrets }
 import ./pattern { Pattern }
 import ./plain_text { Filter, plain_text_of }
+import ./reader { Patience, Reader, drain, read_once }
 import ./run_log { RunLog }
 import ./search { none_ends_before, wins }
 import ./transcript { Transcript }
@@ -23,11 +24,6 @@ pub type Finding =
   | matched(index: Size, captures: List<List<u8>>)
   | missed(unread_size: Size, overflowed: Bool)
 
-const read_size = 65_536
-
-// This is more than a terminal can hold, so it only stops a drain that a writer keeps refilling.
-const max_drain_size = 1 << 20
-
 // Once this much output is waiting to be searched, the command is left to block on the rest.
 const max_unread_size = 16 << 20
 
@@ -37,17 +33,14 @@ pub const max_line_size = 4095
 // How long a wait may go on searching after its deadline, for a phrase that came just in time.
 const overtime = 250ms
 
-// The lookout only works when the command has been quiet for this long, so as not to slow it.
-const quiet_time = 1ms
-
 // Many commands print a prompt first, and only then turn the echo off or flush their input.
 const reaction_time = 50ms
 
-const reopen_interval = 20ms
 const write_interval = 1ms
 
 pub type Session {
   holder: Holder,
+  reader: Reader = Reader(),
   filter: Filter,
   pub readonly inbox: Inbox,
 
@@ -61,12 +54,6 @@ pub type Session {
 
   // How much of an unfinished line has been typed.
   line_size: Size = 0,
-
-  // This is set from the command's exit until the terminal is no longer read.
-  linger: Linger? = none,
-
-  // Once this is set, all the output that counts as the command's has been received.
-  pub readonly ending: Ending? = none,
 }
   // All that has gone through the filter is in the inbox once, even if it came between waits.
   claim @inbox.received == plain_text_of(@filter.raw)
@@ -114,6 +101,9 @@ pub fn Session.start(
   }
 }
 
+// How the command ended, once all the output that counts as its own has been received.
+pub fn Session.ending(self) -> Ending? { @reader.ending() }
+
 // Searches the output until a pattern wins, the command ends or the time is up. With
 // `keeps_output`, a wait that misses leaves all the output for the next one, unless it overflows.
 pub fn Session.wait_for(
@@ -137,7 +127,7 @@ pub fn Session.wait_for(
     keeps_output and taken_between(old @inbox, @inbox).size > @max_held_size
   }
 
-  claim if old @ending is not none { @ending == old @ending }
+  claim if old @ending() is not none { @ending() == old @ending() }
 
   if not patterns.is_empty() { @lookout = none }
   var watch = @inbox.start_watch(patterns), is_in_time = true, overflowed = false
@@ -146,7 +136,7 @@ pub fn Session.wait_for(
     invariant watch.search.patterns == patterns
     invariant overflowed == (keeps_output and watch.search.used.size > @max_held_size)
     invariant if keeps_output and not overflowed { watch.search.kept == watch.search.used }
-    invariant if old @ending is not none { @ending == old @ending }
+    invariant if old @ending() is not none { @ending() == old @ending() }
 
     @inbox.feed(edit watch)
     if watch.search.winner is some(index) { return :matched(index, watch.search.captures()) }
@@ -157,10 +147,10 @@ pub fn Session.wait_for(
     // An earlier wait may have left more than this one has time for.
     if @inbox.unread_size() > 0 {
       if Clock.monotonic() - until >= overtime { break }
-      if @ending is none and @reads_ahead() { _ = @receive(Clock.monotonic()) }
+      if @reader.reads_ahead() { @receive_without_waiting() }
     } else {
-      if @ending is none and not is_in_time { @stop_lingering() }
-      if @ending is not none or not is_in_time { break }
+      if not is_in_time { @reader.stop_lingering() }
+      if @ending() is not none or not is_in_time { break }
       is_in_time = @receive(until)
     }
   }
@@ -192,140 +182,59 @@ pub fn Session.final_miss(edit self, until: MonotonicTime) -> Miss {
 // Lets the time pass. The output is received meanwhile, or the command would block on it.
 pub fn Session.idle(edit self, time: Duration) {
   claim @inbox.taken == old @inbox.taken
-  claim if old @ending is not none { @ending == old @ending }
+  claim if old @ending() is not none { @ending() == old @ending() }
 
   until = Clock.monotonic() + time
-  @receive_to_end(until)
-  if @ending is not none { _ = tasks.sleep(max(until - Clock.monotonic(), 0s)) }
+  @receive_all_output(until)
+  if @ending() is not none { _ = tasks.sleep(max(until - Clock.monotonic(), 0s)) }
 }
 
 // Returns once all the output has been received, the time is up or the task is canceled.
-fn Session.receive_to_end(edit self, until: MonotonicTime) {
+fn Session.receive_all_output(edit self, until: MonotonicTime) {
   claim @inbox.taken == old @inbox.taken
-  claim if old @ending is not none { @ending == old @ending }
+  claim if old @ending() is not none { @ending() == old @ending() }
 
-  while @ending is none and tasks.yield_now() and @receive(until) {}
+  while @ending() is none and tasks.yield_now() and @receive(until) {}
 }
 
-// Returns once the command ends, the time is up or the task is canceled.
-fn Session.keep_receiving(edit self, until: MonotonicTime) {
+// Returns once the command's process has gone, the time is up or the task is canceled.
+fn Session.receive_while_running(edit self, until: MonotonicTime) {
   claim @inbox.taken == old @inbox.taken
-  claim if old @ending is not none { @ending == old @ending }
+  claim if old @ending() is not none { @ending() == old @ending() }
 
-  while not @has_ended() and tasks.yield_now() and @receive(until) {}
+  while not @holder.has_ended() and tasks.yield_now() and @receive(until) {}
+}
+
+// Receives just the output that's already there.
+fn Session.receive_without_waiting(edit self) {
+  if @ending() is none { _ = @receive(until: Clock.monotonic()) }
 }
 
 // Waits until there's output, the command ends or the time is up, and adds any output to the inbox
 // as plain text. Returns false if the time is up, and by then has added all that came in time,
 // unless the inbox is full. It returns early if it has used a quiet moment for the lookout.
 fn Session.receive(edit self, until: MonotonicTime) -> Bool {
-  require @ending is none
+  require @ending() is none
   claim @inbox.taken == old @inbox.taken
   claim if old @inbox.unfinished is none { @inbox.unfinished is none }
 
   // The last call may have been canceled before it had shown everything.
-  @flush_show(until)
+  @transcript.flush_show(@reader.free_until(until))
 
-  var raw = List<u8>()
-  has_room = @inbox.unread_size() < max_unread_size or @reads_ahead()
-  has_lingered = @linger is not none
+  // The lookout only works while the command is quiet, so as not to slow it.
+  patience = Patience { until, wakes_when_quiet: @lookout?.has_work() else false }
+  reading = @reader.read(@holder, patience, has_room: @inbox.unread_size() < max_unread_size)
 
-  // On a busy machine, the quiet time may be over before the wait has even looked for the exit.
-  has_work = (@lookout?.has_work() else false) and (has_lingered or not @holder.has_ended())
-  var is_closed = @wait_for_output(
-    if has_work { min(until, Clock.monotonic() + quiet_time) } else { until },
-    has_room,
-    edit raw,
-  )
-
-  now = Clock.monotonic()
-  is_in_time = now < until
-  is_quiet = has_work and raw.is_empty()
-
-  // The terminal is looked at right after the exit, and once more before it's given up on.
-  may_be_over = @linger is some(linger) and (not has_lingered or now >= linger.end())
-  if may_be_over or (has_room and (is_quiet or not is_in_time)) {
-    is_closed = drain(@holder.terminal, edit raw)
-  }
-
-  var show_until = until
-  if edit @linger is some(linger) {
-    linger.count_output(raw.size, now)
-
-    // A service mustn't delay the run any longer by what it has left for the reader of --show.
-    if now >= linger.limit() { show_until = now }
-    if is_closed or now >= linger.end() { @stop_lingering() }
-  }
-
-  text = @filter.clean(raw)
+  text = @filter.clean(reading.raw)
   @inbox.add(text)
   @transcript.add_output(text)
-  @flush_show(show_until)
+  @transcript.flush_show(@reader.free_until(until))
   if edit @lookout is some(lookout) {
     lookout.add(text)
-    if is_quiet and is_in_time { lookout.compare_batch() }
+    if reading.wake is :quiet { lookout.compare_batch() }
   }
 
-  is_in_time
-}
-
-// Waits for one read if there's room for it, and notes an exit. Returns true if it finds the
-// terminal closed for good.
-fn Session.wait_for_output(
-  edit self,
-  until: MonotonicTime,
-  has_room: Bool,
-  edit raw: List<u8>,
-) -> Bool {
-  time_left = max(min(until, @linger?.end() else until) - Clock.monotonic(), 0s)
-  if @linger is none {
-    // The exit is watched by itself, since a daemon can keep the terminal open long after it.
-    ending = tasks.limit_waits(time_left, () => {
-      if not has_room { return @holder.wait_for_end() }
-      tasks.race(() => read_once(@holder.terminal, edit raw), () => @holder.wait_for_end()).1
-    })
-
-    @linger = ending.map(how => Linger(how, Clock.monotonic()))
-  } else if has_room {
-    return tasks.limit_waits(
-      time_left,
-      () => Net.read(@holder.terminal, edit raw, read_size),
-    ) is :closed | :malformed
-  } else {
-    _ = tasks.sleep(time_left)
-  }
-
-  false
-}
-
-fn Session.reads_ahead(self) -> Bool { @linger?.reads_ahead() else false }
-
-// From here on, a wait sees any exit that has been noted.
-fn Session.stop_lingering(edit self) { @ending = @linger.take()?.ending }
-
-fn Session.flush_show(edit self, until: MonotonicTime) {
-  @transcript.flush_show(match @linger {
-    some(linger) if linger.reads_ahead() => Clock.monotonic()
-    some(linger) => min(until, linger.limit())
-    none => until
-  })
-}
-
-// A terminal reads as closed while nobody has it open, but the command may open /dev/tty again.
-fn read_once(terminal: net.ConnId, edit raw: List<u8>) {
-  if Net.read(terminal, edit raw, read_size) is :closed | :malformed {
-    _ = tasks.sleep(reopen_interval)
-  }
-}
-
-// Returns true if nothing has the terminal open.
-fn drain(terminal: net.ConnId, edit raw: List<u8>) -> Bool {
-  while raw.size < max_drain_size {
-    :ok(count) = Net.read_some(terminal, edit raw, read_size) else return true
-    if count == 0 { break }
-  }
-
-  false
+  reading.wake is not :deadline
 }
 
 // Keys for a command that has ended go nowhere, as a person's would, and the next wait reports the
@@ -339,7 +248,7 @@ pub fn Session.type_keys(
   is_secret: Bool = false,
 ) {
   claim @inbox.taken == old @inbox.taken
-  claim if old @ending is not none { @ending == old @ending }
+  claim if old @ending() is not none { @ending() == old @ending() }
 
   // A secret is only written by `begin_answer` and `write_unechoed`, which look at the echo.
   claim if is_secret { Net.write never called }
@@ -356,24 +265,24 @@ pub fn Session.type_keys(
   }
 
   // An answer that's taken at once never waits, so a run of them would leave the output unread.
-  if @ending is none { _ = @receive(Clock.monotonic()) }
-  if @has_ended() { return }
+  @receive_without_waiting()
+
+  // This counts an exit that no wait has seen yet. A service could still read what's typed after
+  // one.
+  if @holder.has_ended() { return }
   if Exec.modes(@holder.terminal) is :ok(modes) {
     @line_size = line_size_after(@line_size, keys, modes) else fail TypingError.line_too_long
   }
 
   terminal = @holder.terminal
   is_finished = @write_answer(line, keys, is_secret, Clock.monotonic() + deadline)
-  if not is_finished and not @has_ended() {
+  if not is_finished and not @holder.has_ended() {
     if is_secret and not is_echo_off(terminal) { fail TypingError.echo_stayed_on }
     fail TypingError.not_reading
   }
 
   if Exec.modes(terminal) is :ok(modes) and keys.has(modes.character(:susp)) { @holder.resume() }
 }
-
-// This counts an exit that no wait has seen yet. A service could still read what's typed after one.
-fn Session.has_ended(self) -> Bool { @ending is not none or @holder.has_ended() }
 
 // Returns false if the time is up or the task is canceled first.
 fn Session.write_answer(
@@ -384,7 +293,7 @@ fn Session.write_answer(
   until: MonotonicTime,
 ) -> Bool {
   claim @inbox.taken == old @inbox.taken
-  claim if old @ending is not none { @ending == old @ending }
+  claim if old @ending() is not none { @ending() == old @ending() }
 
   // An answer is only begun if the command was still running at the last look.
   claim before Session.begin_answer(_, _, _, _) { last Holder.has_ended returned false }
@@ -397,11 +306,11 @@ fn Session.write_answer(
   var first_size = 0
   loop {
     if tasks.is_canceled() { return false }
-    if keys.is_empty() or @has_ended() { return true }
+    if keys.is_empty() or @holder.has_ended() { return true }
     first_size = @begin_answer(line, keys, is_secret) else return true
     if first_size > 0 { break }
     if Clock.monotonic() >= until { return false }
-    tasks.limit_waits(write_interval, () => @keep_receiving(until))
+    tasks.limit_waits(write_interval, () => @receive_while_running(until))
   }
 
   if first_size == keys.size { return true }
@@ -409,7 +318,7 @@ fn Session.write_answer(
   terminal = @holder.terminal
   rest = keys[first_size..]
   (_, is_finished) = tasks.race(
-    () => @keep_receiving(until),
+    () => @receive_while_running(until),
     () => {
       if is_secret {
         write_unechoed(terminal, rest)
@@ -450,15 +359,15 @@ fn Session.begin_answer(edit self, line: Int, keys: [u8], is_secret: Bool) -> Si
 // It also returns if the command ends.
 fn Session.wait_for_echo_off(edit self, until: MonotonicTime) {
   claim @inbox.taken == old @inbox.taken
-  claim if old @ending is not none { @ending == old @ending }
+  claim if old @ending() is not none { @ending() == old @ending() }
 
   terminal = @holder.terminal
-  while not @has_ended() and not is_echo_off(terminal) {
+  while not @holder.has_ended() and not is_echo_off(terminal) {
     if Clock.monotonic() >= until or tasks.is_canceled() { fail TypingError.echo_stayed_on }
 
     // Nothing says when a terminal's modes change.
     _ = tasks.race(
-      () => @keep_receiving(until),
+      () => @receive_while_running(until),
       () => {
         while tasks.sleep(reaction_time) is :woke and not is_echo_off(terminal) {}
       },
@@ -529,16 +438,16 @@ fn empties_line(key: u8, modes: TerminalModes) -> Bool {
 pub fn Session.close(take self, report: Str? = none) -> FsError? {
   // A report is made before this, without the output that's still to come.
   @transcript.mark_cut()
-  if @has_ended() { @leave() } else { stop(@holder, edit @filter, edit @transcript) }
+  if @holder.has_ended() { @leave() } else { stop(@holder, edit @filter, edit @transcript) }
   (take @transcript).finish(report)
 }
 
 // Takes the rest of an ended command's output, and leaves its services a terminal to write to.
 fn Session.leave(edit self) {
-  if @ending is none {
+  if @ending() is none {
     // After a signal, this gets just what's already there.
-    _ = @receive(Clock.monotonic())
-    @receive_to_end(Clock.monotonic() + linger.max_time)
+    @receive_without_waiting()
+    @receive_all_output(Clock.monotonic() + linger.max_time)
   }
 
   if is_in_use(@holder.terminal) { as_cleanup(() => @holder.leave_sink()) }

@@ -20,7 +20,7 @@ test "output comes as plain text, and all of it before the exit" {
   })
 
   var session = Session.start("setup", ["-v"])
-  expect receive_for(edit session, 1m) == "a\nb\n" and session.ending == :exited(3)
+  expect receive_for(edit session, 1m) == "a\nb\n" and session.ending() == :exited(3)
   expect Exec.calls == [[this_program, "setup", "-v"]]
 }
 
@@ -35,7 +35,7 @@ test "a silent command is given up on in time, and stopped" {
   Exec.register(this_program, Script { steps: [:sleep(1h)], ignores_signals: true })
   var session = Session.start("setup", [])
   start = Clock.monotonic()
-  expect receive_for(edit session, 5s) == "" and session.ending is none
+  expect receive_for(edit session, 5s) == "" and session.ending() is none
   expect Clock.monotonic() - start == 5s
   _ = session.close()
   expect Exec.signals.first() == :term and Exec.signals.has(:kill)
@@ -145,7 +145,7 @@ test "what comes after the exit is read in time, however far behind the search i
   _writer = prepare_command(1s, [:stdout(backlog), :sleep(1200ms)] + late + [:sleep(1h)])
   var session = Session.start("setup", [])
   session.idle(1m)
-  expect session.ending == :exited(0) and session.inbox.unread().ends_with("yEND")
+  expect session.ending() == :exited(0) and session.inbox.unread().ends_with("yEND")
 }
 
 test "a long answer is broken off at the exit, though a service goes on reading" {
