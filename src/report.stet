@@ -7,8 +7,8 @@ import ./near_miss
 import ./player { Failure, Misses, Reason }
 import ./quote { quoted }
 import ./script { Case }
-import ./session
 import ./tail { Tail }
+import ./typed_line { max_line_size }
 
 pub fn describe(script_name: Str, failure: Failure, tail: Tail, secrets: Secrets) -> Text {
   section = if failure.section is some(label) { " in {label}:" } else { "" }
@@ -72,7 +72,8 @@ fn reason_text(reason: Reason) -> Text {
       "stalled: the command didn't take the answer in {time.format_duration(deadline)}"
     :echo_stayed_on(deadline) => "stalled: a secret needs the echo off, but the echo stayed on for {time.format_duration(deadline)}"
     :ended(ending) => "the command {ending_text(ending)}, which wasn't expected here"
-    :line_too_long => "the answer wasn't typed, since the terminal takes lines of at most {session.max_line_size} bytes"
+    :line_too_long =>
+      "the answer wasn't typed, since the terminal takes lines of at most {max_line_size} bytes"
     :out_of_retries(retry) =>
       "gave up after retrying {retry.label} {retry.count.with_noun("time", "times")}"
     :gave_up(message) => "failed: {message}"
