@@ -101,7 +101,7 @@ fn Block.pass(edit self, bytes: [u8], edit changes: [Change]) {
 pub data Stretch { edits: Int = 0, start: Int = 0 }
 
 // The end of the text that needs the fewest edits. Unlike a Meter, this fills in every cell.
-pub fn closest_end(text: [u8], pattern: Pattern) -> Stretch {
+pub fn closest_suffix(text: [u8], pattern: Pattern) -> Stretch {
   // `column[n]` is the end of the text so far that's closest to the first n tokens.
   var column: List<Stretch> = [Stretch {}]
   for at, token in pattern { column.push(column[at].plus(Int(token is :byte(_)))) }

@@ -4,7 +4,7 @@ import ./inbox { batch_size }
 import ./near_miss { Tracker }
 
 // How close each pattern came, and how many bytes there was no time to search.
-pub data Miss { trackers: List<Tracker> = [], unread_size: Int = 0 }
+pub data Closeness { trackers: List<Tracker> = [], unread_size: Int = 0 }
 
 pub type Lookout {
   trackers: List<Tracker>,
@@ -53,7 +53,7 @@ pub fn Lookout.compare_batch(edit self) {
   }
 }
 
-pub fn Lookout.miss(self) -> Miss {
+pub fn Lookout.closeness(self) -> Closeness {
   unread_size = if @has_found() { 0 } else { @queue.size - @start + @skipped_size }
   var trackers = copy @trackers
   for edit tracker in trackers {
@@ -61,5 +61,5 @@ pub fn Lookout.miss(self) -> Miss {
     tracker.finish_line(@first_skipped)
   }
 
-  Miss { trackers, unread_size }
+  Closeness { trackers, unread_size }
 }

@@ -20,8 +20,8 @@ test "the phrase that came too late is the one that a wait would take" (
   }
 
   lookout.catch_up()
-  expect near_miss.first_whole(lookout.miss().trackers) == search.winner
-  expect lookout.miss().unread_size == 0
+  expect near_miss.first_whole(lookout.closeness().trackers) == search.winner
+  expect lookout.closeness().unread_size == 0
 }
 
 test "what didn't fit is counted, and no phrase is pieced together around it" {
@@ -31,7 +31,8 @@ test "what didn't fit is counted, and no phrase is pieced together around it" {
     lookout.catch_up()
   }
 
-  expect near_miss.first_whole(lookout.miss().trackers) is none and lookout.miss().unread_size == 4
+  expect near_miss.first_whole(lookout.closeness().trackers) is none
+    and lookout.closeness().unread_size == 4
 }
 
 test "a quote is masked even if its secret ends in output that wasn't compared" {
@@ -41,5 +42,5 @@ test "a quote is masked even if its secret ends in output that wasn't compared" 
   var lookout = Lookout([tracker], each(0..6))
   (end, quote) = each(("r2", "name:[secret]"), ("r3", "name:hu"))
   for text in ["nte", end] { lookout.add(text) }
-  expect lookout.miss().trackers[0].excerpt(secrets) == quote
+  expect lookout.closeness().trackers[0].excerpt(secrets) == quote
 }

@@ -114,7 +114,7 @@ pub fn Tracker.excerpt(self, secrets: Secrets = Secrets()) -> List<u8> {
 // The end of `quotable` that has the closest stretch, or all of it if that may start earlier.
 fn Tracker.closest_stretch(self, quotable: [u8]) -> [u8] {
   if @pattern.size > max_traced_size { return quotable }
-  closest = distance.closest_end(quotable, @pattern)
+  closest = distance.closest_suffix(quotable, @pattern)
   if closest.edits == @fewest_edits { quotable[closest.start..] } else { quotable }
 }
 

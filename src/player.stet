@@ -4,7 +4,7 @@ import tasks
 import ./check { CheckedScript }
 import ./flow { Branch }
 import ./holder { Ending }
-import ./lookout { Miss }
+import ./lookout { Closeness }
 import ./paths {
   Move, all_accept, has_sound_labels, is_move, is_path, is_way_out, may_lead, reaches_done,
   sees_exit,
@@ -25,14 +25,14 @@ pub type Reason =
   | line_too_long
   | out_of_retries(Retry)
   | gave_up(Text)
-  | output_lost(Text)
+  | print_failed(Text)
   | interrupted
 
 // `section` is the nearest label above the line.
-pub data Failure { reason: Reason, line: Int, section: Text?, misses: Misses }
+pub data Failure { reason: Reason, line: Int, section: Text?, missed: MissedPhrases }
 
 // The phrases of a wait that ended without any of them, and how close each came.
-pub data Misses { cases: List<Case> = [], miss: Miss = Miss {} }
+pub data MissedPhrases { cases: List<Case> = [], closeness: Closeness = Closeness {} }
 
 type Player {
   values: Values,
@@ -90,8 +90,9 @@ pub fn play(
       fail_if_interrupted()
       player.follow(branch.action, index, script, edit session)
     } catch reason {
-      misses = Misses { cases: player.missed_cases, miss: session.final_miss(player.until) }
-      fail Failure { reason, line: player.line, section: step.section, misses }
+      closeness = session.final_closeness(player.until)
+      missed = MissedPhrases { cases: player.missed_cases, closeness }
+      fail Failure { reason, line: player.line, section: step.section, missed }
     }
 
     index = next else return path
@@ -201,7 +202,7 @@ fn print_line(text: [u8], deadline: Deadline, edit session: Session) {
   (_, error) = tasks.race(() => session.idle(deadline), () => try_to_print(text))
   if error is some(cause) {
     fail_if_interrupted()
-    fail Reason.output_lost("{cause.unquoted()}")
+    fail Reason.print_failed("{cause.unquoted()}")
   }
 }
 
@@ -262,7 +263,7 @@ fn Player.wait(edit self, wait: Wait, edit session: Session) -> Case {
   // Only after a timeout can a later wait read what this one has passed over.
   keeps_output = on_timeout?.action is some(:next | :goto(_) | :retry(_))
   patterns = patterns_of(wait, @values)
-  (has_read_all, has_lost_output) = match session.wait_for(patterns, @until, keeps_output) {
+  (has_read_all, has_overflowed) = match session.wait_for(patterns, @until, keeps_output) {
     :matched(index, captures) => {
       for at, name in cases[index].captured_names() { @values[name] = captures[at] }
       @missed_cases = []
@@ -276,7 +277,7 @@ fn Player.wait(edit self, wait: Wait, edit session: Session) -> Case {
 
   // A phrase beats the exit, since the command printed it first, and one may be in what's unread.
   if has_read_all and session.ending() is some(ending) { return @accept_exit(wait, ending) }
-  if has_lost_output { fail Reason.too_much_output(wait.deadline) }
+  if has_overflowed { fail Reason.too_much_output(wait.deadline) }
   on_timeout else fail Reason.timed_out(wait.deadline)
 }
 

@@ -160,8 +160,8 @@ test "a report compares what came after a timeout for as long as the last wait h
   (deadline, has_time) = each(("1m", true), ("8s", false))
   lines = "wait 1s; {slow_case}; on \"Name:\"; on timeout; wait {deadline} for exit 0; done"
   run(lines, [:sleep(3s), :stdout("x".repeat(4000)), flood()], code: 1) catch Failure(failure) {
-    expect failure.reason is :ended(_) and (failure.misses.miss.unread_size == 0) == has_time
-    expect (near_miss.first_whole(failure.misses.miss.trackers) == 1) == has_time
+    expect failure.reason is :ended(_) and (failure.missed.closeness.unread_size == 0) == has_time
+    expect (near_miss.first_whole(failure.missed.closeness.trackers) == 1) == has_time
     return
   }
 

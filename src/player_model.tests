@@ -320,8 +320,8 @@ fn real_outcome(
     outcome.late_line = late_line_in(
       report.describe("s", failure, session.transcript.final_tail(), session.transcript.secrets)
     )
-    for at, case in failure.misses.cases {
-      outcome.add_miss(case.line, failure.misses.miss.trackers[at])
+    for at, case in failure.missed.cases {
+      outcome.add_miss(case.line, failure.missed.closeness.trackers[at])
     }
   }
 

@@ -4,7 +4,7 @@ import unix
 import ./holder { Ending }
 import ./mask { Secrets }
 import ./near_miss
-import ./player { Failure, Misses, Reason }
+import ./player { Failure, MissedPhrases, Reason }
 import ./quote { quoted }
 import ./script { Case }
 import ./tail { Tail }
@@ -13,34 +13,34 @@ import ./typed_line { max_line_size }
 pub fn describe(script_name: Str, failure: Failure, tail: Tail, secrets: Secrets) -> Text {
   section = if failure.section is some(label) { " in {label}:" } else { "" }
   var lines: List<Text> = ["{script_name}:{failure.line}:{section} {reason_text(failure.reason)}"]
-  lines.append(miss_lines(failure.misses, secrets))
+  lines.append(miss_lines(failure.missed, secrets))
   lines.append(output_lines(tail))
   lines.join("\n")
 }
 
-fn miss_lines(misses: Misses, secrets: Secrets) -> List<Text> {
-  if misses.cases.is_empty() { return [] }
+fn miss_lines(missed: MissedPhrases, secrets: Secrets) -> List<Text> {
+  if missed.cases.is_empty() { return [] }
 
   var lines: List<Text> = ["expected:"]
-  for case in misses.cases { lines.push("  {phrase_text(case)}") }
-  if misses.miss.unread_size > 0 {
-    unread = misses.miss.unread_size.with_noun("byte", "bytes")
+  for case in missed.cases { lines.push("  {phrase_text(case)}") }
+  if missed.closeness.unread_size > 0 {
+    unread = missed.closeness.unread_size.with_noun("byte", "bytes")
     lines.push("there was no time to search the last {unread} of output")
   }
 
-  if near_miss.first_whole(misses.miss.trackers) is some(late) {
-    lines.push("came too late: {phrase_text(misses.cases[late])}")
+  if near_miss.first_whole(missed.closeness.trackers) is some(late) {
+    lines.push("came too late: {phrase_text(missed.cases[late])}")
     return lines
   }
 
-  index = near_miss.nearest(misses.miss.trackers) else {
+  index = near_miss.nearest(missed.closeness.trackers) else {
     lines.push("nearest miss: none, since no new output had anything in common with a phrase")
     return lines
   }
 
-  tracker = misses.miss.trackers[index]
+  tracker = missed.closeness.trackers[index]
   lines.push("nearest miss, {tracker.fewest_edits.with_noun("edit", "edits")} away:")
-  lines.push("  wanted {phrase_text(misses.cases[index])}")
+  lines.push("  wanted {phrase_text(missed.cases[index])}")
   lines.push("  saw    {quoted(tracker.excerpt(secrets))}")
   lines
 }
@@ -77,7 +77,7 @@ fn reason_text(reason: Reason) -> Text {
     :out_of_retries(retry) =>
       "gave up after retrying {retry.label} {retry.count.with_noun("time", "times")}"
     :gave_up(message) => "failed: {message}"
-    :output_lost(cause) => "couldn't print: {cause}"
+    :print_failed(cause) => "couldn't print: {cause}"
     :interrupted => "interrupted"
   }
 }
@@ -93,7 +93,7 @@ fn ending_text(ending: Ending) -> Text {
 
 pub fn exit_code(reason: Reason) -> u8 {
   match reason {
-    :gave_up(_) | :out_of_retries(_) | :line_too_long | :output_lost(_) | :interrupted => 1
+    :gave_up(_) | :out_of_retries(_) | :line_too_long | :print_failed(_) | :interrupted => 1
     :timed_out(_)
       | :too_much_output(_)
       | :still_running(_)

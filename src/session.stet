@@ -7,7 +7,7 @@ import ./error_stream { ErrorStream }
 import ./holder { Ending, Holder, grace_period }
 import ./inbox { Inbox }
 import ./linger
-import ./lookout { Lookout, Miss }
+import ./lookout { Closeness, Lookout }
 import ./mask { Secrets }
 import ./pattern { Pattern }
 import ./plain_text { Filter, plain_text_of }
@@ -158,15 +158,15 @@ pub fn Session.wait_for(
 
 // How close the phrases that were last missed have come, in all the output since the last match.
 // It searches until that time or a signal, and then has the same overtime as a wait.
-pub fn Session.final_miss(edit self, until: MonotonicTime) -> Miss {
-  edit lookout = @lookout else return Miss {}
+pub fn Session.final_closeness(edit self, until: MonotonicTime) -> Closeness {
+  edit lookout = @lookout else return Closeness {}
   while lookout.has_work() and Clock.monotonic() < until and tasks.yield_now() {
     lookout.compare_batch()
   }
 
   end = Clock.monotonic() + overtime
   while lookout.has_work() and Clock.monotonic() < end { lookout.compare_batch() }
-  lookout.miss()
+  lookout.closeness()
 }
 
 // Lets the time pass. The output is received meanwhile, or the command would block on it.
