@@ -7,9 +7,13 @@ import ./search { Search }
 // milliseconds, so a wait that looks at the clock between batches can't overrun by much.
 const batch_comparisons = 1 << 20
 
-// The search for one wait's phrases, and how close each has come. `lead` is what the inbox's
-// `last_read` was at its start.
-pub type Watch { pub readonly search: Search, pub readonly trackers: List<Tracker>, lead: List<u8> }
+// The search for one wait's phrases, and how close each has come. `margin_before` is the inbox's,
+// as it was at the watch's start.
+pub type Watch {
+  pub readonly search: Search,
+  pub readonly trackers: List<Tracker>,
+  margin_before: List<u8>,
+}
 
 // `received` is all the output so far, and `taken` is the part that waits have used up or are still
 // reading. No watch has read `buffer` from `start` on.
@@ -19,9 +23,9 @@ pub type Inbox {
   buffer: List<u8> = [],
   start: Size = 0,
 
-  // The last `margin` bytes before the unread, since a match may end in the middle of a secret.
-  last_read: List<u8> = [],
-  margin: Size,
+  // The output just before the unread, as the margin of a quote (see `Secrets.margin_size`).
+  margin_before: List<u8> = [],
+  margin_size: Size,
 
   // The last wait's watch, if it was put back. It holds the output that came before the unread.
   pub readonly unfinished: Watch? = none,
@@ -40,10 +44,10 @@ spec fn held_by(unfinished: Watch?) -> [u8] {
   if unfinished is some(watch) { watch.search.kept } else { [] }
 }
 
-pub fn Inbox.new(margin: Size = 0) -> Inbox {
+pub fn Inbox.new(margin_size: Size = 0) -> Inbox {
   claim result.received.is_empty() and result.taken.is_empty()
 
-  Inbox { margin }
+  Inbox { margin_size }
 }
 
 pub fn Inbox.add(edit self, text: [u8]) {
@@ -75,11 +79,11 @@ pub fn Inbox.start_watch(edit self, patterns: [Pattern]) -> Watch {
 
     @buffer = last.search.kept + @buffer[@start..]
     @start = 0
-    @last_read = last.lead
+    @margin_before = last.margin_before
   }
 
-  trackers = patterns.map(pattern => Tracker(pattern, @margin, @last_read))
-  Watch { search: Search(patterns), trackers, lead: @last_read }
+  trackers = patterns.map(pattern => Tracker(pattern, @margin_size, @margin_before))
+  Watch { search: Search(patterns), trackers, margin_before: @margin_before }
 }
 
 // Gives the watch one batch of the unread output, or as much of it as comes before a match ends.
@@ -105,7 +109,8 @@ pub fn Inbox.feed(edit self, edit watch: Watch) {
   }
 
   @taken = proof_only(@taken + batch[..count])
-  @last_read = (@last_read + batch[..count].last_items(@margin)).last_items(@margin)
+  @margin_before =
+    (@margin_before + batch[..count].last_items(@margin_size)).last_items(@margin_size)
   @start += count
 
   // Waiting until half has been read keeps a long buffer from being moved after every batch.

@@ -17,8 +17,8 @@ pub type Lookout {
   // Once the queue has overflowed, the rest is only counted, since no match can span a hole.
   skipped_size: Int = 0,
 
-  // The first of what was skipped, where a secret in a tracker's quote may go on.
-  first_skipped: List<u8> = [],
+  // The first of what was skipped, as the margin of a quote (see `Secrets.margin_size`).
+  margin_after: List<u8> = [],
 }
   claim @start <= @queue.size <= @max_queue_size
 
@@ -33,7 +33,7 @@ pub fn Lookout.add(edit self, text: [u8]) {
   @skipped_size += text.size - queued.size
   if @skipped_size > 0 {
     wanted_size = @trackers.first()?.max_after_size() else 0
-    @first_skipped.extend(text[queued.size..].first_items(wanted_size - @first_skipped.size))
+    @margin_after.extend(text[queued.size..].first_items(wanted_size - @margin_after.size))
   }
 }
 
@@ -58,7 +58,7 @@ pub fn Lookout.closeness(self) -> Closeness {
   var trackers = copy @trackers
   for edit tracker in trackers {
     tracker.finish_line(@queue[@start..])
-    tracker.finish_line(@first_skipped)
+    tracker.finish_line(@margin_after)
   }
 
   Closeness { trackers, unread_size }

@@ -37,7 +37,7 @@ test "what didn't fit is counted, and no phrase is pieced together around it" {
 
 test "a quote is masked even if its secret ends in output that wasn't compared" {
   secrets = Secrets([copy "hunter2".bytes])
-  var tracker = Tracker(starred("Name:"), secrets.margin())
+  var tracker = Tracker(starred("Name:"), secrets.margin_size())
   tracker.read("name:hu")
   var lookout = Lookout([tracker], each(0..6))
   (end, quote) = each(("r2", "name:[secret]"), ("r3", "name:hu"))

@@ -18,8 +18,12 @@ pub fn Secrets.new(values: [List<u8>] = []) -> Secrets {
   Secrets { finders: values.map(value => Finder(value)) }
 }
 
-// How much text on each side of a quote is enough to recognize a piece that the quote cuts.
-pub fn Secrets.margin(self) -> Size { @finders.map(finder => finder.piece_size).max() else 0 }
+// A report's quote may begin or end inside a piece, which can then only be recognized from the text
+// around it. So this many bytes are kept on each side of a quote, as its *margin*, just to mask it.
+// The Tracker that makes the quote takes them from the output that it reads. The Inbox gives it the
+// `margin_before` that an earlier match used up, and the Lookout gives it the `margin_after` that
+// there was no time to compare.
+pub fn Secrets.margin_size(self) -> Size { @finders.map(finder => finder.piece_size).max() else 0 }
 
 // Masks a finished text, which may have any bytes.
 pub fn Secrets.mask(self, text: [u8]) -> List<u8> {
@@ -49,7 +53,7 @@ pub fn Secrets.mask_quote(self, before: [u8], quote: [u8], after: [u8]) -> List<
 pub type Blotter {
   secrets: Secrets,
 
-  // The last `margin` bytes of the text, as they came and as they've been blotted so far.
+  // The last `margin_size` bytes of the text, as they came and as they've been blotted so far.
   recent: List<u8> = [],
   recent_blotted: List<u8> = [],
 
@@ -72,8 +76,8 @@ pub fn Blotter.add(edit self, text: [u8]) -> List<u8> {
   var end = max(real.size - started_size, start)
   while blotted.get(end) == blot { end += 1 }
   @held_size = real.size - end
-  @recent = real.last_items(@secrets.margin())
-  @recent_blotted = blotted.last_items(@secrets.margin())
+  @recent = real.last_items(@secrets.margin_size())
+  @recent_blotted = blotted.last_items(@secrets.margin_size())
   blotted[start..end]
 }
 

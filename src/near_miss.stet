@@ -15,8 +15,8 @@ const max_traced_size = 16 << 10
 pub type Tracker {
   pub readonly pattern: Pattern,
 
-  // How much is kept on each side of the quote, to recognize a secret that the quote cuts.
-  margin: Size,
+  // How much is kept on each side of the quote, for masking it (see `Secrets.margin_size`).
+  margin_size: Size,
 
   // How many bytes have been read.
   offset: Int = 0,
@@ -42,16 +42,16 @@ pub type Tracker {
   recent: List<u8> = [],
 }
 
-// `lead` is the output just before the first read. It's never compared or quoted.
-pub fn Tracker.new(pattern: Pattern, margin: Size = 0, lead: [u8] = []) -> Tracker {
+// `margin_before` is the output just before the first read.
+pub fn Tracker.new(pattern: Pattern, margin_size: Size = 0, margin_before: [u8] = []) -> Tracker {
   edits = fixed_size(pattern)
   Tracker {
     pattern,
-    margin,
+    margin_size,
     meter: Meter(pattern),
     last_edits: edits,
     fewest_edits: edits,
-    recent: lead,
+    recent: margin_before,
   }
 }
 
@@ -72,7 +72,7 @@ pub fn Tracker.read(edit self, bytes: [u8]) {
 
   @last_edits = edits
   @offset += bytes.size
-  kept_size = @pattern.size + max_extra_size + @margin
+  kept_size = @pattern.size + max_extra_size + @margin_size
   @recent.extend(bytes)
   if best_end is some(end) {
     @before = @recent[..@recent.size - bytes.size + end].last_items(kept_size)
@@ -87,7 +87,7 @@ pub fn Tracker.read(edit self, bytes: [u8]) {
 }
 
 // The most that `finish_line` can use.
-pub fn Tracker.max_after_size(self) -> Int { context_size + @margin }
+pub fn Tracker.max_after_size(self) -> Int { context_size + @margin_size }
 
 // Takes the rest of the closest stretch's line from the output that comes next.
 pub fn Tracker.finish_line(edit self, bytes: [u8]) {

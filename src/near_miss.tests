@@ -100,7 +100,8 @@ test "a quote is masked just as that part of the whole output would be" (seed: u
 
   // An earlier match has used up some of the output.
   var at = rng.between(0, before.size), plain = Tracker(starred("!?"))
-  var tracker = Tracker(plain.pattern, secrets.margin(), output[..at].last_items(secrets.margin()))
+  var tracker =
+    Tracker(plain.pattern, secrets.margin_size(), output[..at].last_items(secrets.margin_size()))
   while at < output.size {
     piece = output[at..].first_items(rng.below(50))
     plain.read(piece)

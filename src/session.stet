@@ -85,7 +85,7 @@ pub fn Session.start(
   Session {
     holder: started,
     filter: Filter(),
-    inbox: Inbox(secrets.margin()),
+    inbox: Inbox(secrets.margin_size()),
     max_held_size,
     transcript: Transcript(secrets, show, log),
   }
