@@ -1,16 +1,27 @@
 # parley
 
-Answers an interactive command's prompts from a script. It checks the script, plays it through a
-pseudo-terminal, and explains which expected prompt came closest if the run fails. It's for Linux.
+Parley is for installers and other commands that insist on a person at the keyboard. You write a
+short script of the prompts to wait for and the answers to type. Parley checks the script for
+mistakes, and then plays it against the command through a pseudo-terminal. If the run fails, it
+tells you where the script was, and which expected prompt came closest. It runs on Linux.
 
-Build it with `stet build`, which writes tmp/main, or `stet release -o out/parley`. Below, it's
-called `parley`.
+Its main rules are proved, such as which phrase wins, that no text triggers two answers, and that a
+run only succeeds by reaching `done`. Deadlines, masking, reports and the handling of real processes
+are only tested. [What's proved, and what's tested](#whats-proved-and-whats-tested) has the details.
 
-    parley check examples/setup.parley
-    echo 1234 | parley run examples/setup.parley --secret key=/dev/stdin -- examples/setup.sh
+## A first run
 
-The second command prints `2.4`. Add `--show` before the `--` to watch the command's output on
-standard error. This is the script:
+Run these commands in the project's folder. The first builds the program as tmp/main, which you can
+copy anywhere under the name `parley`. The second checks a sample script, and the third plays it
+against a pretend installer that changes nothing.
+
+    stet build
+    tmp/main check examples/setup.parley
+    echo 1234 | tmp/main run examples/setup.parley --secret key=/dev/stdin -- examples/setup.sh
+
+The check prints nothing, since the script is sound. The run prints `2.4`, which is the version that
+it captured. To watch the installer's output on standard error, add `--show` before the lone `--`.
+This is the script:
 
     secret key
     deadline 10s
@@ -30,9 +41,12 @@ standard error. This is the script:
       print "{version}"
       done
 
-Had its first phrase been spelled "licence", the run would end like this:
+## When a run fails
 
-    setup.parley:4: stalled: nothing that was expected came in 10s
+If you spell the first phrase with "licence" and run the script again, it ends after ten seconds
+with this report:
+
+    examples/setup.parley:4: stalled: nothing that was expected came in 10s
     expected:
       "Accept the licence? [y/n] " (line 4)
     nearest miss, 1 edit away:
@@ -45,6 +59,8 @@ Had its first phrase been spelled "licence", the run would end like this:
 If a phrase came after the script had gone on from its wait's `on timeout`, the report has a line
 such as `came too late: "Overwrite? " (line 2)` in place of the nearest miss.
 
+The exit code says how the run ended.
+
 | Exit code | Meaning |
 |-|-|
 | 0 | The script reached `done`, and the command exited as expected. |
@@ -53,23 +69,9 @@ such as `came too late: "Overwrite? " (line 2)` in place of the nearest miss.
 | 3 | The command stalled, the echo stayed on for a secret, or a wait timed out with too much output to go on. |
 | 4 | The command exited when or how the script didn't expect. |
 
-When a run fails or is interrupted, a command that's still running gets SIGTERM, and so does all
-that it started. They have two seconds to clean up, even if a wrapper such as `sh -c` ends at once,
-and then what's left is killed. If they all end sooner, parley doesn't wait on.
+## Writing a script
 
-If the command exits by itself, what it started lives on, as it would from an interactive shell.
-That may be a `tee` with the last of the output, so parley goes on reading until nothing has the
-terminal open, it has been quiet for half a second, or two seconds have passed since the exit. That
-output counts as printed before the exit, but nothing is typed in answer to it. A wait's deadline
-cuts the reading short, and the wait then sees the exit.
-
-You may see two helpers in the process list. `parley: holder` is the command's parent, and stands in
-for the shell. If a service still has the terminal open after the run, `parley: sink` throws away
-what it prints there, and exits once the service has closed it.
-
-## Scripts
-
-Each line is one of these. Indentation is free, and `#` starts a comment.
+Each line of a script is one of these. Indentation is free, and `#` starts a comment.
 
 | Line | Meaning |
 |-|-|
@@ -135,7 +137,7 @@ of its bytes in a row.
 
 ## Keeping a log
 
-`parley run --log FILE` records both sides of the run, with or without `--show`. FILE is created if
+The option `--log FILE` records both sides of a run, with or without `--show`. FILE is created if
 it's missing, and otherwise added to. It's written as the run goes, so `tail -f` can follow it.
 
     Folder [/opt]:
@@ -162,10 +164,27 @@ parley exits with 2. No run that exits with 2 adds to the log. If a write fails 
 stops and the run goes on. At its end parley says `couldn't write the log` on standard error, and
 the exit code is the same.
 
+## What happens to the command at the end
+
+When a run fails or is interrupted, a command that's still running gets SIGTERM, and so does all
+that it started. They have two seconds to clean up, even if a wrapper such as `sh -c` ends at once,
+and then what's left is killed. If they all end sooner, parley doesn't wait on.
+
+If the command exits by itself, what it started lives on, as it would from an interactive shell.
+That may be a `tee` with the last of the output, so parley goes on reading until nothing has the
+terminal open, it has been quiet for half a second, or two seconds have passed since the exit. That
+output counts as printed before the exit, but nothing is typed in answer to it. A wait's deadline
+cuts the reading short, and the wait then sees the exit.
+
+You may see two helpers in the process list. `parley: holder` is the command's parent, and stands in
+for the shell. If a service still has the terminal open after the run, `parley: sink` throws away
+what it prints there, and exits once the service has closed it.
+
 ## What's proved, and what's tested
 
-These are proved, for all inputs. The proofs start from the parsed script, and from the output that
-parley has read. Parsing, and that no output is lost in reading the terminal, are only tested.
+`stet prove` proves the rules below, for all inputs. The proofs start from the parsed script, and
+from the output that parley has read. Parsing, and that no output is lost in reading the terminal,
+are only tested.
 - A wait takes the phrase whose match ends earliest, and the first one written in a tie. It finds no
   match that isn't there, and misses none in the output that it had time to search. It only takes an
   `exit` if no phrase is in the rest of the output. It's only tested that a phrase's values are
@@ -203,35 +222,35 @@ parley has read. Parsing, and that no output is lost in reading the terminal, ar
   code which parley sees is the command's own. `--help` exits with 0 too, and that it's refused
   after a command is only tested.
 
-Only tested:
-- What the check accepts, against a slow model that follows every path. The generated scripts have
-  every kind of line, three names and up to nine labels.
-- Whole runs of those scripts, against a slow model: what's typed and printed, how long the run
-  takes, how and on which line it ends, which phrases it missed, and which came too late. That
-  covers `if`, retries, deadlines and output after the exit, on a simulated clock with the echo off.
-- What a capture holds, and the nearest miss's count of edits, both against slow models, and that
-  the miss's quote is as close as that count.
-- That a wait with 30 phrases gets through 10 MB in ten seconds.
-- The delay before an answer that would be echoed, and the refusal of a line that's too long.
-- Masking, against a slow model: a finished text, output at any split, how much of that is held
-  back, and a quote that cuts a value. The whole runs above have secrets too, which tests that
-  masking changes nothing that's captured or typed. Runs that print random pieces are searched for
-  any 12 bytes in a row of the secret.
-- The log, against a slow model: its order, line breaks and masking at any split, how much is held
-  back, and whole runs, which have to go just as they do without one. Examples cover refusals, a
-  full disk, signals, and runs that share a log.
-- Reading secrets, refusing wrong ones, and keeping their variables from what parley starts.
-- The parser, which control codes are dropped, the other exit codes and the reports.
-- With real processes: terminals, signals, cleanup under wrappers, output through `tee`, services
-  that outlive the run, deadlines in a flood of output and how much of one is taken in, and readers
-  of `print` and `--show` that stall or go away.
+The rest is only tested, by `stet test --scripts`.
+- What the check accepts is compared with a slow model that follows every path. The generated
+  scripts have every kind of line, three names and up to nine labels.
+- Whole runs of those scripts are compared with a slow model too, on a simulated clock with the echo
+  off. It says what's typed and printed, how long the run takes, how and on which line it ends,
+  which phrases it missed, and which came too late. That covers `if`, retries, deadlines and output
+  after the exit.
+- Slow models also check what a capture holds, the nearest miss's count of edits, and that the
+  miss's quote is as close as that count.
+- Masking is compared with a slow model, for a finished text, output at any split, how much of that
+  is held back, and a quote that cuts a value. The whole runs above have secrets too, which tests
+  that masking changes nothing that's captured or typed. Runs that print random pieces are searched
+  for any 12 bytes in a row of the secret.
+- The log is compared with a slow model, for its order, line breaks and masking at any split, and
+  how much is held back. Whole runs have to go just as they do without one. Examples cover refusals,
+  a full disk, signals, and runs that share a log.
+- Other tests cover the parser, which control codes are dropped, the other exit codes, the reports,
+  the delay before an answer that would be echoed, and the refusal of a line that's too long. They
+  also cover reading secrets, refusing wrong ones, and keeping their variables from what parley
+  starts.
+- The scripts in test/ use real processes. They cover terminals, signals, cleanup under wrappers,
+  output through `tee`, services that outlive the run, deadlines in a flood of output and how much
+  of one is taken in, and readers of `print` and `--show` that stall or go away. One checks that a
+  wait with 30 phrases gets through 10 MB in ten seconds, and one runs the example above.
 
 ## Limits
 
+### Secrets and the echo
 - An `input` isn't secret. Other users can see it in the process list, and a report may quote it.
-- The log has every answer, echoed or not, and only masks secrets. So a password that's an `input`
-  or is written in the script is there to read. A new log gets the usual permissions, by the umask.
-- Writes to the log aren't synced, and have no deadline, so a disk that hangs holds up the run.
 - Up to 11 bytes in a row of a longer secret are written in the clear, apart from its start at the
   end of the output. So a command that breaks one over lines, or a capture that takes part of one,
   can give that much away at a time. A secret isn't recognized at all if the command encodes it.
@@ -239,10 +258,21 @@ Only tested:
   some other way, as from a capture or an input, is typed like any other, and its echo is masked.
 - A command can turn the echo back on just after parley has looked, or before the terminal has taken
   in all that was typed. What's echoed then is masked like any other output.
+- The echo is only looked at on parley's own terminal, and not on one behind it, as with
+  `script -c`. So a secret can be typed at a prompt that echoes there.
+- A byte order mark at the start of a secret's file is typed as part of the secret.
+
+### The command
+- The command gets none of parley's other descriptors, and no variable that starts with `STET_`.
+- At a readline prompt, a tab in a value completes a file name, and a prompt that's wider than the
+  terminal loses its start.
 - Output that comes over two seconds after the exit, or after half a second of quiet since it, is
   never seen, even if it's an error. A service that keeps the terminal open delays the run by that
   half second, or by up to the two seconds if it prints, and its output can match a phrase. If it
   floods the terminal during a `pause`, the next wait also takes the time to search that.
+- If the command is killed by a signal, output that's still in its `tee` may be lost.
+
+### Floods of output
 - A capture has no size limit. A wait with one holds the lines that it could be in, even past 64 MB,
   so one endless line keeps growing until the deadline.
 - A wait's speed depends on how many phrases it has. One machine scanned about 15 MB a second with
@@ -256,5 +286,22 @@ Only tested:
   then says so. Handing the output over can make a wait late by about two milliseconds for each MB.
 - Once such a wait holds over 64 MB, it stops holding and goes on searching. A phrase or an exit
   still works, but a timeout then fails the run with 3, as `too much output to go on`.
+- After a flood, `came too late` can be said of a prompt that came early.
+
+### The log and the report
+- The log has every answer, echoed or not, and only masks secrets. So a password that's an `input`
+  or is written in the script is there to read. A new log gets the usual permissions, by the umask.
+- Writes to the log aren't synced, and have no deadline, so a disk that hangs holds up the run.
+- When runs share a log at once, a note can start in the middle of a line.
+- If there are two `--log` options, the last one counts.
+- A second Ctrl-C ends parley at once, and leaves no report.
 - A reader of standard error that stalls for two seconds may miss some of `--show`, or the report.
   If Linux won't let parley open that stream again, writes to it block, and have no deadline.
+
+## Changing parley
+
+NOTES.md has the rules that must always hold, and the smaller ones that this page leaves out. In
+src/, main.stet is the command, check.stet checks a script, and player.stet plays it. The
+session in session.stet gets the command's output from reader.stet, searches it in inbox.stet, and
+gives it to transcript.stet, which masks it for `--show`, the log and the report's last output. The
+scripts in test/ share the helpers in test/helpers.sh.

@@ -41,7 +41,7 @@ expect_report 'killed by SIGKILL'
 expect_exit 2 "$PROGRAM" run script -- ./missing
 expect_report "can't run ./missing"
 
-# The example in README.md.
+# The example installer takes only the right key.
 examples=$(dirname "$0")/../examples
 echo 1234 > key.txt
 expect_exit 0 "$PROGRAM" run "$examples/setup.parley" --secret key=key.txt -- "$examples/setup.sh"
