@@ -11,9 +11,8 @@ are only tested. [What's proved, and what's tested](#whats-proved-and-whats-test
 
 ## A first run
 
-Run these commands in the project's folder. The first builds the program as tmp/main, which you can
-copy anywhere under the name `parley`. The second checks a sample script, and the third plays it
-against a pretend installer that changes nothing.
+Run these commands in the project's folder. The first builds the program as tmp/main, the second
+checks a sample script, and the third plays it against a pretend installer that changes nothing.
 
     stet build
     tmp/main check examples/setup.parley
@@ -40,6 +39,9 @@ This is the script:
         on "Installed version {?version} "
       print "{version}"
       done
+
+For a build to install, run `stet release -o out/parley`. The rest of this page calls the program
+`parley`.
 
 ## When a run fails
 
